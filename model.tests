@@ -1,0 +1,25 @@
+// A slow, plain version of the package, written from the spec with whole numbers of any size. It
+// calls nothing of the package's. A decimal here is a count of 10^-323, the finest place.
+
+import big { Integer }
+
+pub fn ten_to(n: Size) -> Integer { Integer.from_int(10).pow(n) }
+
+fn divide(a: Integer, b: Integer, mode: Round) -> Integer {
+  a.div_rounded(b, mode) else panic("the model divided by zero")
+}
+
+pub fn decimal(digits: i128, exponent: Int) -> Integer {
+  Integer.from_i128(digits).mul(ten_to(exponent + 323))
+}
+
+// The exact value of x, rounded to fifteen digits or to the finest place.
+pub fn reading(x: F64) -> Integer {
+  (fraction, exponent) = x.frexp()
+  whole = Integer.from_float(fraction.ldexp(53)) else panic("the model only reads finite numbers")
+  numerator = whole.mul(ten_to(323)).shl(max(exponent - 53, 0))
+  denominator = Integer.from_int(1).shl(max(53 - exponent, 0))
+  digit_count = divide(numerator, denominator, :down).abs().decimal().size
+  unit = ten_to(max(digit_count - 15, 0))
+  divide(numerator, denominator.mul(unit), :half_up).mul(unit)
+}

@@ -1,0 +1,37 @@
+// Random doubles for the tests, which favor the ones that are hard to get right.
+
+import random { Rng }
+
+fn signed(edit rng: Rng, x: F64) -> F64 {
+  if rng.chance(0.3) { -x } else { x }
+}
+
+pub fn parse(text: Str) -> F64 { text.to_float() else panic("{text} isn't a double") }
+
+// A number as someone might type it, with up to fifteen digits, whose last one is at this place.
+pub fn typed(edit rng: Rng, exponent: Int) -> F64 {
+  var digits = rng.below(Int(10).pow(1 + rng.below(15)))
+  if rng.chance(0.2) { digits += 5 - digits % 10 }
+  if rng.chance(0.1) { digits = Int(10).pow(rng.below(15)) - rng.below(2) }
+  signed(edit rng, parse("{digits}e{exponent}"))
+}
+
+// A finite double that's up to 40 doubles away from x.
+pub fn nudged(edit rng: Rng, x: F64) -> F64 {
+  bits = i128(x.abs().bits()) + rng.below(81) - 40
+  F64.from_bits(u64(bits.clamp(0, F64.max_value().bits()))).copysign(x)
+}
+
+// Any finite double.
+pub fn double(edit rng: Rng) -> F64 {
+  x = match rng.below(10) {
+    0 | 1 => signed(edit rng, F64.from_bits(rng.next() % F64.infinity().bits()))
+    2 => typed(edit rng, rng.below(618) - 324)
+    3 => signed(edit rng, F64.from_bits(rng.next() >> (10 + rng.below(54))))
+    4 => signed(edit rng, F64(rng.next() >> (11 + rng.below(53))).ldexp(rng.below(60) - 30))
+    5 => signed(edit rng, parse("1.{rng.below(79_769_313_486_232).zero_pad(14)}e308"))
+    else => typed(edit rng, rng.below(30) - 20)
+  }
+
+  if rng.chance(0.3) { nudged(edit rng, x) } else { x }
+}
