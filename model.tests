@@ -23,3 +23,15 @@ pub fn reading(x: F64) -> Integer {
   unit = ten_to(max(digit_count - 15, 0))
   divide(numerator, denominator.mul(unit), :half_up).mul(unit)
 }
+
+// The nearest double, as the library's text parser finds it, or an infinity if the number is more
+// than any double reads as.
+pub fn double(n: Integer) -> F64 {
+  size = if n.abs().compare(reading(F64.max_value())) > 0 {
+    F64.infinity()
+  } else {
+    "{n.abs().decimal()}e-323".to_float() else F64.max_value()
+  }
+
+  if n.negative { -size } else { size }
+}

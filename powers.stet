@@ -10,6 +10,34 @@ pub data Significand { high: u64, low: u64 }
 
 const significands: List<Significand> = List.filled_by(647, i => leading_bits(i - 323))
 
+pub const whole: [Int; 19] = [
+  1,
+  10,
+  100,
+  1_000,
+  10_000,
+  100_000,
+  1_000_000,
+  10_000_000,
+  100_000_000,
+  1_000_000_000,
+  10_000_000_000,
+  100_000_000_000,
+  1_000_000_000_000,
+  10_000_000_000_000,
+  100_000_000_000_000,
+  1_000_000_000_000_000,
+  10_000_000_000_000_000,
+  100_000_000_000_000_000,
+  1_000_000_000_000_000_000,
+]
+
+pub const wide: List<i128> =
+  List.filled_by(38, n => i128(whole[n / 2]) * whole[n / 2] * whole[n % 2])
+
+// The double that's nearest to each power from 10^0 to 10^308. Those up to 10^22 are exact.
+pub const float: List<F64> = List.filled_by(309, n => F64.from_decimal(1, n))
+
 // 10^n is at most `significand(n)` * 2^(binary_exponent(n) - 127), and is more than it would be
 // with a significand that's one less.
 pub fn significand(n: Power) -> Significand { significands[n + 323] }

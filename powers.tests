@@ -24,3 +24,9 @@ test "decimal_exponent is the floor of the logarithm" {
     expect compare(one, n, decimal_exponent(n) + 1) < 0
   }
 }
+
+test "the plain tables hold the powers of ten" {
+  for n, power in whole { expect Integer.from_int(power) == model.ten_to(n) }
+  for n, power in wide { expect Integer.from_i128(power) == model.ten_to(n) }
+  for n, power in float { expect "1e{n}".to_float() == power }
+}

@@ -1,0 +1,75 @@
+import random { Rng }
+import ./model
+
+fn term(digits: i128, exponent: Power) -> Term { Term { digits, exponent } }
+
+test "ordinary decimals, ties and the ends of the range" {
+  expect of(term(101, -2)) == 1.01
+  expect of(term(-3, -1)) == -0.3
+  expect of(term(0, 300)) == 0.0
+  expect of(term(3, -320)) == 3e-320
+  expect of(term(1, 23)) == 1e23
+  expect of(term(9_007_199_254_740_993, 0)) == 9_007_199_254_740_992.0
+  expect of(term(9_007_199_254_740_995, 0)) == 9_007_199_254_740_996.0
+  expect of(term(179_769_313_486_232, 294)) == F64.max_value()
+  expect of(term(-179_769_313_486_232, 294)) == F64.min_value()
+  expect of(term(179_769_313_486_233, 294)) == F64.infinity()
+  expect of(term(-1, 323)) == -F64.infinity()
+}
+
+// 10^23 is exactly halfway between two doubles.
+test "the smallest term breaks a tie" {
+  expect of_sum(term(1, 23), term(1, -323)) == 1.0000000000000001e23
+  expect of_sum(term(1, 23), term(-1, -323)) == 1e23
+}
+
+test "terms that cancel leave a zero with no sign" {
+  expect of_sum(term(-1, 300), term(1000, 297)).bits() == 0
+}
+
+fn agrees_with_model(a: Term, b: Term) -> Bool {
+  sum = model.decimal(a.digits, a.exponent).add(model.decimal(b.digits, b.exponent))
+  of_sum(a, b).bits() == model.double(sum).bits()
+}
+
+fn any_digits(edit rng: Rng) -> i128 {
+  size = ((i128(rng.next() >> 15) << 63) | (rng.next() >> 1)) >> rng.below(113)
+  if rng.chance(0.5) { size } else { -size }
+}
+
+test "any term or sum gives the model's double" (seed: u64) {
+  var rng = random.new(seed)
+  for _ in 0..50 {
+    exponent = if rng.chance(0.5) { rng.below(647) - 323 } else { rng.below(60) - 30 }
+    gap = if rng.chance(0.2) { rng.below(647) } else { rng.below(80) }
+    a = term(any_digits(edit rng), exponent)
+    b = term(any_digits(edit rng), max(exponent - gap, -323))
+    expect of(a).bits() == model.double(model.decimal(a.digits, a.exponent)).bits()
+    expect agrees_with_model(a, b) and agrees_with_model(b, a)
+  }
+}
+
+// Random sums almost never come near a tie, so this builds them from the digits of one.
+test "a sum that's at or near the middle of two doubles gives the model's double" (seed: u64) {
+  var rng = random.new(seed)
+  for _ in 0..20 {
+    twos = if rng.chance(0.5) { rng.below(1770) - 800 } else { rng.below(120) - 60 }
+    odd = model.decimal((1 << 53) + 2 * rng.below(1 << 52) + 1, 0)
+    middle = (if twos < 0 { odd.shr(-twos) } else { odd.shl(twos) }).decimal()
+    split = 1 + rng.below(33)
+    end = split + 1 + rng.below(33)
+    coarse = term(i128.parse(middle[..split]), middle.size - split - 323)
+    for miss in -1..=1 {
+      fine = term(i128.parse(middle[split..end]) + miss, middle.size - end - 323)
+      expect agrees_with_model(coarse, fine)
+    }
+  }
+}
+
+test "every power of ten and the largest digits before it give the model's double" {
+  for exponent in -323..=323 {
+    for digits in [1, digits_limit - 1] {
+      expect of(term(digits, exponent)) == model.double(model.decimal(digits, exponent))
+    }
+  }
+}
