@@ -3,18 +3,26 @@
 
 pub module
 
+import ./binary
+import ./exact
+import ./nearest
 import ./readings
 
 // The number `digits` * 10^`exponent`, where `digits` has a sign and fifteen digits. Only a number
 // below 1e-309 has fewer, since the exponent is never less than -323.
 pub type Reading = readings.Reading
 
-pub type Problem = not_finite
+// `binary_disagrees` is true if the usual formula, worked out in doubles, gives another value. Each
+// function's comment has its formula.
+pub data Answer<T> { value: T, binary_disagrees: Bool }
+
+pub type Problem = not_finite | too_large
 
 Problem is Shown {
   fn text(self) -> Text {
     match self {
       :not_finite => "a number is infinite or NaN"
+      :too_large => "the answer is too large for a double"
     }
   }
 }
@@ -22,4 +30,19 @@ Problem is Shown {
 // Returns the decimal that this package takes x to be.
 pub inline fn reading(x: F64) -> Reading fails Problem {
   readings.of(x) else fail Problem.not_finite
+}
+
+// Rounds x to this many decimal places, or to tens, hundreds and so on if `places` is negative.
+// A spreadsheet's ROUND is `:half_up`, ROUNDUP is `:up`, ROUNDDOWN and TRUNC are `:down`, and INT
+// is `:floor`. The binary formula is round(x * 10^places) / 10^places, or for negative places
+// round(x / 10^-places) * 10^-places.
+pub inline fn round(x: F64, places: Int = 0, mode: Round = :half_up) -> Answer<F64> fails Problem {
+  // No reading has a digit beyond the 323rd place on either side, so further ones act the same.
+  place = -places.clamp(-323, 323)
+  answer(nearest.of(exact.round(reading(x), place, mode)), binary.round(x, places, mode))
+}
+
+inline fn answer(value: F64, in_binary: F64) -> Answer<F64> fails Problem {
+  if not value.is_finite() { fail :too_large }
+  Answer { value, binary_disagrees: value != in_binary }
 }

@@ -35,3 +35,21 @@ pub fn double(n: Integer) -> F64 {
 
   if n.negative { -size } else { size }
 }
+
+pub fn round(x: F64, places: Int, mode: Round) -> F64 {
+  unit = ten_to(max(323 - places, 0))
+  double(divide(reading(x), unit, mode).mul(unit))
+}
+
+// Rounds the exact value of a double to a whole number.
+fn binary_whole(x: F64, mode: Round) -> F64 {
+  scaled = Integer.from_float(x.ldexp(60)) else return x
+  if scaled.is_zero() and x != 0.0 { return binary_whole(F64(0.25).copysign(x), mode) }
+  divide(scaled, Integer.from_int(1 << 60), mode).to_float() else panic("it came from a double")
+}
+
+pub fn binary_round(x: F64, places: Int, mode: Round) -> F64 {
+  scale = "1e{places.abs()}".to_float() else F64.infinity()
+  if places < 0 { return binary_whole(x / scale, mode) * scale }
+  binary_whole(x * scale, mode) / scale
+}

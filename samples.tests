@@ -1,6 +1,7 @@
 // Random doubles for the tests, which favor the ones that are hard to get right.
 
 import random { Rng }
+import ./readings
 
 fn signed(edit rng: Rng, x: F64) -> F64 {
   if rng.chance(0.3) { -x } else { x }
@@ -34,4 +35,22 @@ pub fn double(edit rng: Rng) -> F64 {
   }
 
   if rng.chance(0.3) { nudged(edit rng, x) } else { x }
+}
+
+pub fn mode(edit rng: Rng) -> Round { Round.all[rng.below(Round.all.size)] }
+
+// Most of these fall among x's digits, or just outside them.
+pub fn places(edit rng: Rng, x: F64) -> Int {
+  if x == 0.0 or rng.chance(0.1) { return rng.below(700) - 350 }
+  rng.below(21) - 3 - (x.abs().log10().to_int() else panic("x is finite"))
+}
+
+// A double with the same reading as x. It's x itself only if no other turns up.
+pub fn twin(edit rng: Rng, x: F64) -> F64 {
+  for _ in 0..20 {
+    other = nudged(edit rng, x)
+    if readings.of(other) == readings.of(x) { return other }
+  }
+
+  x
 }
