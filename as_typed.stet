@@ -16,12 +16,13 @@ pub type Reading = readings.Reading
 // function's comment has its formula.
 pub data Answer<T> { value: T, binary_disagrees: Bool }
 
-pub type Problem = not_finite | too_large
+pub type Problem = not_finite | zero_step | too_large
 
 Problem is Shown {
   fn text(self) -> Text {
     match self {
       :not_finite => "a number is infinite or NaN"
+      :zero_step => "the step or divisor is zero"
       :too_large => "the answer is too large for a double"
     }
   }
@@ -40,6 +41,30 @@ pub inline fn round(x: F64, places: Int = 0, mode: Round = :half_up) -> Answer<F
   // No reading has a digit beyond the 323rd place on either side, so further ones act the same.
   place = -places.clamp(-323, 323)
   answer(nearest.of(exact.round(reading(x), place, mode)), binary.round(x, places, mode))
+}
+
+// Rounds x to a multiple of step, as MROUND does. The step's sign makes no difference. The binary
+// formula is round(x / step) * step, with a positive step.
+pub inline fn round_to_multiple(x: F64, step: F64, mode: Round = :half_up) -> Answer<F64>
+    fails Problem {
+  (a, b) = exact.round_to_multiple(reading(x), step_reading(step), mode)
+  answer(nearest.of_sum(a, b), binary.round_to_multiple(x, step, mode))
+}
+
+// The greatest multiple of step that's at most x, as in FLOOR.MATH.
+pub fn floor_to_multiple(x: F64, step: F64) -> Answer<F64> fails Problem {
+  round_to_multiple(x, step, :floor)
+}
+
+// The least multiple of step that's at least x, as in CEILING.MATH.
+pub fn ceiling_to_multiple(x: F64, step: F64) -> Answer<F64> fails Problem {
+  round_to_multiple(x, step, :ceiling)
+}
+
+inline fn step_reading(step: F64) -> Reading fails Problem {
+  found = reading(step)
+  if found.digits == 0 { fail :zero_step }
+  found
 }
 
 inline fn answer(value: F64, in_binary: F64) -> Answer<F64> fails Problem {

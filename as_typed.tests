@@ -97,3 +97,52 @@ test "values with the same reading round alike" (seed: u64) {
       == or_infinity(x, () => round(twin, places, mode)).value
   }
 }
+
+test "numbers round to multiples as they were typed" {
+  expect floor_to_multiple(0.3, 0.1) == disputed(0.3)
+  expect ceiling_to_multiple(0.1 + 0.2, 0.1) == disputed(0.3)
+  expect round_to_multiple(1.025, 0.05) == disputed(1.05)
+  expect round_to_multiple(1.025, 0.05, :half_even) == agreed(1.0)
+  expect floor_to_multiple(-7.0, each(2.0, -2.0)) == agreed(-8.0)
+  expect ceiling_to_multiple(-7.0, each(2.0, -2.0)) == agreed(-6.0)
+  expect round_to_multiple(0.5, 1.0) == agreed(1.0)
+  expect round_to_multiple(0.09, 1.0) == agreed(0.0)
+}
+
+test "multiples at the ends of the range" {
+  expect floor_to_multiple(1e300, 7e-300).value == 1e300
+  expect floor_to_multiple(-1e-300, 1e300).value == -1e300
+  expect ceiling_to_multiple(-1e-300, 1e300).value.bits() == 0
+  expect floor_to_multiple(1e16, 3.0).value == 1e16  // 9,999,999,999,999,999 is a tie.
+  expect floor_to_multiple(1.5, 1.0 / 3.0).value == 1.333333333333332
+  expect floor_to_multiple(F64.max_value(), 0.7).value == F64.max_value()
+  expect ceiling_to_multiple(1.5e308, 1e308) fails :too_large
+  expect floor_to_multiple(1.0, each(0.0, -0.0, 5e-324)) fails :zero_step
+  expect floor_to_multiple(1.0, F64.infinity()) fails :not_finite
+  expect floor_to_multiple(F64.nan(), 1.0) fails :not_finite
+}
+
+test "rounding to a multiple agrees with the model" (seed: u64) {
+  var rng = random.new(seed)
+  for _ in 0..50 {
+    (x, step) = samples.number_and_step(edit rng)
+    mode = samples.mode(edit rng)
+    found = or_infinity(x, () => round_to_multiple(x, step, mode))
+    in_binary = model.binary_round_to_multiple(x, step, mode)
+    expect matches(found, model.round_to_multiple(x, step, mode), in_binary)
+
+    (x_twin, step_twin) = (samples.twin(edit rng, x), samples.twin(edit rng, step))
+    expect or_infinity(x, () => round_to_multiple(x_twin, step_twin, mode)).value == found.value
+  }
+}
+
+test "a floor never reads as more than the number, or a ceiling as less" (seed: u64) {
+  var rng = random.new(seed)
+  for _ in 0..20 {
+    (x, step) = samples.number_and_step(edit rng)
+    below = or_infinity(x, () => floor_to_multiple(x, step)).value
+    above = or_infinity(x, () => ceiling_to_multiple(x, step)).value
+    expect not below.is_finite() or model.reading(below).compare(model.reading(x)) <= 0
+    expect not above.is_finite() or model.reading(above).compare(model.reading(x)) >= 0
+  }
+}

@@ -7,6 +7,10 @@ pub inline fn round(x: F64, places: Int, mode: Round) -> F64 {
   if places >= 0 { whole(x * scale, mode) / scale } else { whole(x / scale, mode) * scale }
 }
 
+pub inline fn round_to_multiple(x: F64, step: F64, mode: Round) -> F64 {
+  whole(x / step.abs(), mode) * step.abs()
+}
+
 inline fn whole(x: F64, mode: Round) -> F64 {
   match mode {
     :down => x.trunc()

@@ -22,7 +22,7 @@ inline fn goes_away(mode: Round, is_negative: Bool, is_odd: Bool, rest: Int, uni
 
 // Rounds x to a whole count of 10^place.
 pub inline fn round(x: Reading, place: Power, mode: Round) -> Term {
-  if place <= x.exponent { return Term { digits: x.digits, exponent: x.exponent } }
+  if place <= x.exponent { return term(x) }
 
   // Fifteen digits are under half of 10^16, so any larger unit would give the same count.
   unit = powers.whole[min(place - x.exponent, 16)]
@@ -31,3 +31,48 @@ pub inline fn round(x: Reading, place: Power, mode: Round) -> Term {
   count = nearer + Int(goes_away(mode, x.digits < 0, nearer % 2 == 1, size % unit, unit))
   Term { digits: if x.digits < 0 { -count } else { count }, exponent: place }
 }
+
+// Divides x's size by step's, and returns the remainder in units of step's last place, and whether
+// the quotient is odd. The quotient itself can have over 600 digits, so it's never worked out.
+inline fn divide(x: Reading, step: Reading) -> (Int, Bool) {
+  require step.digits != 0, x.exponent >= step.exponent
+
+  unit = step.digits.abs()
+  var rest = u64(x.digits.abs()), zeros = x.exponent - step.exponent
+  loop {
+    taken = min(zeros, 18)
+    rest = product_mod(rest, u64(powers.whole[taken]), u64(2 * unit))
+    zeros -= taken
+    if zeros == 0 { break }
+  }
+
+  is_odd = Int(rest) >= unit
+  (Int(rest) - unit * Int(is_odd), is_odd)
+}
+
+inline fn product_mod(a: u64, b: u64, modulus: u64) -> u64 {
+  require modulus > 0
+
+  high = a.mul_high(b)
+  (if high < modulus { high } else { high % modulus }).div_wide(a *% b, modulus).1
+}
+
+// Rounds x to a multiple of step, and returns two terms that add up to it.
+pub inline fn round_to_multiple(x: Reading, step: Reading, mode: Round) -> (Term, Term) {
+  require step.digits != 0
+
+  unit = step.digits.abs()
+  sign = if x.digits < 0 { -1 } else { 1 }
+  if x.exponent < step.exponent {
+    // x is less than one step. From two places down it's less than half of one, too.
+    scaled_unit = unit * powers.whole[min(step.exponent - x.exponent, 2)]
+    count = Int(goes_away(mode, x.digits < 0, false, x.digits.abs(), scaled_unit))
+    return (Term { digits: sign * count * unit, exponent: step.exponent }, nearest.zero)
+  }
+
+  (rest, is_odd) = divide(x, step)
+  change = unit * Int(goes_away(mode, x.digits < 0, is_odd, rest, unit)) - rest
+  (term(x), Term { digits: sign * change, exponent: step.exponent })
+}
+
+inline fn term(x: Reading) -> Term { Term { digits: x.digits, exponent: x.exponent } }

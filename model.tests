@@ -53,3 +53,12 @@ pub fn binary_round(x: F64, places: Int, mode: Round) -> F64 {
   if places < 0 { return binary_whole(x / scale, mode) * scale }
   binary_whole(x * scale, mode) / scale
 }
+
+pub fn round_to_multiple(x: F64, step: F64, mode: Round) -> F64 {
+  unit = reading(step).abs()
+  double(divide(reading(x), unit, mode).mul(unit))
+}
+
+pub fn binary_round_to_multiple(x: F64, step: F64, mode: Round) -> F64 {
+  binary_whole(x / step.abs(), mode) * step.abs()
+}

@@ -13,13 +13,13 @@ const digits_limit: i128 = 10_000_000_000_000_000_000_000_000_000_000_000
 // The number `digits` * 10^`exponent`.
 pub data Term { digits: i128, exponent: Power } where -digits_limit < digits < digits_limit
 
+pub const zero = Term { digits: 0, exponent: 0 }
+
 // The largest doubles read as this, although it's a little more than any of them.
 const largest_reading = Term { digits: 179_769_313_486_232, exponent: 294 }
 
 // Returns an infinity if the number is beyond the largest reading.
-pub inline fn of(term: Term) -> F64 {
-  quickly(term.digits, term.exponent) else exactly(term, Term { digits: 0, exponent: 0 })
-}
+pub inline fn of(term: Term) -> F64 { quickly(term.digits, term.exponent) else exactly(term, zero) }
 
 // Returns an infinity if the sum is beyond the largest reading. The exponents may be any distance
 // apart.

@@ -54,3 +54,18 @@ pub fn twin(edit rng: Rng, x: F64) -> F64 {
 
   x
 }
+
+// A number and a step that doesn't read as zero. Many of the numbers are a whole count of half
+// steps, as worked out in binary.
+pub fn number_and_step(edit rng: Rng) -> (F64, F64) {
+  loop {
+    step = if rng.chance(0.5) { double(edit rng) } else { typed(edit rng, rng.below(8) - 6) }
+    x = match rng.below(4) {
+      0 => double(edit rng)
+      1 => step * (rng.float() - 0.5) * F64(10).powi(rng.below(24) - 3)
+      else => step * F64((rng.below(2001) - 1000) >> rng.below(10)) / 2.0
+    }
+
+    if x.is_finite() and step.abs() > 5e-324 { return (x, step) }
+  }
+}
