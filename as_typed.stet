@@ -61,6 +61,19 @@ pub fn ceiling_to_multiple(x: F64, step: F64) -> Answer<F64> fails Problem {
   round_to_multiple(x, step, :ceiling)
 }
 
+// What's left of x after taking out whole divisors. As in MOD, it has the divisor's sign. The
+// binary formula is x - divisor * floor(x / divisor).
+pub fn remainder(x: F64, divisor: F64) -> Answer<F64> fails Problem {
+  (a, b) = exact.remainder(reading(x), step_reading(divisor))
+  answer(nearest.of_sum(a, b), binary.remainder(x, divisor))
+}
+
+// Whether x is a whole count of steps. The binary formula is x - step * floor(x / step) == 0.
+pub fn is_multiple(x: F64, step: F64) -> Answer<Bool> fails Problem {
+  value = exact.is_multiple(reading(x), step_reading(step))
+  Answer { value, binary_disagrees: value != (binary.remainder(x, step) == 0.0) }
+}
+
 inline fn step_reading(step: F64) -> Reading fails Problem {
   found = reading(step)
   if found.digits == 0 { fail :zero_step }

@@ -146,3 +146,48 @@ test "a floor never reads as more than the number, or a ceiling as less" (seed: 
     expect not above.is_finite() or model.reading(above).compare(model.reading(x)) >= 0
   }
 }
+
+test "remainders are of the numbers as they were typed" {
+  expect remainder(0.3, 0.1) == disputed(0.0)
+  expect remainder(5.5, 2.0) == agreed(1.5)
+  expect remainder(-5.5, 2.0) == agreed(0.5)
+  expect remainder(5.5, -2.0) == agreed(-0.5)
+  expect remainder(-5.5, -2.0) == agreed(-1.5)
+  expect remainder(19.99, 1.0) == disputed(0.99)
+  expect remainder(-0.01, 360.0).value == 359.99
+}
+
+test "remainders at the ends of the range" {
+  expect remainder(-4.0, each(2.0, -2.0)).value.bits() == 0
+  expect remainder(0.0, -2.0).value.bits() == 0
+  expect remainder(1e300, 7e-300).value == 1e-300  // 10^6 is one more than a multiple of 7.
+  expect remainder(-1e-30, 1.0).value == 1.0
+  expect remainder(-1.0, F64.max_value()).value == F64.max_value()
+  expect remainder(1.0, 0.0) fails :zero_step
+  expect remainder(F64.infinity(), 1.0) fails :not_finite
+}
+
+test "multiples are of the numbers as they were typed" {
+  expect is_multiple(0.3, 0.1) == Answer { value: true, binary_disagrees: true }
+  expect is_multiple(0.35, 0.1) == Answer { value: false, binary_disagrees: false }
+  expect is_multiple(0.0, -0.1) == Answer { value: true, binary_disagrees: false }
+  expect is_multiple(1e22, 3.0) == Answer { value: false, binary_disagrees: true }
+  expect is_multiple(0.0, 0.0) fails :zero_step
+  expect is_multiple(1.0, F64.nan()) fails :not_finite
+}
+
+test "remainders and tests for a multiple agree with the model" (seed: u64) {
+  var rng = random.new(seed)
+  for _ in 0..50 {
+    (x, step) = samples.number_and_step(edit rng)
+    left = model.remainder(x, step)
+    in_binary = model.binary_remainder(x, step)
+    expect matches(remainder(x, step), model.double(left), in_binary)
+    expect is_multiple(x, step).value == left.is_zero()
+    expect is_multiple(x, step).binary_disagrees == (left.is_zero() != (in_binary == 0.0))
+
+    (x_twin, step_twin) = (samples.twin(edit rng, x), samples.twin(edit rng, step))
+    expect remainder(x_twin, step_twin).value == remainder(x, step).value
+    expect is_multiple(x_twin, step_twin).value == left.is_zero()
+  }
+}

@@ -11,6 +11,8 @@ pub inline fn round_to_multiple(x: F64, step: F64, mode: Round) -> F64 {
   whole(x / step.abs(), mode) * step.abs()
 }
 
+pub inline fn remainder(x: F64, divisor: F64) -> F64 { x - divisor * (x / divisor).floor() }
+
 inline fn whole(x: F64, mode: Round) -> F64 {
   match mode {
     :down => x.trunc()

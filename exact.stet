@@ -75,4 +75,25 @@ pub inline fn round_to_multiple(x: Reading, step: Reading, mode: Round) -> (Term
   (term(x), Term { digits: sign * change, exponent: step.exponent })
 }
 
+// Returns two terms that add up to x - divisor * floor(x / divisor).
+pub inline fn remainder(x: Reading, divisor: Reading) -> (Term, Term) {
+  require divisor.digits != 0
+
+  signs_differ = (x.digits < 0) != (divisor.digits < 0)
+  if x.exponent < divisor.exponent {
+    return (term(x), if signs_differ and x.digits != 0 { term(divisor) } else { nearest.zero })
+  }
+
+  (rest, _) = divide(x, divisor)
+  signed_rest = if x.digits < 0 { -rest } else { rest }
+  digits = signed_rest + divisor.digits * Int(signs_differ & (rest != 0))
+  (Term { digits, exponent: divisor.exponent }, nearest.zero)
+}
+
+pub inline fn is_multiple(x: Reading, step: Reading) -> Bool {
+  require step.digits != 0
+
+  if x.exponent < step.exponent { x.digits == 0 } else { divide(x, step).0 == 0 }
+}
+
 inline fn term(x: Reading) -> Term { Term { digits: x.digits, exponent: x.exponent } }

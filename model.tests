@@ -62,3 +62,11 @@ pub fn round_to_multiple(x: F64, step: F64, mode: Round) -> F64 {
 pub fn binary_round_to_multiple(x: F64, step: F64, mode: Round) -> F64 {
   binary_whole(x / step.abs(), mode) * step.abs()
 }
+
+pub fn remainder(x: F64, divisor: F64) -> Integer {
+  reading(x).sub(divide(reading(x), reading(divisor), :floor).mul(reading(divisor)))
+}
+
+pub fn binary_remainder(x: F64, divisor: F64) -> F64 {
+  x - divisor * binary_whole(x / divisor, :floor)
+}

@@ -24,6 +24,7 @@ pub inline fn of(term: Term) -> F64 { quickly(term.digits, term.exponent) else e
 // Returns an infinity if the sum is beyond the largest reading. The exponents may be any distance
 // apart.
 pub inline fn of_sum(a: Term, b: Term) -> F64 {
+  if b.digits == 0 { return of(a) }
   (coarse, fine) = if a.exponent >= b.exponent { (a, b) } else { (b, a) }
   if coarse.digits == 0 { return of(fine) }
 
