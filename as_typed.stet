@@ -7,6 +7,7 @@ import ./binary
 import ./exact
 import ./nearest
 import ./readings
+import ./stepping { Steps }
 
 // The number `digits` * 10^`exponent`, where `digits` has a sign and fifteen digits. Only a number
 // below 1e-309 has fewer, since the exponent is never less than -323.
@@ -16,7 +17,7 @@ pub type Reading = readings.Reading
 // function's comment has its formula.
 pub data Answer<T> { value: T, binary_disagrees: Bool }
 
-pub type Problem = not_finite | zero_step | too_large
+pub type Problem = not_finite | zero_step | too_large | too_many_steps
 
 Problem is Shown {
   fn text(self) -> Text {
@@ -24,6 +25,7 @@ Problem is Shown {
       :not_finite => "a number is infinite or NaN"
       :zero_step => "the step or divisor is zero"
       :too_large => "the answer is too large for a double"
+      :too_many_steps => "the series has more items than an Int can count"
     }
   }
 }
@@ -72,6 +74,45 @@ pub fn remainder(x: F64, divisor: F64) -> Answer<F64> fails Problem {
 pub fn is_multiple(x: F64, step: F64) -> Answer<Bool> fails Problem {
   value = exact.is_multiple(reading(x), step_reading(step))
   Answer { value, binary_disagrees: value != (binary.remainder(x, step) == 0.0) }
+}
+
+// A stepped series. Its items are worked out when they're asked for, so it may be of any size.
+pub type Series { steps: Steps, start: F64, step: F64 }
+
+// The numbers start, start + step and so on, as far as end. It's empty if step leads away from end.
+// The binary formula has floor((end - start) / step) + 1 items, which are start + index * step.
+// `binary_disagrees` is about how many there are and whether the last is end. Each item has its
+// own.
+pub fn series(start: F64, end: F64, step: F64) -> Answer<Series> fails Problem {
+  steps = Steps.of(reading(start), reading(end), step_reading(step)) else fail :too_many_steps
+  differs = not binary.has_extent(start, end, step, steps.extent.size, steps.extent.lands)
+  Answer { value: Series { steps, start, step }, binary_disagrees: differs }
+}
+
+pub fn Series.size(self) -> Int { @steps.extent.size }
+
+// Whether the decimal steps land on the end, which is then the last item.
+pub fn Series.includes_end(self) -> Bool { @steps.extent.lands }
+
+// Returns none if the index is outside the series.
+pub inline fn Series.get(self, index: Int) -> Answer<F64>? {
+  if not 0 <= index < @size() { return none }
+  value = @steps.item(index)
+  Answer { value, binary_disagrees: value != binary.item(@start, @step, F64(index)) }
+}
+
+// All the items, and whether binary disagrees about any of them. They take eight bytes each, so
+// look at `size()` first if the series came from outside.
+pub fn Series.values(self) -> Answer<List<F64>> {
+  var value = List<F64>(), binary_disagrees = false
+  value.reserve(@size())
+  for index in 0..@size() {
+    item = @get(index) else never
+    value.push(item.value)
+    binary_disagrees |= item.binary_disagrees
+  }
+
+  Answer { value, binary_disagrees }
 }
 
 inline fn step_reading(step: F64) -> Reading fails Problem {

@@ -13,6 +13,16 @@ pub inline fn round_to_multiple(x: F64, step: F64, mode: Round) -> F64 {
 
 pub inline fn remainder(x: F64, divisor: F64) -> F64 { x - divisor * (x / divisor).floor() }
 
+pub inline fn item(start: F64, step: F64, index: F64) -> F64 { start + index * step }
+
+// Whether binary arithmetic finds this many items in a series, and the same answer to whether the
+// last of them is the end.
+pub fn has_extent(start: F64, end: F64, step: F64, size: Int, includes_end: Bool) -> Bool {
+  last = ((end - start) / step).floor()
+  if last < 0.0 { return size == 0 }
+  last.to_int() == size - 1 and (item(start, step, last) == end) == includes_end
+}
+
 inline fn whole(x: F64, mode: Round) -> F64 {
   match mode {
     :down => x.trunc()

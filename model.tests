@@ -70,3 +70,21 @@ pub fn remainder(x: F64, divisor: F64) -> Integer {
 pub fn binary_remainder(x: F64, divisor: F64) -> F64 {
   x - divisor * binary_whole(x / divisor, :floor)
 }
+
+pub fn item(start: F64, step: F64, index: Int) -> F64 {
+  double(reading(start).add(reading(step).mul_int(index)))
+}
+
+// How many of the exact steps don't pass the end, and whether the last of them is on it.
+pub fn extent(start: F64, end: F64, step: F64) -> (Integer, Bool) {
+  count = divide(reading(end).sub(reading(start)), reading(step), :floor)
+  if count.negative { return (Integer.from_int(0), false) }
+  (count.add_int(1), reading(start).add(reading(step).mul(count)) == reading(end))
+}
+
+// The same two facts in binary. The size is none if it's NaN or doesn't fit in an Int.
+pub fn binary_extent(start: F64, end: F64, step: F64) -> (Int?, Bool) {
+  count = binary_whole((end - start) / step, :floor)
+  if count < 0.0 { return (0, false) }
+  (count.to_int().map(n => n + 1), start + count * step == end)
+}

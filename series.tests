@@ -1,0 +1,110 @@
+import random { Rng }
+import ./as_typed { Answer, series }
+import ./model
+import ./samples
+
+fn values(start: F64, end: F64, step: F64) -> List<F64> {
+  series(start, end, step).value.values().value
+}
+
+test "a series includes its end when the decimal steps land on it" {
+  tenths = series(0.0, 0.3, 0.1)
+  expect tenths.binary_disagrees and tenths.value.includes_end() and tenths.value.size() == 4
+  expect tenths.value.values() == Answer { value: [0.0, 0.1, 0.2, 0.3], binary_disagrees: true }
+  expect tenths.value.get(2) == Answer { value: 0.2, binary_disagrees: false }
+  expect tenths.value.get(3) == Answer { value: 0.3, binary_disagrees: true }
+  expect tenths.value.get(each(-1, 4)) is none
+
+  halves = series(1.0, -0.2, -0.5)
+  expect not halves.binary_disagrees and not halves.value.includes_end()
+  expect halves.value.values() == Answer { value: [1.0, 0.5, 0.0], binary_disagrees: false }
+}
+
+test "short and empty series" {
+  expect values(0.3, 0.1 + 0.2, each(1.0, -1.0)) == [0.3]
+  expect values(0.0, 0.5, 1.0) == [0.0]
+  expect values(0.5, 0.0, each(1.0, 1e-300)).is_empty()
+  expect values(0.0, 0.5, -1.0).is_empty()
+  expect values(-0.3, 0.1, 0.1)[3].bits() == 0
+}
+
+test "a step that only looks like the end is left out" {
+  expect values(-1e-30, 1.0, 0.5) == [-1e-30, 0.5]
+  expect values(1e-30, 1.0, 0.5) == [1e-30, 0.5]
+
+  // Doubles are 16,384 apart here, so over 2,000 steps are nearest to the end.
+  crowded = values(1e20, 1.00000000000001e20, 3.0)
+  expect crowded.last() == F64(1.00000000000001e20).nextafter(0.0)
+}
+
+test "series at the ends of the range" {
+  largest = F64.max_value()
+  expect values(-largest, largest, largest) == [-largest, 0.0, largest]
+  expect values(0.0, 3e-323, 1e-323) == [0.0, 1e-323, 2e-323, 3e-323]
+
+  long = series(0.0, 9e15, 0.001).value
+  expect long.size() == 9_000_000_000_000_000_001 and long.includes_end()
+  expect long.get(long.size() - 1)?.value == 9e15
+  expect series(0.0, each(1e16, 1e300), 0.001) fails :too_many_steps
+  expect series(0.0, 1.0, 0.0) fails :zero_step
+  expect series(0.0, F64.infinity(), 1.0) fails :not_finite
+}
+
+// A start, an end and a step. The end is usually at or near one of the steps.
+fn any_series(edit rng: Rng) -> (F64, F64, F64) {
+  loop {
+    (start, step) = samples.number_and_step(edit rng)
+    count = rng.below(1 << rng.below(if rng.chance(0.7) { 6 } else { 63 }))
+    end = match rng.below(8) {
+      0 => samples.double(edit rng)
+      1 => start + step * (F64(count) + rng.float() - 1.0)
+      else => model.item(start, step, count)
+    }
+
+    if end.is_finite() { return (start, end, step) }
+  }
+}
+
+test "a series agrees with the model" (seed: u64) {
+  var rng = random.new(seed)
+  for _ in 0..20 {
+    (start, end, step) = any_series(edit rng)
+    (exact_size, lands) = model.extent(start, end, step)
+    size = exact_size.to_int() else {
+      expect series(start, end, step) fails :too_many_steps
+      continue
+    }
+
+    answer = series(start, end, step)
+    found = answer.value
+    expect found.includes_end() == lands
+    expect answer.binary_disagrees
+      == (model.binary_extent(start, end, step) != (found.size(), lands))
+
+    // A step is left out only if it would pass for the end, and the last is the end only if it
+    // lands.
+    end_value = model.double(model.reading(end))
+    expect found.size() == size
+      or (not lands and found.size() < size and model.item(start, step, found.size()) == end_value)
+    expect (found.get(found.size() - 1)?.value == end_value) == lands
+    if found.size() == 0 { continue }
+
+    twin = series(
+      samples.twin(edit rng, start),
+      samples.twin(edit rng, end),
+      samples.twin(edit rng, step),
+    ).value
+    expect twin.size() == found.size() and twin.includes_end() == lands
+    for index in [0, rng.below(found.size()), found.size() - 1] {
+      value = model.item(start, step, index)
+      item = found.get(index) else panic("the index is inside the series")
+      expect item.value.bits() == value.bits() and twin.get(index)?.value == value
+      expect item.binary_disagrees == (value != start + F64(index) * step)
+    }
+
+    if found.size() > 100 { continue }
+    items = List.filled_by(found.size(), index => found.get(index) else panic("it's inside"))
+    expect found.values().value.map(x => x.bits()) == items.map(item => item.value.bits())
+    expect found.values().binary_disagrees == items.any(item => item.binary_disagrees)
+  }
+}
