@@ -1,0 +1,43 @@
+// Times each call on ordinary numbers, and on those that take its slowest paths.
+
+import as_typed
+import random { Rng }
+import extra/timing
+
+// There are too many for the processor to learn which way each one branches.
+fn numbers(make: fn(edit Rng) -> F64) -> timing.Inputs<F64> {
+  var rng = random.new(1), made = List<F64>()
+  for _ in 0..100_000 { made.push(make(edit rng)) }
+  timing.inputs(made)
+}
+
+fn main() {
+  prices = numbers((edit rng) => F64(rng.below(2_000_000) - 1_000_000) / 1000.0)
+  computed = numbers((edit rng) => (rng.float() - 0.5) * 2000.0)
+  any_size = numbers((edit rng) => (1.0 + rng.float()).ldexp(rng.below(2000) - 1000))
+  subnormal = numbers((edit rng) => F64.from_bits(rng.next() >> 20))
+  past_53_bits = numbers((edit rng) => 1e16 + 8e15 * rng.float())
+
+  report = timing.run((edit bench) => {
+    bench.time("binary round, for scale", computed, x => (x * 100.0).round() / 100.0)
+    bench.time("reading", any_size, x => as_typed.reading(x))
+    bench.time("round computed", computed, x => as_typed.round(x, 2))
+    bench.time("round prices", prices, x => as_typed.round(x, 2))
+    bench.time("floor prices", prices, x => as_typed.round(x, 2, :floor))
+    bench.time("round rounded prices", prices, x => as_typed.round(x, 3, :floor))
+    bench.time("round any size", any_size, x => as_typed.round(x, 2))
+    bench.time("floor_to_multiple", prices, x => as_typed.floor_to_multiple(x, 0.05))
+    bench.time("remainder", prices, x => as_typed.remainder(x, 0.05))
+    bench.time("is_multiple", prices, x => as_typed.is_multiple(x, 0.05))
+    bench.time("series", prices, x => as_typed.series(x, 1000.0, 0.05).value.size())
+    bench.time("series of 1,000 values", prices, x => {
+      as_typed.series(x, x + 49.96, 0.05).value.values()
+    })
+
+    bench.time("slow: huge quotient", any_size, x => as_typed.remainder(x, 7e-300))
+    bench.time("slow: subnormal", subnormal, x => as_typed.round(x, 320))
+    bench.time("slow: ties", past_53_bits, x => as_typed.floor_to_multiple(x, 3.0))
+  })
+
+  Console.print(report.text())
+}
