@@ -2,7 +2,7 @@
 
 import ./nearest { Term }
 import ./powers { Power }
-import ./readings { Reading }
+import ./readings { Reading, with_sign_of }
 
 // Says whether a number goes to the multiple of `unit` that's further from zero, when it's `rest`
 // beyond the nearer one. `is_odd` is about that nearer multiple.
@@ -29,7 +29,7 @@ pub inline fn round(x: Reading, place: Power, mode: Round) -> Term {
   size = x.digits.abs()
   nearer = size / unit
   count = nearer + Int(goes_away(mode, x.digits < 0, nearer % 2 == 1, size % unit, unit))
-  Term { digits: if x.digits < 0 { -count } else { count }, exponent: place }
+  Term { digits: with_sign_of(x.digits, count), exponent: place }
 }
 
 // Divides x's size by step's, and returns the remainder in units of step's last place, and whether
@@ -62,17 +62,19 @@ pub inline fn round_to_multiple(x: Reading, step: Reading, mode: Round) -> (Term
   require step.digits != 0
 
   unit = step.digits.abs()
-  sign = if x.digits < 0 { -1 } else { 1 }
   if x.exponent < step.exponent {
     // x is less than one step. From two places down it's less than half of one, too.
     scaled_unit = unit * powers.whole[min(step.exponent - x.exponent, 2)]
     count = Int(goes_away(mode, x.digits < 0, false, x.digits.abs(), scaled_unit))
-    return (Term { digits: sign * count * unit, exponent: step.exponent }, nearest.zero)
+    return (
+      Term { digits: with_sign_of(x.digits, count * unit), exponent: step.exponent },
+      nearest.zero,
+    )
   }
 
   (rest, is_odd) = divide(x, step)
   change = unit * Int(goes_away(mode, x.digits < 0, is_odd, rest, unit)) - rest
-  (term(x), Term { digits: sign * change, exponent: step.exponent })
+  (term(x), Term { digits: with_sign_of(x.digits, change), exponent: step.exponent })
 }
 
 // Returns two terms that add up to x - divisor * floor(x / divisor).
@@ -85,8 +87,7 @@ pub inline fn remainder(x: Reading, divisor: Reading) -> (Term, Term) {
   }
 
   (rest, _) = divide(x, divisor)
-  signed_rest = if x.digits < 0 { -rest } else { rest }
-  digits = signed_rest + divisor.digits * Int(signs_differ & (rest != 0))
+  digits = with_sign_of(x.digits, rest) + divisor.digits * Int(signs_differ & (rest != 0))
   (Term { digits, exponent: divisor.exponent }, nearest.zero)
 }
 

@@ -30,7 +30,7 @@ pub inline fn of_sum(a: Term, b: Term) -> F64 {
 
   // Move the coarse term down toward the fine one's place, as far as 126 bits allow.
   gap = coarse.exponent - fine.exponent
-  moved = min(gap, powers.decimal_exponent(126 - bit_width(coarse.digits.abs())))
+  moved = min(gap, powers.decimal_exponent(126 - bit_width(size_of(coarse.digits))))
 
   // If it doesn't get there, it has over 121 bits and the fine term under 110. So dropping the
   // digits that are left over changes the sum by less than one part in 2^121.
@@ -47,14 +47,16 @@ pub inline fn of_sum(a: Term, b: Term) -> F64 {
 }
 
 inline fn quickly(digits: i128, exponent: Power) -> F64? {
+  size = size_of(digits)
+
   // Both operands are exact here, so the processor's one rounding is the right one.
-  if -(1 << 53) < digits < 1 << 53 and -22 <= exponent <= 22 {
+  if size < 1 << 53 and -22 <= exponent <= 22 {
     x = F64(Int(digits))
     return if exponent < 0 { x / powers.float[-exponent] } else { x * powers.float[exponent] }
   }
 
   if digits == 0 { return 0.0 }
-  bits = try by_product(digits.abs(), exponent)
+  bits = try by_product(size, exponent)
   F64.from_bits(bits | (u64(digits < 0) << 63))
 }
 
@@ -90,6 +92,9 @@ inline fn by_product(size: i128, exponent: Power) -> u64? {
   bits = (u64(field - 1) << 52) + ((halves + 1) >> 1)
   if bits < F64.infinity().bits() { bits } else { none }
 }
+
+// The absolute value, with no branch.
+inline fn size_of(n: i128) -> i128 { (n ^ (n >> 127)) - (n >> 127) }
 
 inline fn bit_width(size: i128) -> Int {
   require size >= 0

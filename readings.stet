@@ -15,7 +15,7 @@ const digits_limit = 1_000_000_000_000_000
 pub data Reading { digits: Int, exponent: Int }
   where -digits_limit < digits < digits_limit,
     min_exponent <= exponent <= max_exponent,
-    exponent == min_exponent or digits >= min_digits or digits <= -min_digits
+    exponent == min_exponent or digits.abs() >= min_digits
 
 // Returns the reading that's nearest to x, with ties going away from zero, or none for an infinity
 // or a NaN.
@@ -35,9 +35,12 @@ pub inline fn of(x: F64) -> Reading? {
 
   // If that would round to sixteen digits, the last place is one further left.
   is_long = halves >= 2 * digits_limit - 1
-  size = ((if is_long { halves / 10 } else { halves }) + 1) >> 1
-  Reading { digits: if bits >> 63 == 0 { size } else { -size }, exponent: guess + Int(is_long) }
+  size = (halves - Int(is_long) * (halves - halves / 10) + 1) >> 1
+  Reading { digits: with_sign_of(Int.wrap(bits), size), exponent: guess + Int(is_long) }
 }
+
+// Negates size if `signed` is negative. Signs are hard to predict, so this has no branch.
+pub inline fn with_sign_of(signed: Int, size: Int) -> Int { size * (1 + 2 * (signed >> 63)) }
 
 // Doubles that have this exponent field read with this power of ten, or with the next one.
 fn lowest_exponent(field: Int) -> Int {
