@@ -3,10 +3,12 @@
 
 pub module
 
+import hint
 import ./binary
 import ./exact
 import ./nearest
 import ./readings
+import ./shortcut
 import ./stepping { Steps }
 
 // The number `digits` * 10^`exponent`, where `digits` has a sign and fifteen digits. Only a number
@@ -40,9 +42,15 @@ pub inline fn reading(x: F64) -> Reading fails Problem {
 // is `:floor`. The binary formula is round(x * 10^places) / 10^places, or for negative places
 // round(x / 10^-places) * 10^-places.
 pub inline fn round(x: F64, places: Int = 0, mode: Round = :half_up) -> Answer<F64> fails Problem {
+  value = shortcut.round(x, places, mode) else round_reading(reading(x), places, mode)
+  answer(value, binary.round(x, places, mode))
+}
+
+fn round_reading(x: Reading, places: Int, mode: Round) -> F64 {
+  hint.no_inline()
+
   // No reading has a digit beyond the 323rd place on either side, so further ones act the same.
-  place = -places.clamp(-323, 323)
-  answer(nearest.of(exact.round(reading(x), place, mode)), binary.round(x, places, mode))
+  nearest.of(exact.round(x, -places.clamp(-323, 323), mode))
 }
 
 // Rounds x to a multiple of step, as MROUND does. The step's sign makes no difference. The binary

@@ -1,0 +1,37 @@
+// Quick ways to the exact answer for numbers of ordinary sizes, using only doubles. Each returns
+// none unless it's sure, and the general code then takes over.
+//
+// They rest on two bounds. A double is within 5e-15 of its reading, as a fraction of its size. And
+// a double that's within 5e-16 of a decimal of up to fifteen digits reads as that decimal.
+
+import ./binary
+import ./powers
+
+// Both leave room for one more rounding, of up to 1.2e-16.
+const surely_same = 3e-16
+const surely_apart = 1e-14
+
+// A rounding depends only on which halves the scaled number is on or between.
+pub inline fn round(x: F64, places: Int, mode: Round) -> F64? {
+  if not -22 <= places <= 22 { return none }
+  scale = powers.float[places.abs()]
+  scaled = if places >= 0 { x * scale } else { x / scale }
+  size = scaled.abs()
+
+  // Above this range a half has sixteen digits. Far below it the two bounds don't hold.
+  if not ((size < 1e14) & ((size > 1e-250) | (x == 0.0))) { return none }
+
+  half = nearest_whole(2.0 * size) * 0.5
+  miss = (size - half).abs()
+  is_on_half = miss <= size * surely_same
+  if not (is_on_half | (miss > size * surely_apart)) { return none }
+
+  // Adding zero takes the sign off a zero.
+  count = binary.whole((if is_on_half { half } else { size }).copysign(scaled), mode) + 0.0
+  if places >= 0 { count / scale } else { count * scale }
+}
+
+// For a size from 0 to 2^52. Doubles from there on are whole, so the addition does the rounding.
+inline fn nearest_whole(size: F64) -> F64 {
+  (size + 4_503_599_627_370_496.0) - 4_503_599_627_370_496.0
+}
