@@ -8,7 +8,7 @@ import ./binary
 import ./exact
 import ./nearest
 import ./readings
-import ./shortcut
+import ./shortcut { Wholes }
 import ./stepping { Steps }
 
 // The number `digits` * 10^`exponent`, where `digits` has a sign and fifteen digits. Only a number
@@ -57,30 +57,61 @@ fn round_reading(x: Reading, places: Int, mode: Round) -> F64 {
 // formula is round(x / step) * step, with a positive step.
 pub inline fn round_to_multiple(x: F64, step: F64, mode: Round = :half_up) -> Answer<F64>
     fails Problem {
-  (a, b) = exact.round_to_multiple(reading(x), step_reading(step), mode)
-  answer(nearest.of_sum(a, b), binary.round_to_multiple(x, step, mode))
+  number = reading(x)
+  value = match Wholes.of(number, step) {
+    some(wholes) => wholes.round_to_multiple(mode)
+    none => multiple_near_reading(number, step_reading(step), mode)
+  }
+
+  answer(value, binary.round_to_multiple(x, step, mode))
+}
+
+fn multiple_near_reading(x: Reading, step: Reading, mode: Round) -> F64 {
+  require step.digits != 0
+
+  hint.no_inline()
+  (a, b) = exact.round_to_multiple(x, step, mode)
+  nearest.of_sum(a, b)
 }
 
 // The greatest multiple of step that's at most x, as in FLOOR.MATH.
-pub fn floor_to_multiple(x: F64, step: F64) -> Answer<F64> fails Problem {
+pub inline fn floor_to_multiple(x: F64, step: F64) -> Answer<F64> fails Problem {
   round_to_multiple(x, step, :floor)
 }
 
 // The least multiple of step that's at least x, as in CEILING.MATH.
-pub fn ceiling_to_multiple(x: F64, step: F64) -> Answer<F64> fails Problem {
+pub inline fn ceiling_to_multiple(x: F64, step: F64) -> Answer<F64> fails Problem {
   round_to_multiple(x, step, :ceiling)
 }
 
 // What's left of x after taking out whole divisors. As in MOD, it has the divisor's sign. The
 // binary formula is x - divisor * floor(x / divisor).
-pub fn remainder(x: F64, divisor: F64) -> Answer<F64> fails Problem {
-  (a, b) = exact.remainder(reading(x), step_reading(divisor))
-  answer(nearest.of_sum(a, b), binary.remainder(x, divisor))
+pub inline fn remainder(x: F64, divisor: F64) -> Answer<F64> fails Problem {
+  number = reading(x)
+  value = match Wholes.of(number, divisor) {
+    some(wholes) => wholes.remainder()
+    none => remainder_of_reading(number, step_reading(divisor))
+  }
+
+  answer(value, binary.remainder(x, divisor))
+}
+
+fn remainder_of_reading(x: Reading, divisor: Reading) -> F64 {
+  require divisor.digits != 0
+
+  hint.no_inline()
+  (a, b) = exact.remainder(x, divisor)
+  nearest.of_sum(a, b)
 }
 
 // Whether x is a whole count of steps. The binary formula is x - step * floor(x / step) == 0.
-pub fn is_multiple(x: F64, step: F64) -> Answer<Bool> fails Problem {
-  value = exact.is_multiple(reading(x), step_reading(step))
+pub inline fn is_multiple(x: F64, step: F64) -> Answer<Bool> fails Problem {
+  number = reading(x)
+  value = match Wholes.of(number, step) {
+    some(wholes) => wholes.is_multiple()
+    none => exact.is_multiple(number, step_reading(step))
+  }
+
   Answer { value, binary_disagrees: value != (binary.remainder(x, step) == 0.0) }
 }
 

@@ -6,6 +6,7 @@
 
 import ./binary
 import ./powers
+import ./readings { Reading }
 
 // Both leave room for one more rounding, of up to 1.2e-16.
 const surely_same = 3e-16
@@ -30,6 +31,29 @@ pub inline fn round(x: F64, places: Int, mode: Round) -> F64? {
   count = binary.whole((if is_on_half { half } else { size }).copysign(scaled), mode) + 0.0
   if places >= 0 { count / scale } else { count * scale }
 }
+
+// The readings of a number and a step, times `scale`. Both are whole and at most 10^15, so their
+// quotient can't be rounded onto a half or a whole number, and the products and differences in the
+// binary formulas are exact. Only the final division rounds.
+pub type Wholes { x: F64, step: F64, scale: F64 }
+
+// This works if the step has no digit beyond x's last place, and none before its first.
+pub inline fn Wholes.of(x: Reading, step: F64) -> Wholes? {
+  if not -22 <= x.exponent <= 0 { return none }
+  scale = powers.float[-x.exponent]
+  size = step.abs() * scale
+  whole = nearest_whole(size)
+  if not (0.5 < size < 1e15 and (size - whole).abs() <= size * surely_same) { return none }
+  Wholes { x: F64(x.digits), step: whole.copysign(step), scale }
+}
+
+pub inline fn Wholes.round_to_multiple(self, mode: Round) -> F64 {
+  (binary.round_to_multiple(@x, @step, mode) + 0.0) / @scale
+}
+
+pub inline fn Wholes.remainder(self) -> F64 { binary.remainder(@x, @step) / @scale }
+
+pub inline fn Wholes.is_multiple(self) -> Bool { binary.remainder(@x, @step) == 0.0 }
 
 // For a size from 0 to 2^52. Doubles from there on are whole, so the addition does the rounding.
 inline fn nearest_whole(size: F64) -> F64 {

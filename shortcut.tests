@@ -34,3 +34,42 @@ test "the shortcut rounds every double around a half as the general code does" (
     }
   }
 }
+
+test "ordinary numbers and steps are scaled to whole numbers" {
+  expect Wholes.of(reading(19.99), -0.05) == Wholes { x: 1999e11, step: -5e11, scale: 1e13 }
+  expect Wholes.of(reading(19.99), each(0.0, 1.0 / 3.0, 1e-14, 500.0, F64.infinity(), F64.nan()))
+    is none
+}
+
+test "whole numbers give the general code's answers, for every double around a step" (seed: u64) {
+  var rng = random.new(seed)
+  exponent = rng.below(25) - 23
+  digits = if rng.chance(0.3) {
+    Int(10).pow(rng.below(16)) - rng.below(2)
+  } else {
+    rng.below(1 << rng.below(51))
+  }
+
+  unit = max(digits, 1)
+
+  // The number is on a half step, or one digit away from it.
+  size = (100_000_000_000_000 + rng.below(900_000_000_000_000)).round_up(max(unit / 2, 1))
+    + rng.below(3)
+    - 1
+  x = reading(samples.parse("{if rng.chance(0.5) { size } else { -size }}e{exponent}"))
+  middle = samples.parse("{unit}e{exponent}").bits()
+  for bits in middle - 50..=middle + 50 {
+    step = F64.from_bits(bits) * if rng.chance(0.5) { 1.0 } else { -1.0 }
+    wholes = Wholes.of(x, step) else continue
+    expect wholes.is_multiple() == exact.is_multiple(x, reading(step))
+    expect wholes.remainder().bits() == bits_of_sum(exact.remainder(x, reading(step)))
+    for mode in Round.all {
+      expected = bits_of_sum(exact.round_to_multiple(x, reading(step), mode))
+      expect wholes.round_to_multiple(mode).bits() == expected
+    }
+  }
+}
+
+fn bits_of_sum(terms: (nearest.Term, nearest.Term)) -> u64 {
+  nearest.of_sum(terms.0, terms.1).bits()
+}
