@@ -143,12 +143,10 @@ pub inline fn Series.get(self, index: Int) -> Answer<F64>? {
 // All the items, and whether binary disagrees about any of them. They take eight bytes each, so
 // look at `size()` first if the series came from outside.
 pub fn Series.values(self) -> Answer<List<F64>> {
-  var value = List<F64>(), binary_disagrees = false
-  value.reserve(@size())
-  for index in 0..@size() {
-    item = @get(index) else never
-    value.push(item.value)
-    binary_disagrees |= item.binary_disagrees
+  value = List.filled_by(@size(), index => @steps.item(index))
+  var binary_disagrees = false
+  for index, item in value {
+    binary_disagrees |= item != binary.item(@start, @step, F64(index))
   }
 
   Answer { value, binary_disagrees }

@@ -5,6 +5,7 @@
 // a double that's within 5e-16 of a decimal of up to fifteen digits reads as that decimal.
 
 import ./binary
+import ./nearest { Term }
 import ./powers
 import ./readings { Reading }
 
@@ -54,6 +55,27 @@ pub inline fn Wholes.round_to_multiple(self, mode: Round) -> F64 {
 pub inline fn Wholes.remainder(self) -> F64 { binary.remainder(@x, @step) / @scale }
 
 pub inline fn Wholes.is_multiple(self) -> Bool { binary.remainder(@x, @step) == 0.0 }
+
+// A series' start and step, times `scale`. They're whole, and so small that every item's product
+// and sum are exact. Only the final division rounds.
+pub type WholeSteps { start: F64, step: F64, scale: F64 }
+
+pub fn WholeSteps.of(start: Term, step: Term, size: Int) -> WholeSteps? {
+  place = min(min(start.exponent, step.exponent), 0)
+  if place < -22 { return none }
+  first = try small_count(start, place)
+  stride = try small_count(step, place)
+  if first.abs() + i128(stride.abs()) * size > 1 << 53 { return none }
+  WholeSteps { start: F64(first), step: F64(stride), scale: powers.float[-place] }
+}
+
+pub inline fn WholeSteps.item(self, index: Int) -> F64 { (@start + F64(index) * @step) / @scale }
+
+// The term as a count of 10^place, if a double can hold that exactly.
+fn small_count(term: Term, place: Int) -> Int? {
+  count = try term.digits.checked_mul(try powers.wide.get(term.exponent - place))
+  if -(1 << 53) <= count <= 1 << 53 { Int(count) } else { none }
+}
 
 // For a size from 0 to 2^52. Doubles from there on are whole, so the addition does the rounding.
 inline fn nearest_whole(size: F64) -> F64 {

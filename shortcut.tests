@@ -73,3 +73,12 @@ test "whole numbers give the general code's answers, for every double around a s
 fn bits_of_sum(terms: (nearest.Term, nearest.Term)) -> u64 {
   nearest.of_sum(terms.0, terms.1).bits()
 }
+
+test "a series takes the shortcut only while its items fit in 53 bits" {
+  start = Term { digits: 3, exponent: -2 }
+  step = Term { digits: 1, exponent: -1 }
+  size = ((1 << 53) - 3) / 10
+  expect WholeSteps.of(start, step, size)?.item(size - 1) == 90_071_992_547_409.73
+  expect WholeSteps.of(start, step, size + 1) is none
+  expect WholeSteps.of(Term { digits: 1, exponent: each(-23, 15, 300) }, step, 1) is none
+}

@@ -1,14 +1,16 @@
 // The exact side of a stepped series: how many steps there are, and where each one falls.
 
+import hint
 import ./nearest { Term }
 import ./powers
 import ./readings { Reading }
+import ./shortcut { WholeSteps }
 
 // `lands` is true if the last of the `size` items is exactly the end.
 pub data Extent { size: Int, lands: Bool } where size >= 0
 
 // The items start + i * step, for each i in 0..size.
-pub data Steps { start: Term, step: Term, extent: Extent }
+pub data Steps { start: Term, step: Term, extent: Extent, wholes: WholeSteps? }
 
 // Returns none if there would be more items than an Int can count.
 pub fn Steps.of(start: Reading, end: Reading, step: Reading) -> Steps? {
@@ -18,13 +20,20 @@ pub fn Steps.of(start: Reading, end: Reading, step: Reading) -> Steps? {
   stride = shortened(step, 0)
   first = shortened(start, stride.exponent)
   last = shortened(end, stride.exponent)
-  var steps = Steps { start: first, step: stride, extent: try measure(first, last, stride) }
+  extent = try measure(first, last, stride)
+  wholes = WholeSteps.of(first, stride, extent.size)
+  var steps = Steps { start: first, step: stride, extent, wholes }
   if not steps.extent.lands { steps.stop_short_of(nearest.of(last)) }
   steps
 }
 
 // Each item comes straight from the start, so no error builds up.
 pub inline fn Steps.item(self, index: Int) -> F64 {
+  if @wholes is some(wholes) { wholes.item(index) } else { @wide_item(index) }
+}
+
+fn Steps.wide_item(self, index: Int) -> F64 {
+  hint.no_inline()
   nearest.of_sum(@start, Term { digits: @step.digits * index, exponent: @step.exponent })
 }
 

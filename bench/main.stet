@@ -34,6 +34,10 @@ fn main() {
       as_typed.series(x, x + 49.96, 0.05).value.values()
     })
 
+    bench.time("slow: 1,000 long steps", computed, x => {
+      as_typed.series(x, x + 333.1, 1.0 / 3.0).value.values()
+    })
+
     bench.time("slow: long step", prices, x => as_typed.floor_to_multiple(x, 1.0 / 3.0))
     bench.time("slow: huge quotient", any_size, x => as_typed.remainder(x, 7e-300))
     bench.time("slow: subnormal", subnormal, x => as_typed.round(x, 320))
