@@ -20,8 +20,47 @@ inline fn goes_away(mode: Round, is_negative: Bool, is_odd: Bool, rest: Int, uni
   }
 }
 
+// Whether `count` units is what the mode makes of `number`, as `Round` describes its modes.
+spec fn is_rounding(number: Int, count: Int, unit: Int, mode: Round) -> Bool {
+  change = count * unit - number
+  outward = if number < 0 { -change } else { change }
+  match mode {
+    :floor => -unit < change <= 0
+    :ceiling => 0 <= change < unit
+    :down => -unit < outward <= 0
+    :up => 0 <= outward < unit
+    :half_up => -unit < 2 * outward <= unit
+    :half_down => -unit <= 2 * outward < unit
+    :half_even => -unit < 2 * change < unit or (2 * change.abs() == unit and count % 2 == 0)
+  }
+}
+
 // Rounds x to a whole count of 10^place.
 pub inline fn round(x: Reading, place: Power, mode: Round) -> Term {
+  // A reading that stops at or before that place is left alone, and any other ends at that place.
+  claim if place <= x.exponent {
+    result.digits == x.digits and result.exponent == x.exponent
+  } else {
+    result.exponent == place
+  }
+
+  claim if x.exponent < place <= x.exponent + 16 {
+    is_rounding(x.digits, result.digits, powers.whole[place - x.exponent], mode)
+  }
+
+  // Beyond the table, the count is right for every larger unit.
+  claim if place > x.exponent + 16 {
+    every unit: Int {
+      if unit > 10_000_000_000_000_000 { is_rounding(x.digits, result.digits, unit, mode) }
+    }
+  }
+
+  // No mode moves a number whose digits beyond that place are all zeros.
+  claim if x.exponent < place <= x.exponent + 16 {
+    x.digits % powers.whole[place - x.exponent] != 0
+      or result.digits * powers.whole[place - x.exponent] == x.digits
+  }
+
   if place <= x.exponent { return term(x) }
 
   // Fifteen digits are under half of 10^16, so any larger unit would give the same count.
