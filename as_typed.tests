@@ -191,3 +191,44 @@ test "remainders and tests for a multiple agree with the model" (seed: u64) {
     expect is_multiple(x_twin, step_twin).value == left.is_zero()
   }
 }
+
+// Whether a call gave a finite number, or failed for a reason that's true of its arguments.
+fn is_honest(x: F64, step: F64, call: fn() -> Answer<F64> fails Problem) -> Bool {
+  is_finite = x.is_finite() and step.is_finite()
+  found = call() catch problem {
+    return match problem {
+      :not_finite => not is_finite
+      :zero_step => step.abs() <= 5e-324
+      :too_large => is_finite and x.abs() + step.abs() > 1e308
+      :too_many_steps => false
+    }
+  }
+
+  is_finite and step.abs() > 5e-324 and found.value.is_finite()
+}
+
+fn expect_honest_calls(x: F64, step: F64, places: Int, mode: Round) {
+  expect is_honest(x, if places < -307 { 1.7e308 } else { 1.0 }, () => round(x, places, mode))
+  expect is_honest(x, step, () => round_to_multiple(x, step, mode))
+  expect is_honest(x, step, () => remainder(x, step))
+  expect is_honest(x, step, () => agreed(F64(Int(is_multiple(x, step).value))))
+}
+
+test "any bits at all give a finite answer or a true reason" (
+  x: u64,
+  step: u64,
+  places: Int,
+  mode: Round,
+) {
+  expect_honest_calls(F64.from_bits(x), F64.from_bits(step), places, mode)
+}
+
+test "every pair of extreme numbers gives a finite answer or a true reason" {
+  for x in samples.extremes() {
+    for step in samples.extremes() {
+      for mode in Round.all {
+        for places in [Int.min_value(), -308, 0, 323] { expect_honest_calls(x, step, places, mode) }
+      }
+    }
+  }
+}

@@ -69,3 +69,21 @@ pub fn number_and_step(edit rng: Rng) -> (F64, F64) {
     if x.is_finite() and step.abs() > 5e-324 { return (x, step) }
   }
 }
+
+// The numbers at which the code changes its method, or has no answer, with both signs.
+pub fn extremes() -> List<F64> {
+  sizes = [
+    0.0,
+    5e-324,
+    1e-323,
+    F64.smallest_normal(),
+    1e-8,
+    1.0,
+    999_999_999_999_999.0,
+    1e23,
+    F64.max_value(),
+    F64.infinity(),
+    F64.nan(),
+  ]
+  sizes.flat_map(size => [size, -size])
+}

@@ -108,3 +108,28 @@ test "a series agrees with the model" (seed: u64) {
     expect found.values().binary_disagrees == items.any(item => item.binary_disagrees)
   }
 }
+
+test "every series of extreme numbers stays between its ends, or fails for a true reason" {
+  for start in samples.extremes() {
+    for end in samples.extremes() {
+      for step in samples.extremes() {
+        found = series(start, end, step).value catch problem {
+          expect match problem {
+            :not_finite => not (start.is_finite() and end.is_finite() and step.is_finite())
+            :zero_step => step.abs() <= 5e-324
+            :too_many_steps => model.extent(start, end, step).0.to_int() is none
+            :too_large => false
+          }
+
+          continue
+        }
+
+        last = found.get(found.size() - 1) else continue
+        (first, limit) = (model.double(model.reading(start)), model.double(model.reading(end)))
+        expect found.get(0)?.value == first
+        expect min(first, limit) <= last.value <= max(first, limit)
+        expect (last.value == limit) == found.includes_end()
+      }
+    }
+  }
+}
