@@ -13,6 +13,7 @@ test "ordinary decimals, ties and the ends of the range" {
   expect of(term(9_007_199_254_740_995, 0)) == 9_007_199_254_740_996.0
   expect of(term(179_769_313_486_232, 294)) == F64.max_value()
   expect of(term(-179_769_313_486_232, 294)) == F64.min_value()
+  expect of(term(17_976_931_348_623_159, 292)) == F64.max_value()  // It would round up to 2^1024.
   expect of(term(179_769_313_486_233, 294)) == F64.infinity()
   expect of(term(-1, 323)) == -F64.infinity()
 }
