@@ -3,7 +3,6 @@
 
 pub module
 
-import hint
 import ./binary
 import ./exact
 import ./nearest
@@ -47,8 +46,6 @@ pub inline fn round(x: F64, places: Int = 0, mode: Round = :half_up) -> Answer<F
 }
 
 fn round_reading(x: Reading, places: Int, mode: Round) -> F64 {
-  hint.no_inline()
-
   // No reading has a digit beyond the 323rd place on either side, so further ones act the same.
   nearest.of(exact.round(x, -places.clamp(-323, 323), mode))
 }
@@ -69,7 +66,6 @@ pub inline fn round_to_multiple(x: F64, step: F64, mode: Round = :half_up) -> An
 fn multiple_near_reading(x: Reading, step: Reading, mode: Round) -> F64 {
   require step.digits != 0
 
-  hint.no_inline()
   (a, b) = exact.round_to_multiple(x, step, mode)
   nearest.of_sum(a, b)
 }
@@ -99,7 +95,6 @@ pub inline fn remainder(x: F64, divisor: F64) -> Answer<F64> fails Problem {
 fn remainder_of_reading(x: Reading, divisor: Reading) -> F64 {
   require divisor.digits != 0
 
-  hint.no_inline()
   (a, b) = exact.remainder(x, divisor)
   nearest.of_sum(a, b)
 }

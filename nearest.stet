@@ -4,7 +4,6 @@
 // doubles, a product of 128-bit numbers, and whole numbers of any size.
 
 import big { Integer }
-import hint
 import ./powers { Power }
 
 // A reading's digits times any Int is less than this.
@@ -104,7 +103,6 @@ inline fn bit_width(size: i128) -> Int {
 }
 
 fn exactly(a: Term, b: Term) -> F64 {
-  hint.no_inline()
   place = min(min(a.exponent, b.exponent), 0)
   sum = a.count_of(place).add(b.count_of(place))
   if sum.divide_to_float(Integer.from_int(10).pow(-place)) is some(x) { return x }

@@ -1,6 +1,5 @@
 // The exact side of a stepped series: how many steps there are, and where each one falls.
 
-import hint
 import ./nearest { Term }
 import ./powers
 import ./readings { Reading }
@@ -33,7 +32,6 @@ pub inline fn Steps.item(self, index: Int) -> F64 {
 }
 
 fn Steps.wide_item(self, index: Int) -> F64 {
-  hint.no_inline()
   nearest.of_sum(@start, Term { digits: @step.digits * index, exponent: @step.exponent })
 }
 
