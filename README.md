@@ -36,9 +36,9 @@ Each of these returns an `Answer { value, binary_disagrees }`. The flag is true 
 
 - `mode` is any of Stet's seven `Round` modes. `:half_up` takes ties away from zero.
 - Rounding to a multiple ignores the step's sign.
-- A series also has `size()` and `includes_end()`. It's empty if the step leads away from the end. It stores no items, but `values()` takes eight bytes for each, so look at `size()` first if the numbers came from outside.
+- A series also has `size()` and `includes_end()`. It's empty if the step leads away from the end. It stores no items, but `values()` takes eight bytes for each, so call `values(max_size: n)` if the numbers came from outside, or it may run out of memory.
 - `reading(x)` returns the fifteen `digits` and the `exponent` that x is taken to be. A number below 1e-309 has fewer digits, as NOTES.md explains.
-- A call fails with `:not_finite` for an infinity or a NaN, `:zero_step` for a step or divisor that reads as zero (where some spreadsheet functions give 0), `:too_large` for an answer beyond the doubles, and `:too_many_steps` for a series whose size doesn't fit in an Int.
+- A call fails with `:not_finite` for an infinity or a NaN, `:zero_step` for a step or divisor that reads as zero (where some spreadsheet functions give 0), `:too_large` for an answer beyond the doubles, and `:too_many_steps` for a series whose size doesn't fit in an Int, or is more than `values` may list.
 
 ## Speed
 bench/main.stet times each call. On one core of a server, rounding a price takes about 12 ns, a multiple or a remainder 20 ns, and starting a series 100 ns. A list of 100 million items takes 0.3 s. Numbers of unusual sizes, and steps with many digits, take 30 to 250 ns. A subnormal answer, or a wide one at the very middle of two doubles, takes up to about 1 µs and allocates.

@@ -26,7 +26,7 @@ Problem is Shown {
       :not_finite => "a number is infinite or NaN"
       :zero_step => "the step or divisor is zero"
       :too_large => "the answer is too large for a double"
-      :too_many_steps => "the series has more items than an Int can count"
+      :too_many_steps => "the series has more items than max_size, or than an Int can count"
     }
   }
 }
@@ -136,8 +136,9 @@ pub inline fn Series.get(self, index: Int) -> Answer<F64>? {
 }
 
 // All the items, and whether binary disagrees about any of them. They take eight bytes each, so
-// look at `size()` first if the series came from outside.
-pub fn Series.values(self) -> Answer<List<F64>> {
+// pass a `max_size` if the series came from outside. The default is the most that a list can hold.
+pub fn Series.values(self, max_size: Size = Size.max_items()) -> Answer<List<F64>> fails Problem {
+  if @size() > min(max_size, Size.max_items()) { fail :too_many_steps }
   value = List.filled_by(@size(), index => @steps.item(index))
   var binary_disagrees = false
   for index, item in value {

@@ -50,6 +50,12 @@ test "series at the ends of the range" {
   expect series(0.0, F64.infinity(), 1.0) fails :not_finite
 }
 
+test "a series that's too long to list is refused" {
+  expect series(0.0, 9e15, 0.001).value.values() fails :too_many_steps
+  expect series(0.0, 0.3, 0.1).value.values(max_size: 3) fails :too_many_steps
+  expect series(0.0, 0.3, 0.1).value.values(max_size: 4).value.size == 4
+}
+
 // A start, an end and a step. The end is usually at or near one of the steps.
 fn any_series(edit rng: Rng) -> (F64, F64, F64) {
   loop {
