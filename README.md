@@ -49,7 +49,7 @@ bench/main.stet times each call. On one core of a server, rounding a price takes
 **Only tested:** everything else, which includes that table, reading a double, finding the nearest double, and the shortcuts in doubles that most ordinary calls take in place of the proved step.
 - Every call's value and flag are compared with a slow model in big integers, on random numbers that favor ties and the ends of the range.
 - Rounding twice changes nothing, values with the same reading give the same result, and a series ends on its endpoint exactly when the steps land on it.
-- For each of the 2,047 binary exponents, a test finds the double that comes nearest to being misread, and shows that 128-bit powers of ten are enough for it.
-- Any bits at all give a finite answer or a true reason for failing.
+- For each of the 2,047 binary exponents, a test works out how near any double can come to a tie, and shows that 128-bit powers of ten are enough to tell them apart.
+- Random bits, and all combinations of extreme numbers, give a finite answer or a true reason for failing.
 
 **Checked at run time:** some overflows and indexes in the wide arithmetic aren't proved impossible, and would panic rather than give a wrong answer.
