@@ -1,12 +1,17 @@
 // Tables of the powers of ten. They're all worked out when the package is built.
 
+part proofs/powers
+
 import big { Nat }
+import ./meaning { ten, two }
 
 // Every exponent that a reading is made or converted with.
 pub type Power = Int where -323 <= it <= 323
 
 // The leading 128 bits of a power of ten, rounded up. The top bit of `high` is set.
 pub data Significand { high: u64, low: u64 }
+
+pub spec fn Significand.value(self) -> Int { @high * (1 << 64) + @low }
 
 const significands: List<Significand> = List.filled_by(647, i => leading_bits(i - 323))
 
@@ -38,9 +43,21 @@ pub const wide: List<i128> =
 // The double that's nearest to each power from 10^0 to 10^308. Those up to 10^22 are exact.
 pub const float: List<F64> = List.filled_by(309, n => F64.from_decimal(1, n))
 
-// 10^n is at most `significand(n)` * 2^(binary_exponent(n) - 127), and is more than it would be
-// with a significand that's one less.
-pub fn significand(n: Power) -> Significand { significands[n + 323] }
+pub fn significand(n: Power) -> Significand {
+  claim is_significand(result, n)
+
+  proof significands_are_right()
+  significands[n + 323]
+}
+
+// Whether this is 10^n / 2^(binary_exponent(n) - 127), rounded up. It's said twice, since a number
+// is scaled by multiplying it by 10^n, and also by dividing it by 10^-n.
+pub spec fn is_significand(power: Significand, n: Power) -> Bool {
+  (bits, shift) = (power.value(), binary_exponent(n) - 127)
+  bits >= 1 << 127
+    and (bits - 1) * two(shift) < ten(n) <= bits * two(shift)
+    and (bits - 1) * ten(-n) < two(-shift) <= bits * ten(-n)
+}
 
 // The floor of log2(10^n).
 pub fn binary_exponent(n: Power) -> Int { (n * 217_706) >> 16 }
@@ -54,10 +71,11 @@ pub fn decimal_exponent(n: Int) -> Int {
 
 fn leading_bits(n: Power) -> Significand {
   shift = 127 - binary_exponent(n)
-  ten = Nat.from_u64(10)
-  numerator = ten.pow(max(n, 0)).shl(max(shift, 0))
-  denominator = ten.pow(max(-n, 0)).shl(max(-shift, 0))
-  division = numerator.div_rem(denominator) else panic("a power of ten isn't zero")
+  base = Nat.from_u64(10)
+  numerator = base.pow(max(n, 0)).shl(max(shift, 0))
+  denominator = base.pow(max(-n, 0)).shl(max(-shift, 0))
+  division = numerator.div_rem(denominator) else never
   bits = division.quotient.add(Nat.from_u64(if division.remainder.is_zero() { 0 } else { 1 }))
-  Significand { high: bits.limbs[1], low: bits.limbs[0] }
+  limbs = bits.low_limbs(2)
+  Significand { high: limbs[1], low: limbs[0] }
 }
