@@ -1,5 +1,6 @@
 // Arithmetic on readings. It's all done in whole numbers, and nothing is lost.
 
+import ./meaning { is_rounding }
 import ./nearest { Term }
 import ./powers { Power }
 import ./readings { Reading, with_sign_of }
@@ -17,21 +18,6 @@ inline fn goes_away(mode: Round, is_negative: Bool, is_odd: Bool, rest: Int, uni
     :half_up => rest >= unit - rest
     :half_down => rest > unit - rest
     :half_even => rest + Int(is_odd) > unit - rest
-  }
-}
-
-// Whether `count` units is what the mode makes of `number`, as `Round` describes its modes.
-spec fn is_rounding(number: Int, count: Int, unit: Int, mode: Round) -> Bool {
-  change = count * unit - number
-  outward = if number < 0 { -change } else { change }
-  match mode {
-    :floor => -unit < change <= 0
-    :ceiling => 0 <= change < unit
-    :down => -unit < outward <= 0
-    :up => 0 <= outward < unit
-    :half_up => -unit < 2 * outward <= unit
-    :half_down => -unit <= 2 * outward < unit
-    :half_even => -unit < 2 * change < unit or (2 * change.abs() == unit and count % 2 == 0)
   }
 }
 

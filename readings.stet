@@ -1,5 +1,8 @@
 // Reads a double as fifteen significant decimal digits and a power of ten.
 
+part proofs/readings
+
+import ./meaning { ends_at, size_of, stored, ten, two, typed }
 import ./powers
 
 // The last place that a reading has. Doubles are never less than 4.9e-324 apart, so this is the
@@ -17,30 +20,69 @@ pub data Reading { digits: Int, exponent: Int }
     min_exponent <= exponent <= max_exponent,
     exponent == min_exponent or digits.abs() >= min_digits
 
+pub spec fn Reading.value(self) -> Int { @digits * ten(@exponent) }
+
 // Returns the reading that's nearest to x, with ties going away from zero, or none for an infinity
 // or a NaN.
 pub inline fn of(x: F64) -> Reading? {
+  claim (result is not none) == x.is_finite()
+  claim if result is some(found) { found.value() == typed(x) }
+
   bits = x.bits()
   field = Int((bits >> 52) & 0x7ff)
   if field == 0x7ff { return none }
+  fraction = bits & ((1 << 52) - 1)
+  proof stored_by_parts(x, field, Int(fraction))
 
-  // The size of x is mantissa * 2^(max(field, 1) - 1086).
-  mantissa = ((bits <<% 12) >> 1) | (u64(field != 0) << 63)
+  // Each side has its own call, so that normal doubles don't pay for the subnormal ones.
+  halves = if field == 0 {
+    whole_halves(fraction, 0)
+  } else {
+    whole_halves(fraction + (1 << 52), field)
+  }
+
   guess = lowest_exponent(field)
-  scaled = top_word(mantissa, powers.significand(-guess))
-
-  // This is how many whole halves of 10^guess there are in x. The power was rounded up, so a tie
-  // isn't lost, and readings.tests shows that no double is near enough to a half to be pushed over.
-  halves = Int(scaled >> (1084 - max(field, 1) - powers.binary_exponent(-guess)))
 
   // If that would round to sixteen digits, the last place is one further left.
   is_long = halves >= 2 * digits_limit - 1
   size = (halves - Int(is_long) * (halves - halves / 10) + 1) >> 1
-  Reading { digits: with_sign_of(Int.wrap(bits), size), exponent: guess + Int(is_long) }
+  (digits, exponent) = (with_sign_of(Int.wrap(bits), size), guess + Int(is_long))
+  proof {
+    guess_is_near(field, Int(fraction))
+    halves_give_digits(size_of(stored(x)), guess, halves, size, exponent)
+    meaning.typed_is(x, digits, exponent)
+  }
+
+  Reading { digits, exponent }
+}
+
+// How many whole halves of 10^lowest_exponent(field) there are in a double. The power was rounded
+// up, so a tie isn't lost, and no double is near enough to a half to be pushed over.
+inline fn whole_halves(mantissa: u64, field: Int) -> Int {
+  require mantissa < 1 << 53, 0 <= field < 0x7ff
+  claim is_halves(result, Int(mantissa), field)
+
+  spec power = powers.significand(-lowest_exponent(field)).value()
+  scaled = top_word(mantissa << 11, powers.significand(-lowest_exponent(field)))
+  proof shifted_product(Int(mantissa), power, Int(scaled), halves_shift(field))
+  proof power_is_precise(field, Int(mantissa), Int(scaled >> halves_shift(field)))
+  Int(scaled >> halves_shift(field))
+}
+
+fn halves_shift(field: Int) -> Int {
+  require 0 <= field < 0x7ff
+  claim 10 <= result <= 15
+
+  1084 - max(field, 1) - powers.binary_exponent(-lowest_exponent(field))
 }
 
 // Negates size if `signed` is negative. Signs are hard to predict, so this has no branch.
-pub inline fn with_sign_of(signed: Int, size: Int) -> Int { size * (1 + 2 * (signed >> 63)) }
+pub inline fn with_sign_of(signed: Int, size: Int) -> Int {
+  require size > Int.min_value()
+  claim result == if signed < 0 { -size } else { size }
+
+  (size ^ (signed >> 63)) - (signed >> 63)
+}
 
 // Doubles that have this exponent field read with this power of ten, or with the next one.
 fn lowest_exponent(field: Int) -> Int {
@@ -51,6 +93,8 @@ fn lowest_exponent(field: Int) -> Int {
 
 // The top 64 bits of the 192-bit product.
 inline fn top_word(n: u64, power: powers.Significand) -> u64 {
+  claim result == n * power.value() / (1 << 128)
+
   middle = n *% power.high
   n.mul_high(power.high) + u64(middle +% n.mul_high(power.low) < middle)
 }

@@ -22,3 +22,75 @@ pub proof fn big_powers(n: Int) {
   require n >= 0
   claim big.power(10, n) == pow10(n), big.power(2, n) == pow2(n)
 }
+
+pub proof fn product_grows(low: Int, high: Int, factor: Int) {
+  require low <= high, factor >= 0
+  claim low * factor <= high * factor
+}
+
+pub proof fn ten_grows(low: Int, high: Int) {
+  require -323 <= low <= high
+  claim ten(low) <= ten(high)
+  claim if low < high { 10 * ten(low) <= ten(high) }
+
+  ten_scales(low, high)
+  if low < high { product_grows(10, pow10(high - low), ten(low)) }
+}
+
+pub proof fn ten_steps(n: Int) {
+  require n >= -323
+  claim ten(n + 1) == 10 * ten(n)
+
+  ten_scales(n, n + 1)
+}
+
+// A mode allows only one answer.
+pub proof fn rounding_is_unique(number: Int, count: Int, unit: Int, mode: Round) {
+  require unit > 0, is_rounding(number, count, unit, mode)
+  claim rounded_count(number, unit, mode) == count, rounded(number, unit, mode) == count * unit
+
+  other = rounded_count(number, unit, mode)
+  if other < count { product_grows(other + 1, count, unit) }
+  if other < count - 1 { product_grows(other + 2, count, unit) }
+  if other > count { product_grows(count + 1, other, unit) }
+  if other > count + 1 { product_grows(count + 2, other, unit) }
+}
+
+// Whether `size` has fifteen digits when it's rounded at this place, or fewer at the finest one.
+pub spec fn ends_at(size: Int, place: Int) -> Bool {
+  -323 <= place <= 294
+    and 2 * size < (2_000_000_000_000_000 - 1) * ten(place)
+    and (place == -323 or 20 * size >= (2_000_000_000_000_000 - 1) * ten(place))
+}
+
+proof fn last_place_is(size: Int, place: Int, from: Int) {
+  decreases place - from
+  require ends_at(size, place), -323 <= from <= place
+  claim last_place(size, from) == place
+
+  if from < place {
+    ten_grows(from, place)
+    last_place_is(size, place, from + 1)
+  }
+}
+
+pub proof fn typed_is(x: F64, digits: Int, place: Int) {
+  require ends_at(size_of(stored(x)), place), is_rounding(stored(x), digits, ten(place), :half_up)
+  claim typed(x) == digits * ten(place)
+
+  last_place_is(size_of(stored(x)), place, -323)
+  rounding_is_unique(stored(x), digits, ten(place), :half_up)
+  unfold typed(x)
+}
+
+pub proof fn size_by_parts(field: Int, fraction: Int) {
+  require field >= 0, 0 <= fraction < 1 << 52
+  claim size_of_bits(field * (1 << 52) + fraction)
+    == mantissa_of(field, fraction) * two(max(field, 1) - 1075)
+
+  unfold size_of_bits(field * (1 << 52) + fraction)
+}
+
+pub spec fn mantissa_of(field: Int, fraction: Int) -> Int {
+  if field == 0 { fraction } else { fraction + (1 << 52) }
+}
