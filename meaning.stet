@@ -68,6 +68,13 @@ pub spec fn rounded(number: Int, unit: Int, mode: Round) -> Int {
   rounded_count(number, unit, mode) * unit
 }
 
+// What's left of `number` after taking out whole divisors. It has the divisor's sign.
+pub spec fn left_over(number: Int, divisor: Int) -> Int {
+  require divisor != 0
+
+  number - rounded(number, size_of(divisor), if divisor > 0 { :floor } else { :ceiling })
+}
+
 // A double's bits, apart from its sign.
 pub spec fn size_bits(x: F64) -> Int { Int(x.bits()) % (1 << 63) }
 

@@ -4,6 +4,7 @@
 // doubles, a product of 128-bit numbers, and whole numbers of any size.
 
 import big { Integer }
+import ./meaning { ten }
 import ./powers { Power }
 
 // A reading's digits times any Int is less than this.
@@ -11,6 +12,8 @@ const digits_limit: i128 = 10_000_000_000_000_000_000_000_000_000_000_000
 
 // The number `digits` * 10^`exponent`.
 pub data Term { digits: i128, exponent: Power } where -digits_limit < digits < digits_limit
+
+pub spec fn Term.value(self) -> Int { @digits * ten(@exponent) }
 
 pub const zero = Term { digits: 0, exponent: 0 }
 

@@ -56,6 +56,45 @@ pub proof fn rounding_is_unique(number: Int, count: Int, unit: Int, mode: Round)
   if other > count + 1 { product_grows(count + 2, other, unit) }
 }
 
+// Rounding doesn't depend on what the number and the unit are counted in.
+pub proof fn rounding_scales(number: Int, count: Int, unit: Int, mode: Round, scale: Int) {
+  require unit > 0, scale > 0, is_rounding(number, count, unit, mode)
+  claim unit * scale > 0, rounded(number * scale, unit * scale, mode) == count * unit * scale
+
+  prove is_rounding(number * scale, count, unit * scale, mode) by { cases mode }
+
+  rounding_is_unique(number * scale, count, unit * scale, mode)
+}
+
+// No mode moves a multiple of the unit.
+pub proof fn multiple_stays(count: Int, unit: Int, mode: Round) {
+  require unit > 0
+  claim rounded(count * unit, unit, mode) == count * unit
+
+  rounding_is_unique(count * unit, count, unit, mode)
+}
+
+pub proof fn size_scales(n: Int, scale: Int) {
+  require scale > 0
+  claim size_of(n * scale) == size_of(n) * scale
+  claim (n * scale > 0) == (n > 0), (n * scale < 0) == (n < 0)
+}
+
+pub proof fn left_over_scales(number: Int, divisor: Int, count: Int, left: Int, scale: Int) {
+  require scale > 0, number == count * size_of(divisor) + left
+  require 0 <= left < divisor or divisor < left <= 0
+  claim divisor * scale != 0, left_over(number * scale, divisor * scale) == left * scale
+
+  size_scales(divisor, scale)
+  rounding_scales(
+    number,
+    count,
+    size_of(divisor),
+    if divisor > 0 { :floor } else { :ceiling },
+    scale,
+  )
+}
+
 // Whether `size` has fifteen digits when it's rounded at this place, or fewer at the finest one.
 pub spec fn ends_at(size: Int, place: Int) -> Bool {
   -323 <= place <= 294
