@@ -3,7 +3,7 @@
 // A claim's numbers are whole, and may be of any size. So every value is a count of grains, where a
 // grain is 10^-323 * 2^-1200. That's fine enough for every double and every decimal to be whole.
 
-part proofs/meaning
+part proofs/meaning, proofs/doubles
 
 import big
 
@@ -107,4 +107,49 @@ pub spec fn typed(x: F64) -> Int {
   opaque
 
   rounded(stored(x), ten(last_place(size_of(stored(x)), -323)), :half_up)
+}
+
+pub const infinity_bits = 0x7ff0_0000_0000_0000
+
+// What the largest doubles read as. It's a little more than any of them.
+pub spec fn largest() -> Int { 179_769_313_486_232 * ten(294) }
+
+// Whether `size` goes to the double that has these bits, or to a larger one. It does if it's past
+// the middle of that double and the one before, or at the middle and the bits are even.
+pub spec fn reaches(size: Int, bits: Int) -> Bool {
+  if bits <= 0 { return true }
+  if bits >= infinity_bits { return bits == infinity_bits and size > largest() }
+  excess = 2 * size - size_of_bits(bits - 1) - size_of_bits(bits)
+  excess > 0 or (excess == 0 and bits % 2 == 0)
+}
+
+pub spec fn goes_to(size: Int, bits: Int) -> Bool {
+  reaches(size, bits) and not reaches(size, bits + 1)
+}
+
+// Whether x is the double that's nearest to `value`, or an infinity if that's beyond the largest
+// reading. A zero has no sign.
+pub spec fn is_nearest(x: F64, value: Int) -> Bool {
+  opaque
+
+  goes_to(size_of(value), size_bits(x)) and (x.bits() >= 1 << 63) == (value < 0)
+}
+
+// The one thing that the claims assume. A whole number of up to 53 bits converts exactly, and its
+// product or quotient with an exact power of ten is the nearest double. IEEE 754 and Stet both
+// promise that, but the prover only knows a bound on the error.
+pub spec fn follows_ieee() -> Bool {
+  opaque
+
+  every n in -(1 << 53)..=1 << 53 {
+    every zeros in 0..=22 {
+      every power: F64 {
+        if stored(power) == ten(zeros) { scales_to_nearest(n, power, zeros) }
+      }
+    }
+  }
+}
+
+pub spec fn scales_to_nearest(n: Int, power: F64, zeros: Int) -> Bool {
+  is_nearest(F64(n) * power, n * ten(zeros)) and is_nearest(F64(n) / power, n * ten(-zeros))
 }

@@ -3,8 +3,10 @@
 // There are three ways, and each is tried only if the one before can't be sure: one operation on
 // doubles, a product of 128-bit numbers, and whole numbers of any size.
 
+part proofs/nearest
+
 import big { Integer }
-import ./meaning { ten }
+import ./meaning { follows_ieee, goes_to, is_nearest, size_of, ten, two }
 import ./powers { Power }
 
 // A reading's digits times any Int is less than this.
@@ -21,18 +23,24 @@ pub const zero = Term { digits: 0, exponent: 0 }
 const largest_reading = Term { digits: 179_769_313_486_232, exponent: 294 }
 
 // Returns an infinity if the number is beyond the largest reading.
-pub inline fn of(term: Term) -> F64 { quickly(term.digits, term.exponent) else exactly(term, zero) }
+pub inline fn of(term: Term) -> F64 {
+  claim if follows_ieee() { is_nearest(result, term.value()) }
+
+  quickly(term.digits, term.exponent) else exactly(term, zero)
+}
 
 // Returns an infinity if the sum is beyond the largest reading. The exponents may be any distance
 // apart.
 pub inline fn of_sum(a: Term, b: Term) -> F64 {
+  claim if follows_ieee() { is_nearest(result, a.value() + b.value()) }
+
   if b.digits == 0 { return of(a) }
   (coarse, fine) = if a.exponent >= b.exponent { (a, b) } else { (b, a) }
   if coarse.digits == 0 { return of(fine) }
 
   // Move the coarse term down toward the fine one's place, as far as 126 bits allow.
   gap = coarse.exponent - fine.exponent
-  moved = min(gap, powers.decimal_exponent(126 - bit_width(size_of(coarse.digits))))
+  moved = min(gap, powers.decimal_exponent(126 - bit_width(coarse.digits.abs())))
 
   // If it doesn't get there, it has over 121 bits and the fine term under 110. So dropping the
   // digits that are left over changes the sum by less than one part in 2^121.
@@ -45,21 +53,67 @@ pub inline fn of_sum(a: Term, b: Term) -> F64 {
     0
   }
 
-  quickly(coarse.digits * powers.wide[moved] + rest, coarse.exponent - moved) else exactly(a, b)
+  proof sum_is_close(coarse, fine, bit_width(coarse.digits.abs()), moved, rest)
+  digits = coarse.digits * powers.wide[moved] + rest
+  found = quickly(digits, coarse.exponent - moved) else return exactly(a, b)
+  proof if dropped > 0 {
+    spec unit = ten(coarse.exponent - moved)
+    meaning.nearest_between(found, (digits - 1) * unit, a.value() + b.value(), (digits + 1) * unit)
+  }
+
+  found
+}
+
+// Both operands are exact here, so the processor's one rounding is the right one.
+pub inline fn of_small(digits: Int, exponent: Int) -> F64 {
+  require -22 <= exponent <= 22
+  claim if follows_ieee() and -(1 << 53) <= digits <= 1 << 53 {
+    is_nearest(result, digits * ten(exponent))
+  }
+
+  proof powers.float_is_power(exponent.abs())
+  proof if follows_ieee() and -(1 << 53) <= digits <= 1 << 53 {
+    meaning.ieee_scales(digits, powers.float[exponent.abs()], exponent.abs())
+  }
+
+  if exponent <= 0 {
+    F64(digits) / powers.float[-exponent]
+  } else {
+    F64(digits) * powers.float[exponent]
+  }
 }
 
 inline fn quickly(digits: i128, exponent: Power) -> F64? {
-  size = size_of(digits)
+  require digits > i128.min_value()
+  claim if follows_ieee() and result is some(x) { is_nearest(x, digits * ten(exponent)) }
 
-  // Both operands are exact here, so the processor's one rounding is the right one.
-  if size < 1 << 53 and -22 <= exponent <= 22 {
-    x = F64(Int(digits))
-    return if exponent < 0 { x / powers.float[-exponent] } else { x * powers.float[exponent] }
+  // With this many digits, the last one needn't be right.
+  claim if size_of(digits) >= 1 << 121 and result is some(x) {
+    is_nearest(x, (digits - 1) * ten(exponent)) and is_nearest(x, (digits + 1) * ten(exponent))
   }
 
+  size = digits.abs()
+  if size < 1 << 53 and -22 <= exponent <= 22 { return of_small(Int(digits), exponent) }
+  proof meaning.zero_is_nearest()
   if digits == 0 { return 0.0 }
   bits = try by_product(size, exponent)
-  F64.from_bits(bits | (u64(digits < 0) << 63))
+  proof {
+    signed_term(bits, digits < 0, digits, exponent)
+    if size >= 1 << 121 {
+      signed_term(bits, digits < 0, digits - 1, exponent)
+      signed_term(bits, digits < 0, digits + 1, exponent)
+    }
+  }
+
+  with_sign(bits, digits < 0)
+}
+
+inline fn with_sign(bits: u64, is_negative: Bool) -> F64 {
+  claim if bits <= meaning.infinity_bits {
+    meaning.size_bits(result) == bits and (result.bits() >= 1 << 63) == is_negative
+  }
+
+  F64.from_bits(bits | (u64(is_negative) << 63))
 }
 
 // How far the 128-bit product may be from the truth, with room to spare. A size that's off by one
@@ -70,54 +124,144 @@ const margin: u64 = 1024
 // the middle of two doubles to tell.
 inline fn by_product(size: i128, exponent: Power) -> u64? {
   require size > 0
+  claim if result is some(bits) {
+    bits < meaning.infinity_bits and goes_to(size * ten(exponent), Int(bits))
+  }
+
+  claim if size >= 1 << 121 and result is some(bits) {
+    goes_to((size - 1) * ten(exponent), Int(bits))
+      and goes_to((size + 1) * ten(exponent), Int(bits))
+  }
 
   width = bit_width(size)
-  aligned = size << (127 - width)
-  (size_high, size_low) = (u64(aligned >> 63), u64.wrap(aligned) <<% 1)
+  proof aligns(size, width)
   power = powers.significand(exponent)
-
-  // The margin is added so that the truth is below the product, by less than twice the margin.
-  low = i128(size_high *% power.high)
-    + size_high.mul_high(power.low)
-    + size_low.mul_high(power.high)
-    + margin
-  high = size_high.mul_high(power.high) + u64(low >> 64)
+  (high, low) = leading_product(size << (127 - width), power)
 
   // Keep the double's 53 bits, and one more to round by.
   is_full = Int(high >> 63)
   halves = high >> (9 + is_full)
-  is_doubtful = u64.wrap(low) < 2 * margin and high == (halves | 1) << (9 + is_full)
+  is_doubtful = low < 2 * margin and high == (halves | 1) << (9 + is_full)
   field = width + powers.binary_exponent(exponent) + is_full + 1022
   if is_doubtful or field < 1 or field > 2046 { return none }
 
   // The mantissa's top bit adds one to the field, and so does a carry out of it.
   bits = (u64(field - 1) << 52) + ((halves + 1) >> 1)
+  proof {
+    spec product = high * (1 << 64) + low
+    is_sure(high, low, is_full)
+    product_is_close(size, width, exponent, power, product)
+    product_rounds(size * ten(exponent), product, is_full, field, Int(bits))
+    if size >= 1 << 121 {
+      product_rounds((size - 1) * ten(exponent), product, is_full, field, Int(bits))
+      product_rounds((size + 1) * ten(exponent), product, is_full, field, Int(bits))
+    }
+  }
+
   if bits < F64.infinity().bits() { bits } else { none }
 }
 
-// The absolute value, with no branch.
-inline fn size_of(n: i128) -> i128 { (n ^ (n >> 127)) - (n >> 127) }
+// The top two words of 2 * aligned * power. The margin is added so that the truth is below them, by
+// less than twice the margin.
+inline fn leading_product(aligned: i128, power: powers.Significand) -> (u64, u64) {
+  require aligned >= 1 << 126, 1 << 63 <= power.high < u64.max_value()
+  claim result.0 >= 1 << 62
+  claim is_leading(result.0 * (1 << 64) + result.1, aligned, power.value())
+
+  (size_high, size_low) = (u64(aligned >> 63), u64.wrap(aligned) <<% 1)
+  prove 2 * aligned == size_high * (1 << 64) + size_low
+  proof words_multiply(Int(size_high), Int(size_low), Int(power.high), Int(power.low))
+  low = i128(size_high *% power.high)
+    + size_high.mul_high(power.low)
+    + size_low.mul_high(power.high)
+    + margin
+  prove size_high *% power.high == size_high * power.high % (1 << 64)
+  prove size_high.mul_high(power.high) == size_high * power.high / (1 << 64)
+  prove size_high.mul_high(power.low) == size_high * power.low / (1 << 64)
+  prove size_low.mul_high(power.high) == size_low * power.high / (1 << 64)
+  prove 2 * aligned * power.value()
+    == (size_high * (1 << 64) + size_low) * (power.high * (1 << 64) + power.low)
+  prove is_leading(size_high.mul_high(power.high) * (1 << 64) + low, aligned, power.value())
+  (size_high.mul_high(power.high) + u64(low >> 64), u64.wrap(low))
+}
 
 inline fn bit_width(size: i128) -> Int {
   require size >= 0
+  claim 0 <= result <= 127, (result == 0) == (size == 0)
+  claim size == 0 or 1 << (result - 1) <= size < 1 << result
 
   high = u64(size >> 64)
   if high == 0 { u64.wrap(size).bit_width() } else { 64 + high.bit_width() }
 }
 
 fn exactly(a: Term, b: Term) -> F64 {
+  claim is_nearest(result, a.value() + b.value())
+
   place = min(min(a.exponent, b.exponent), 0)
   sum = a.count_of(place).add(b.count_of(place))
-  if sum.divide_to_float(Integer.from_int(10).pow(-place)) is some(x) { return x }
+  prove sum.value() * ten(place) == a.value() + b.value()
+  proof meaning.zero_is_nearest()
+  if sum.is_zero() { return 0.0 }
+  bits = by_division(sum.abs(), place)
+  proof signed_term(bits, sum.negative, sum.value(), place)
+  with_sign(bits, sum.negative)
+}
 
-  is_readable = sum.abs().compare(largest_reading.count_of(place)) <= 0
-  size = if is_readable { F64.max_value() } else { F64.infinity() }
-  if sum.negative { -size } else { size }
+// Returns the bits of the double that's nearest to size * 10^place.
+fn by_division(size: Integer, place: Power) -> u64 {
+  require size.sign() > 0, place <= 0
+  spec value = size.value() * ten(place)
+  claim result <= meaning.infinity_bits, goes_to(value, Int(result))
+
+  // This is the exponent field, or one less.
+  width = size.magnitude.bit_length()
+  var field = max(width + powers.binary_exponent(place) + 1022, 1)
+  proof width_gives_field(size.value(), width, place, field)
+  var mantissa = mantissa_at(size, place, field)
+  if mantissa > 1 << 53 {
+    proof meaning.two_scales(field - 1075, field - 1074)
+    field += 1
+    mantissa = mantissa_at(size, place, field)
+  }
+
+  proof meaning.mantissa_encodes(value, field, mantissa)
+  bits = (i128(field - 1) << 52) + mantissa
+  if bits < F64.infinity().bits() { return u64(bits) }
+  limit = largest_reading.count_of(place)
+  prove limit.value() * ten(place) == meaning.largest()
+  proof meaning.size_scales(size.value() - limit.value(), ten(place))
+  prove (size.value() > limit.value()) == (value > meaning.largest())
+  if size.compare(limit) <= 0 { F64.max_value().bits() } else { F64.infinity().bits() }
+}
+
+// Rounds size * 10^place to a whole count of the last bit of the doubles that have this field.
+fn mantissa_at(size: Integer, place: Power, field: Int) -> Int {
+  require place <= 0, 1 <= field <= 1 << 55
+  proved require 0 <= size.value() * ten(place) <= (1 << 54) * two(field - 1075)
+  claim meaning.is_rounding(size.value() * ten(place), result, two(field - 1075), :half_even)
+
+  numerator = size.shl(max(1075 - field, 0))
+  denominator = Integer.from_int(10).pow(-place).shl(max(field - 1075, 0))
+  proof {
+    meaning.big_powers(-place)
+    meaning.big_powers(max(1075 - field, 0))
+    meaning.big_powers(max(field - 1075, 0))
+  }
+
+  count = numerator.div_rounded(denominator, :half_even) else never
+  proof quotient_rounds(size.value(), place, field - 1075, count.value())
+  count.to_int() else never
 }
 
 // The term as a whole count of 10^place.
 pub fn Term.count_of(self, place: Int) -> Integer {
   require -323 <= place <= @exponent
+  claim result.value() * ten(place) == @value()
+
+  proof {
+    meaning.big_powers(@exponent - place)
+    meaning.ten_scales(place, @exponent)
+  }
 
   Integer.from_i128(@digits).mul(Integer.from_int(10).pow(@exponent - place))
 }

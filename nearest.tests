@@ -1,5 +1,6 @@
 import random { Rng }
 import ./model
+import ./samples
 
 fn term(digits: i128, exponent: Power) -> Term { Term { digits, exponent } }
 
@@ -47,6 +48,7 @@ test "any term or sum gives the model's double" (seed: u64) {
     b = term(any_digits(edit rng), max(exponent - gap, -323))
     expect of(a).bits() == model.double(model.decimal(a.digits, a.exponent)).bits()
     expect agrees_with_model(a, b) and agrees_with_model(b, a)
+    expect exactly(a, b).bits() == of_sum(a, b).bits()
   }
 }
 
@@ -71,6 +73,19 @@ test "every power of ten and the largest digits before it give the model's doubl
   for exponent in -323..=323 {
     for digits in [1, digits_limit - 1] {
       expect of(term(digits, exponent)) == model.double(model.decimal(digits, exponent))
+    }
+  }
+}
+
+// This is meaning.follows_ieee, which the proofs assume.
+test "one operation on a whole double and a power of ten gives the model's double" (seed: u64) {
+  var rng = random.new(seed)
+  for size in [0, 1, (1 << 53) - 1, 1 << 53, rng.below(1 << 53), rng.below(1 << rng.below(53))] {
+    for zeros in 0..=22 {
+      n = if rng.chance(0.5) { size } else { -size }
+      power = samples.parse("1e{zeros}")
+      expect (F64(n) * power).bits() == model.double(model.decimal(n, zeros)).bits()
+      expect (F64(n) / power).bits() == model.double(model.decimal(n, -zeros)).bits()
     }
   }
 }

@@ -3,7 +3,7 @@
 part proofs/powers
 
 import big { Nat }
-import ./meaning { ten, two }
+import ./meaning { stored, ten, two }
 
 // Every exponent that a reading is made or converted with.
 pub type Power = Int where -323 <= it <= 323
@@ -54,7 +54,7 @@ pub fn significand(n: Power) -> Significand {
 // is scaled by multiplying it by 10^n, and also by dividing it by 10^-n.
 pub spec fn is_significand(power: Significand, n: Power) -> Bool {
   (bits, shift) = (power.value(), binary_exponent(n) - 127)
-  bits >= 1 << 127
+  1 << 127 <= bits < (1 << 128) - (1 << 64)
     and (bits - 1) * two(shift) < ten(n) <= bits * two(shift)
     and (bits - 1) * ten(-n) < two(-shift) <= bits * ten(-n)
 }

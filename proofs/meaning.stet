@@ -59,6 +59,7 @@ pub proof fn rounding_is_unique(number: Int, count: Int, unit: Int, mode: Round)
 // Rounding doesn't depend on what the number and the unit are counted in.
 pub proof fn rounding_scales(number: Int, count: Int, unit: Int, mode: Round, scale: Int) {
   require unit > 0, scale > 0, is_rounding(number, count, unit, mode)
+  claim is_rounding(number * scale, count, unit * scale, mode)
   claim unit * scale > 0, rounded(number * scale, unit * scale, mode) == count * unit * scale
 
   prove is_rounding(number * scale, count, unit * scale, mode) by { cases mode }

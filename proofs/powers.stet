@@ -25,3 +25,28 @@ pub proof fn wide_is_power(n: Int) {
   require 0 <= n < wide.size
   claim wide[n] == pow10(n)
 }
+
+pub proof fn float_is_power(n: Int) {
+  require 0 <= n <= 22
+  claim stored(float[n]) == ten(n)
+
+  prove every zeros in 0..23 { stored(float[zeros]) == ten(zeros) }
+}
+
+pub proof fn wide_fills_bits(bits: Int) {
+  require 0 <= bits < 126
+  claim wide[decimal_exponent(bits)] <= 1 << bits < 10 * wide[decimal_exponent(bits)]
+
+  prove every n in 0..126 {
+    wide[decimal_exponent(n)] <= 1 << n < 10 * wide[decimal_exponent(n)]
+  }
+}
+
+pub proof fn binary_exponent_is_floor(n: Power) {
+  claim two(binary_exponent(n)) <= ten(n) < 2 * two(binary_exponent(n))
+
+  prove every tens in -323..324 { is_binary_logarithm(binary_exponent(tens), tens) }
+  prove is_binary_logarithm(binary_exponent(n), n)
+}
+
+spec fn is_binary_logarithm(twos: Int, tens: Int) -> Bool { two(twos) <= ten(tens) < 2 * two(twos) }

@@ -1,0 +1,96 @@
+// General facts about doubles, and about which one is nearest.
+
+part of meaning
+
+pub proof fn ieee_scales(n: Int, power: F64, zeros: Int) {
+  require follows_ieee(), -(1 << 53) <= n <= 1 << 53, 0 <= zeros <= 22, stored(power) == ten(zeros)
+  claim scales_to_nearest(n, power, zeros)
+
+  unfold follows_ieee()
+}
+
+pub proof fn zero_is_nearest() { claim is_nearest(0.0, 0) }
+
+pub proof fn bits_go_to_nearest(x: F64, value: Int) {
+  claim is_nearest(x, value)
+    == (goes_to(size_of(value), size_bits(x)) and (x.bits() >= 1 << 63) == (value < 0))
+
+  unfold is_nearest(x, value)
+}
+
+pub proof fn nearest_between(x: F64, low: Int, value: Int, high: Int) {
+  require is_nearest(x, low), is_nearest(x, high), low <= value <= high
+  claim is_nearest(x, value)
+
+  bits_go_to_nearest(x, low)
+  bits_go_to_nearest(x, value)
+  bits_go_to_nearest(x, high)
+}
+
+// The mantissa's top bit adds one to the field, and so does a carry out of it.
+proof fn size_by_mantissa(field: Int, mantissa: Int) {
+  require field >= 1, mantissa <= 1 << 53, mantissa >= 1 << 52 or (field == 1 and mantissa >= 0)
+  claim size_of_bits((field - 1) * (1 << 52) + mantissa) == mantissa * two(field - 1075)
+
+  if mantissa < 1 << 52 {
+    size_by_parts(0, mantissa)
+  } else if mantissa < 1 << 53 {
+    size_by_parts(field, mantissa - (1 << 52))
+  } else {
+    size_by_parts(field + 1, 0)
+    two_scales(field - 1075, field - 1074)
+  }
+}
+
+pub proof fn two_grows(low: Int, high: Int) {
+  require -1200 <= low <= high
+  claim two(low) <= two(high)
+
+  two_scales(low, high)
+  product_grows(1, 1 << (high - low), two(low))
+}
+
+proof fn largest_is_past_doubles() {
+  claim two(1024) < largest()
+  claim size_of_bits(infinity_bits - 1) == ((1 << 53) - 1) * two(971)
+  claim size_of_bits(infinity_bits - 2) == ((1 << 53) - 2) * two(971)
+}
+
+// Rounding a size to the last bit of its own binade gives the nearest double. Just below a binade,
+// the doubles are twice as close.
+pub proof fn mantissa_encodes(size: Int, field: Int, mantissa: Int) {
+  require field >= 1, size >= 0, mantissa <= 1 << 53
+  require is_rounding(size, mantissa, two(field - 1075), :half_even)
+  require field == 1 or 4 * size >= ((1 << 54) - 1) * two(field - 1075)
+
+  spec bits = (field - 1) * (1 << 52) + mantissa
+  claim mantissa >= 0,
+    if bits < infinity_bits { goes_to(size, bits) } else { reaches(size, infinity_bits - 1) }
+
+  unit = two(field - 1075)
+  if mantissa < 0 { product_grows(mantissa, -1, unit) }
+  if mantissa < 1 << 52 { product_grows(mantissa, (1 << 52) - 1, unit) }
+  size_by_mantissa(field, mantissa)
+  if mantissa > 1 << 52 or (field == 1 and mantissa > 0) {
+    size_by_mantissa(field, mantissa - 1)
+  } else if field > 1 {
+    size_by_mantissa(field - 1, (1 << 53) - 1)
+    two_scales(field - 1076, field - 1075)
+  }
+
+  if mantissa < 1 << 53 {
+    size_by_mantissa(field, mantissa + 1)
+  } else {
+    size_by_mantissa(field + 1, (1 << 52) + 1)
+    two_scales(field - 1075, field - 1074)
+  }
+
+  if bits >= infinity_bits - 1 {
+    largest_is_past_doubles()
+    two_scales(971, 1024)
+    if field > 2046 {
+      two_scales(971, 972)
+      two_grows(972, field - 1075)
+    }
+  }
+}

@@ -1,0 +1,229 @@
+// Proves that the double which is found is the nearest.
+
+part of nearest
+
+proof fn signed_term(bits: u64, is_negative: Bool, digits: Int, exponent: Int) {
+  require bits <= meaning.infinity_bits, is_negative == (digits < 0)
+  require goes_to(size_of(digits) * ten(exponent), Int(bits))
+  claim is_nearest(with_sign(bits, is_negative), digits * ten(exponent))
+
+  meaning.size_scales(digits, ten(exponent))
+  meaning.bits_go_to_nearest(with_sign(bits, is_negative), digits * ten(exponent))
+}
+
+// The digits that `of_sum` works out are exact, or else have over 121 bits and are off by under
+// one.
+proof fn sum_is_close(coarse: Term, fine: Term, width: Int, moved: Int, rest: Int) {
+  spec gap = coarse.exponent - fine.exponent
+  spec digits = coarse.digits * powers.wide[moved] + rest
+  spec unit = ten(coarse.exponent - moved)
+
+  require gap >= 0, 1 <= width <= 127, 1 << (width - 1) <= size_of(coarse.digits) < 1 << width
+  require moved == min(gap, powers.decimal_exponent(126 - width))
+  require rest
+    == if gap == moved {
+      fine.digits
+    } else if gap - moved < 38 {
+      fine.digits / powers.wide[gap - moved]
+    } else {
+      0
+    }
+
+  claim 0 <= moved < 38,
+    size_of(coarse.digits * powers.wide[moved]) < 1 << 126,
+    size_of(rest) < digits_limit
+  claim if gap == moved {
+    digits * unit == coarse.value() + fine.value()
+  } else {
+    size_of(digits) >= 1 << 121
+  }
+
+  claim (digits - 1) * unit <= coarse.value() + fine.value() <= (digits + 1) * unit
+
+  if width > 113 { shift_of_sum(113, width - 114) }
+  prove width <= 113
+  fills_bits(size_of(coarse.digits), width, moved)
+  powers.wide_is_power(moved)
+  meaning.size_scales(coarse.digits, pow10(moved))
+  meaning.ten_scales(coarse.exponent - moved, coarse.exponent)
+  prove coarse.value() == coarse.digits * powers.wide[moved] * unit
+  if gap > moved { digits_drop(fine, gap - moved, rest) }
+}
+
+proof fn fills_bits(size: Int, width: Int, moved: Int) {
+  require 1 <= width <= 113, 1 << (width - 1) <= size < 1 << width
+  require 0 <= moved <= powers.decimal_exponent(126 - width)
+  claim size * pow10(moved) < 1 << 126
+  claim if moved == powers.decimal_exponent(126 - width) { 10 * size * pow10(moved) >= 1 << 125 }
+
+  most = powers.decimal_exponent(126 - width)
+  powers.wide_fills_bits(126 - width)
+  powers.wide_is_power(most)
+  pow10_grows(moved, most)
+  shift_of_sum(width, 126 - width)
+  shift_of_sum(width - 1, 126 - width)
+  meaning.product_grows(pow10(moved), 1 << (126 - width), size)
+  meaning.product_grows(size + 1, 1 << width, 1 << (126 - width))
+  meaning.product_grows(1 << (126 - width), 10 * pow10(most), size)
+  meaning.product_grows(1 << (width - 1), size, 1 << (126 - width))
+}
+
+proof fn digits_drop(fine: Term, dropped: Int, rest: Int) {
+  require dropped > 0, rest == if dropped < 38 { fine.digits / powers.wide[dropped] } else { 0 }
+
+  spec unit = ten(fine.exponent + dropped)
+  claim size_of(rest) < digits_limit, (rest - 1) * unit <= fine.value() <= (rest + 1) * unit
+
+  if dropped < 38 { powers.wide_is_power(dropped) } else { pow10_grows(38, dropped) }
+  meaning.ten_scales(fine.exponent, fine.exponent + dropped)
+  meaning.product_grows((rest - 1) * pow10(dropped), fine.digits, ten(fine.exponent))
+  meaning.product_grows(fine.digits, (rest + 1) * pow10(dropped), ten(fine.exponent))
+}
+
+proof fn aligns(size: Int, width: Int) {
+  require 1 <= width <= 127, 1 << (width - 1) <= size < 1 << width
+  claim 1 << 126 <= size << (127 - width) < 1 << 127
+
+  shift_of_sum(width, 127 - width)
+  shift_of_sum(width - 1, 127 - width)
+  meaning.product_grows(size + 1, 1 << width, 1 << (127 - width))
+  meaning.product_grows(1 << (width - 1), size, 1 << (127 - width))
+}
+
+// Whether `product` is the top 128 bits of 2 * aligned * power, plus the margin, less up to 3.
+spec fn is_leading(product: Int, aligned: Int, power: Int) -> Bool {
+  (product - margin) * (1 << 127) <= aligned * power < (product - margin + 3) * (1 << 127)
+}
+
+proof fn words_multiply(a_high: Int, a_low: Int, b_high: Int, b_low: Int) {
+  require 1 << 63 <= a_high < 1 << 64, 0 <= a_low < 1 << 64
+  require 1 << 63 <= b_high < (1 << 64) - 1, 0 <= b_low < 1 << 64
+  claim (a_high * (1 << 64) + a_low) * (b_high * (1 << 64) + b_low)
+    == a_high * b_high * (1 << 128) + (a_high * b_low + a_low * b_high) * (1 << 64) + a_low * b_low
+  claim 1 << 126 <= a_high * b_high <= ((1 << 64) - 1) * ((1 << 64) - 2),
+    0 <= a_low * b_low < 1 << 128
+}
+
+spec fn is_just_below(truth: Int, product: Int, unit: Int) -> Bool {
+  (product - 2 * margin) * unit < truth < product * unit
+}
+
+proof fn product_is_close(
+  size: Int,
+  width: Int,
+  exponent: Power,
+  power: powers.Significand,
+  product: Int,
+) {
+  require 1 <= width <= 127, 0 < size < 1 << width, powers.is_significand(power, exponent)
+  require is_leading(product, size << (127 - width), power.value())
+
+  spec unit = two(powers.binary_exponent(exponent) - 127 + width)
+  claim is_just_below(size * ten(exponent), product, unit)
+  claim if size >= 1 << 121 {
+    is_just_below((size - 1) * ten(exponent), product, unit)
+      and is_just_below((size + 1) * ten(exponent), product, unit)
+  }
+
+  (bits, shift) = (power.value(), powers.binary_exponent(exponent) - 127)
+  bit = two(shift)
+  meaning.two_scales(shift, shift + width)
+  shift_of_sum(width, 127 - width)
+  prove (size << (127 - width)) * bits * unit
+    == size * bits * bit * ((1 << width) * (1 << (127 - width)))
+  meaning.product_grows((product - margin) * (1 << 127), (size << (127 - width)) * bits, unit)
+  meaning.product_grows((size << (127 - width)) * bits, (product - margin + 3) * (1 << 127), unit)
+  prove (product - margin) * unit <= size * bits * bit <= (product - margin + 3) * unit
+  meaning.product_grows((bits - 1) * bit, ten(exponent), size)
+  meaning.product_grows(ten(exponent), bits * bit, size)
+  meaning.product_grows(size, 1 << width, bit)
+  if size >= 1 << 121 {
+    meaning.product_grows(1 << 121, size, bit)
+    meaning.product_grows(bits, 1 << 128, bit)
+  }
+}
+
+proof fn is_sure(high: u64, low: u64, is_full: Int) {
+  require is_full == high >> 63
+  require low >= 2 * margin or high != ((high >> (9 + is_full)) | 1) << (9 + is_full)
+  claim if is_full == 1 {
+    (high * (1 << 64) + low + (1 << 74)) % (1 << 75) >= 2 * margin
+  }
+
+  claim if is_full == 0 {
+    (high * (1 << 64) + low + (1 << 73)) % (1 << 74) >= 2 * margin
+  }
+
+  if is_full == 1 {
+    prove (high >> 10) | 1 == high / 2048 * 2 + 1
+  } else {
+    prove (high >> 9) | 1 == high / 1024 * 2 + 1
+  }
+}
+
+// If the product isn't just above the middle of two doubles, it rounds as the truth does.
+proof fn product_rounds(truth: Int, product: Int, is_full: Int, field: Int, bits: Int) {
+  require 1 << 126 <= product < 1 << 128, is_full == product >> 127, field >= 1
+
+  spec half = if is_full == 1 { 1 << 74 } else { 1 << 73 }
+  spec mantissa = (product + half) / (2 * half)
+
+  require is_just_below(truth, product, two(field - 1149 - is_full))
+  require (product + half) % (2 * half) >= 2 * margin, bits == (field - 1) * (1 << 52) + mantissa
+
+  claim if bits < meaning.infinity_bits { goes_to(truth, bits) }
+
+  unit = two(field - 1149 - is_full)
+  meaning.two_scales(field - 1149 - is_full, field - 1075)
+  if is_full == 1 {
+    meaning.product_grows(1 << 127, product, unit)
+    meaning.product_grows((2 * mantissa - 1) * (1 << 74), product - 2 * margin, unit)
+    meaning.product_grows(product, (2 * mantissa + 1) * (1 << 74), unit)
+    meaning.mantissa_encodes(truth, field, mantissa)
+  } else {
+    meaning.product_grows(1 << 126, product, unit)
+    meaning.product_grows((2 * mantissa - 1) * (1 << 73), product - 2 * margin, unit)
+    meaning.product_grows(product, (2 * mantissa + 1) * (1 << 73), unit)
+    meaning.mantissa_encodes(truth, field, mantissa)
+  }
+}
+
+proof fn width_gives_field(size: Int, width: Int, place: Power, field: Int) {
+  require width >= 1, big.power(2, width - 1) <= size < big.power(2, width)
+  require field == max(width + powers.binary_exponent(place) + 1022, 1)
+  claim 0 <= size * ten(place) <= (1 << 54) * two(field - 1075)
+  claim field == 1 or size * ten(place) >= (1 << 52) * two(field - 1075)
+
+  twos = powers.binary_exponent(place)
+  powers.binary_exponent_is_floor(place)
+  meaning.big_powers(width - 1)
+  pow2_is_shift(width - 1)
+  meaning.two_scales(twos, twos + width - 1)
+  meaning.two_scales(field - 1075, field - 1023)
+  meaning.two_grows(twos + width - 1, field - 1023)
+  meaning.product_grows(1 << (width - 1), size, two(twos))
+  meaning.product_grows(two(twos), ten(place), size)
+  meaning.product_grows(size, 2 * (1 << (width - 1)), two(twos))
+  meaning.product_grows(ten(place), 2 * two(twos), size)
+}
+
+// Rounding the fraction that `mantissa_at` builds is rounding the number itself.
+proof fn quotient_rounds(size: Int, place: Int, twos: Int, count: Int) {
+  require -323 <= place <= 0, twos >= -1074, 0 <= size * ten(place) <= (1 << 54) * two(twos)
+
+  spec (up, down) = (max(-twos, 0), max(twos, 0))
+
+  require meaning.is_rounding(size * pow2(up), count, pow10(-place) * pow2(down), :half_even)
+
+  claim meaning.is_rounding(size * ten(place), count, two(twos), :half_even), 0 <= count <= 1 << 54
+
+  scale = pow10(place + 323) * pow2(1200 - up)
+  pow2_of_sum(up, 1200 - up)
+  pow2_of_sum(down, 1200 - up)
+  pow10_of_sum(-place, place + 323)
+  prove ten(place) == pow2(up) * scale by { unfold ten(place) }
+  prove two(twos) == pow10(-place) * pow2(down) * scale by { unfold two(twos) }
+  meaning.rounding_scales(size * pow2(up), count, pow10(-place) * pow2(down), :half_even, scale)
+  if count < 0 { meaning.product_grows(count, -1, two(twos)) }
+  if count > 1 << 54 { meaning.product_grows((1 << 54) + 1, count, two(twos)) }
+}
