@@ -5,6 +5,7 @@ pub module
 
 import ./binary
 import ./exact
+import ./meaning { follows_ieee, is_nearest, largest, rounded, size_of, ten, typed }
 import ./nearest
 import ./readings
 import ./shortcut { Wholes }
@@ -33,6 +34,8 @@ Problem is Shown {
 
 // Returns the decimal that this package takes x to be.
 pub inline fn reading(x: F64) -> Reading fails Problem {
+  claim if x.is_finite() { succeeds and result.value() == typed(x) } else { fails :not_finite }
+
   readings.of(x) else fail Problem.not_finite
 }
 
@@ -41,13 +44,25 @@ pub inline fn reading(x: F64) -> Reading fails Problem {
 // is `:floor`. The binary formula is round(x * 10^places) / 10^places, or for negative places
 // round(x / 10^-places) * 10^-places.
 pub inline fn round(x: F64, places: Int = 0, mode: Round = :half_up) -> Answer<F64> fails Problem {
+  spec decimal = rounded(typed(x), ten(-places), mode)
+  claim (fails :not_finite) == not x.is_finite(), succeeds or fails :not_finite or fails :too_large
+  claim if succeeds { result.value.is_finite() }
+  claim if follows_ieee() and x.is_finite() { succeeds == (size_of(decimal) <= largest()) }
+  claim if follows_ieee() and succeeds { is_nearest(result.value, decimal) }
+
   value = shortcut.round(x, places, mode) else round_reading(reading(x), places, mode)
+  proof if follows_ieee() { meaning.nearest_is_finite(value, decimal) }
   answer(value, binary.round(x, places, mode))
 }
 
 fn round_reading(x: Reading, places: Int, mode: Round) -> F64 {
+  claim if follows_ieee() { is_nearest(result, rounded(x.value(), ten(-places), mode)) }
+
   // No reading has a digit beyond the 323rd place on either side, so further ones act the same.
-  nearest.of(exact.round(x, -places.clamp(-323, 323), mode))
+  value = nearest.of(exact.round(x, -places.clamp(-323, 323), mode))
+  prove if places > 323 { ten(-places) == ten(-323) } by { unfold ten(-places) }
+  proof if follows_ieee() and places < -323 { exact.far_places_agree(x, -places, mode, value) }
+  value
 }
 
 // Rounds x to a multiple of step, as MROUND does. The step's sign makes no difference. The binary

@@ -2,14 +2,20 @@
 
 part proofs/exact
 
-import ./meaning { is_rounding, left_over, rounded, size_of, ten }
+import ./meaning { is_rounding, left_over, rounded, signed, size_of, ten }
 import ./nearest { Term }
 import ./powers { Power }
 import ./readings { Reading, with_sign_of }
 
 // Says whether a number goes to the multiple of `unit` that's further from zero, when it's `rest`
 // beyond the nearer one. `is_odd` is about that nearer multiple.
-inline fn goes_away(mode: Round, is_negative: Bool, is_odd: Bool, rest: Int, unit: Int) -> Bool {
+pub inline fn goes_away(
+  mode: Round,
+  is_negative: Bool,
+  is_odd: Bool,
+  rest: Int,
+  unit: Int,
+) -> Bool {
   require 0 <= rest < unit
 
   match mode {

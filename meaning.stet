@@ -3,7 +3,7 @@
 // A claim's numbers are whole, and may be of any size. So every value is a count of grains, where a
 // grain is 10^-323 * 2^-1200. That's fine enough for every double and every decimal to be whole.
 
-part proofs/meaning, proofs/doubles
+part proofs/meaning, proofs/doubles, proofs/typed
 
 import big
 
@@ -27,6 +27,10 @@ pub spec fn two(n: Int) -> Int {
 
 pub spec fn size_of(n: Int) -> Int {
   if n < 0 { -n } else { n }
+}
+
+pub spec fn signed(like: Int, size: Int) -> Int {
+  if like < 0 { -size } else { size }
 }
 
 // Whether `count` units is what the mode makes of `number`, as `Round` describes its modes.

@@ -32,7 +32,7 @@ pub inline fn of(x: F64) -> Reading? {
   field = Int((bits >> 52) & 0x7ff)
   if field == 0x7ff { return none }
   fraction = bits & ((1 << 52) - 1)
-  proof stored_by_parts(x, field, Int(fraction))
+  proof meaning.stored_by_parts(x, field, Int(fraction))
 
   // Each side has its own call, so that normal doubles don't pay for the subnormal ones.
   halves = if field == 0 {

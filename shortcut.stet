@@ -1,37 +1,82 @@
-// Quick ways to the exact answer for numbers of ordinary sizes, using only doubles. Each returns
-// none unless it's sure, and the general code then takes over.
+// Quick ways to the exact answer for numbers of ordinary sizes, in single machine words. Each
+// returns none unless it's sure, and the general code then takes over.
 //
-// They rest on two bounds. A double is within 5e-15 of its reading, as a fraction of its size. And
-// a double that's within 5e-16 of a decimal of up to fifteen digits reads as that decimal.
+// They rest on two bounds. A double is within 5.1e-15 of its reading, as a fraction of its size.
+// And a double that's within 4.5e-16 of a decimal of up to fifteen digits reads as that decimal.
+
+part proofs/shortcut
 
 import ./binary
+import ./exact
+import ./meaning { follows_ieee, is_nearest, rounded, signed, size_of, stored, ten, two, typed }
 import ./nearest { Term }
 import ./powers
-import ./readings { Reading }
+import ./readings { Reading, with_sign_of }
 
-// Both leave room for one more rounding, of up to 1.2e-16.
-const surely_same = 3e-16
-const surely_apart = 1e-14
+// The two bounds, in the units of a Scaled's size.
+const same_margin = 1 << 9
+const apart_margin = 1 << 15
+
+// The number size / 2^point.
+data Scaled { size: Int, point: Int } where 1 << 60 <= size < 1 << 62, -1100 <= point <= 1200
+
+// The size of x times 10^places, to 60 bits. For a subnormal x or a zero, it's just something tiny.
+inline fn Scaled.of(x: F64, places: Int) -> Scaled {
+  require -22 <= places <= 22
+  claim result.stands_for(x, places)
+
+  bits = x.bits()
+  field = Int((bits >> 52) & 0x7ff)
+  mantissa = ((bits <<% 12) >> 3) | (1 << 61)
+  power = powers.significand(places)
+  size = Int(mantissa.mul_high(power.high))
+  point = 1083 - field - powers.binary_exponent(places)
+  proof product_scales(x, field, Int(mantissa), places, power, size, point)
+  Scaled { size, point }
+}
 
 // A rounding depends only on which halves the scaled number is on or between.
 pub inline fn round(x: F64, places: Int, mode: Round) -> F64? {
+  claim if result is not none { x.is_finite() and -22 <= places <= 22 }
+  claim if follows_ieee() and result is some(value) {
+    is_nearest(value, rounded(typed(x), ten(-places), mode))
+  }
+
   if not -22 <= places <= 22 { return none }
-  scale = powers.float[places.abs()]
-  scaled = if places >= 0 { x * scale } else { x / scale }
-  size = scaled.abs()
+  scaled = Scaled.of(x, places)
 
-  // Above this range a half has sixteen digits. Far below it the two bounds don't hold.
-  if not ((size < 1e14) & ((size > 1e-250) | (x == 0.0))) { return none }
+  // In a larger number, a half could have sixteen digits.
+  if scaled.point < 16 { return none }
+  shift = min(scaled.point - 1, 63)
+  mask = Int.max_value() >> (63 - shift)
+  reads_as_zero = x.bits() <<% 1 <= 2
+  is_on_half = ((scaled.size + same_margin) & mask <= 2 * same_margin) | reads_as_zero
+  is_apart = (scaled.size + apart_margin) & mask > 2 * apart_margin
+  if not (is_on_half | is_apart) { return none }
 
-  half = nearest_whole(2.0 * size) * 0.5
-  miss = (size - half).abs()
-  is_on_half = miss <= size * surely_same
-  if not (is_on_half | (miss > size * surely_apart)) { return none }
+  // A number that's between two halves rounds as the quarter between them does.
+  halves = (scaled.size + same_margin) >> shift
+  quarters = 2 * (halves & 1) + Int(not is_on_half)
+  sign = Int.wrap(x.bits())
+  count = (halves >> 1) + Int(exact.goes_away(mode, sign < 0, halves & 2 != 0, quarters, 4))
+  proof {
+    splits_at(scaled.size + same_margin, shift)
+    splits_at(scaled.size + apart_margin, shift)
+    locates(x, places, scaled, shift, halves, (scaled.size + apart_margin) >> shift, is_on_half)
+    exact.away_is_rounding(
+      signed(sign, 4 * (halves >> 1) + quarters),
+      halves >> 1,
+      quarters,
+      4,
+      mode,
+    )
+    rounds_as_quarter(typed(x), ten(-places), sign, halves, is_on_half, signed(sign, count), mode)
+  }
 
-  // Adding zero takes the sign off a zero.
-  count = binary.whole((if is_on_half { half } else { size }).copysign(scaled), mode) + 0.0
-  if places >= 0 { count / scale } else { count * scale }
+  nearest.of_small(with_sign_of(sign, count), -places)
 }
+
+const surely_same = 3e-16
 
 // The readings of a number and a step, times `scale`. Both are whole and at most 10^15, so their
 // quotient can't be rounded onto a half or a whole number, and the products and differences in the

@@ -12,10 +12,12 @@ test "ordinary numbers take the shortcut to rounding" {
   expect round(2.0 / 3.0, 2, :down) == 0.66
   expect round(-1250.0, -2, :half_even) == -1200.0
   expect round(0.0, 2, :up) == 0.0
-  expect round(each(5e-324, 1e300, F64.infinity(), F64.nan()), 2, :up) is none
+  expect round(5e-324, 2, :up) == 0.0  // It reads as zero, and the next double doesn't.
+  expect round(1e-323, 2, :up) == 0.01
+  expect round(each(1e300, F64.infinity(), F64.nan()), 2, :up) is none
 }
 
-// Both bounds are crossed within 100 doubles of a half.
+// Both bounds are crossed within 150 doubles of a half.
 test "the shortcut rounds every double around a half as the general code does" (seed: u64) {
   var rng = random.new(seed)
   places = rng.below(47) - 23
@@ -26,7 +28,7 @@ test "the shortcut rounds every double around a half as the general code does" (
   }
 
   middle = samples.parse("{5 * halves}e{-places - 1}").bits()
-  for bits in middle.saturating_sub(100)..=middle + 100 {
+  for bits in middle.saturating_sub(150)..=middle + 150 {
     x = F64.from_bits(bits) * if rng.chance(0.5) { 1.0 } else { -1.0 }
     for mode in Round.all {
       expected = nearest.of(exact.round(reading(x), -places, mode))

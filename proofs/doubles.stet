@@ -2,6 +2,28 @@
 
 part of meaning
 
+pub proof fn size_by_parts(field: Int, fraction: Int) {
+  require field >= 0, 0 <= fraction < 1 << 52
+  claim size_of_bits(field * (1 << 52) + fraction)
+    == mantissa_of(field, fraction) * two(max(field, 1) - 1075)
+
+  unfold size_of_bits(field * (1 << 52) + fraction)
+}
+
+pub spec fn mantissa_of(field: Int, fraction: Int) -> Int {
+  if field == 0 { fraction } else { fraction + (1 << 52) }
+}
+
+pub proof fn stored_by_parts(x: F64, field: Int, fraction: Int) {
+  require field == (x.bits() >> 52) & 0x7ff, fraction == x.bits() & ((1 << 52) - 1)
+  claim size_of(stored(x)) == mantissa_of(field, fraction) * two(max(field, 1) - 1075)
+  claim stored(x) == if Int.wrap(x.bits()) < 0 { -size_of(stored(x)) } else { size_of(stored(x)) }
+
+  prove size_bits(x) == field * (1 << 52) + fraction
+
+  size_by_parts(field, fraction)
+}
+
 pub proof fn ieee_scales(n: Int, power: F64, zeros: Int) {
   require follows_ieee(), -(1 << 53) <= n <= 1 << 53, 0 <= zeros <= 22, stored(power) == ten(zeros)
   claim scales_to_nearest(n, power, zeros)
@@ -51,7 +73,8 @@ pub proof fn two_grows(low: Int, high: Int) {
 }
 
 proof fn largest_is_past_doubles() {
-  claim two(1024) < largest()
+  claim (2 * 179_769_313_486_232 - 1) * ten(294) < 2 * size_of_bits(infinity_bits - 1),
+    two(1024) < largest()
   claim size_of_bits(infinity_bits - 1) == ((1 << 53) - 1) * two(971)
   claim size_of_bits(infinity_bits - 2) == ((1 << 53) - 2) * two(971)
 }
@@ -93,4 +116,61 @@ pub proof fn mantissa_encodes(size: Int, field: Int, mantissa: Int) {
       two_grows(972, field - 1075)
     }
   }
+}
+
+proof fn size_steps_up(bits: Int) {
+  require bits >= 0
+  claim size_of_bits(bits + 1) == size_of_bits(bits) + two(max(bits / (1 << 52), 1) - 1075)
+
+  field = max(bits / (1 << 52), 1)
+  size_by_mantissa(field, bits - (field - 1) * (1 << 52))
+  size_by_mantissa(field, bits + 1 - (field - 1) * (1 << 52))
+}
+
+proof fn size_grows(low: Int, high: Int) {
+  decreases high - low
+  require 0 <= low <= high
+  claim size_of_bits(low) <= size_of_bits(high),
+    low == high or size_of_bits(low) < size_of_bits(high)
+
+  if low < high {
+    size_steps_up(high - 1)
+    size_grows(low, high - 1)
+  }
+}
+
+proof fn reaches_lower_bits(size: Int, low: Int, high: Int) {
+  require low <= high
+  claim if reaches(size, high) { reaches(size, low) }
+
+  if 0 < low < high <= infinity_bits {
+    size_grows(low - 1, low)
+    size_grows(low, high - 1)
+    size_grows(high - 1, high)
+    largest_is_past_doubles()
+    two_scales(971, 1024)
+  }
+}
+
+pub proof fn nearest_is_finite(x: F64, value: Int) {
+  require is_nearest(x, value)
+  claim x.is_finite() == (size_of(value) <= largest()), size_bits(x) <= infinity_bits
+
+  bits_go_to_nearest(x, value)
+  if size_bits(x) < infinity_bits {
+    reaches_lower_bits(size_of(value), size_bits(x) + 1, infinity_bits)
+  }
+}
+
+pub proof fn beyond_largest(x: F64, value: Int, other: Int) {
+  require is_nearest(x, value),
+    size_of(value) > largest(),
+    size_of(other) > largest(),
+    (value < 0) == (other < 0)
+  claim is_nearest(x, other)
+
+  nearest_is_finite(x, value)
+  prove size_bits(x) == infinity_bits
+  bits_go_to_nearest(x, value)
+  bits_go_to_nearest(x, other)
 }

@@ -2,10 +2,6 @@
 
 part of exact
 
-spec fn signed(like: Int, size: Int) -> Int {
-  if like < 0 { -size } else { size }
-}
-
 pub proof fn away_is_rounding(number: Int, nearer: Int, rest: Int, unit: Int, mode: Round) {
   require 0 <= rest < unit < 1 << 62, nearer >= 0, size_of(number) == nearer * unit + rest
 
@@ -208,5 +204,25 @@ proof fn left_within_step(x: Reading, step: Reading) {
     )
   } else {
     meaning.left_over_scales(x.value(), step.value(), 0, x.value(), 1)
+  }
+}
+
+// Past the 323rd place before the point, a reading rounds to zero or to something too large.
+pub proof fn far_places_agree(x: Reading, place: Int, mode: Round, value: F64) {
+  require place > 323, meaning.is_nearest(value, rounded(x.value(), ten(323), mode))
+  claim meaning.is_nearest(value, rounded(x.value(), ten(place), mode))
+
+  count = meaning.rounded_count(x.value(), ten(323), mode)
+  meaning.size_scales(x.digits, ten(x.exponent))
+  meaning.product_grows(x.digits.abs(), 1_000_000_000_000_000, ten(x.exponent))
+  meaning.ten_grows(x.exponent, 294)
+  meaning.ten_scales(294, 323)
+  meaning.ten_grows(323, place)
+  larger_unit(x.value(), count, ten(323), ten(place), mode)
+  meaning.rounding_is_unique(x.value(), count, ten(place), mode)
+  if count != 0 {
+    meaning.size_scales(count, ten(323))
+    meaning.size_scales(count, ten(place))
+    meaning.beyond_largest(value, count * ten(323), count * ten(place))
   }
 }

@@ -95,42 +95,3 @@ pub proof fn left_over_scales(number: Int, divisor: Int, count: Int, left: Int, 
     scale,
   )
 }
-
-// Whether `size` has fifteen digits when it's rounded at this place, or fewer at the finest one.
-pub spec fn ends_at(size: Int, place: Int) -> Bool {
-  -323 <= place <= 294
-    and 2 * size < (2_000_000_000_000_000 - 1) * ten(place)
-    and (place == -323 or 20 * size >= (2_000_000_000_000_000 - 1) * ten(place))
-}
-
-proof fn last_place_is(size: Int, place: Int, from: Int) {
-  decreases place - from
-  require ends_at(size, place), -323 <= from <= place
-  claim last_place(size, from) == place
-
-  if from < place {
-    ten_grows(from, place)
-    last_place_is(size, place, from + 1)
-  }
-}
-
-pub proof fn typed_is(x: F64, digits: Int, place: Int) {
-  require ends_at(size_of(stored(x)), place), is_rounding(stored(x), digits, ten(place), :half_up)
-  claim typed(x) == digits * ten(place)
-
-  last_place_is(size_of(stored(x)), place, -323)
-  rounding_is_unique(stored(x), digits, ten(place), :half_up)
-  unfold typed(x)
-}
-
-pub proof fn size_by_parts(field: Int, fraction: Int) {
-  require field >= 0, 0 <= fraction < 1 << 52
-  claim size_of_bits(field * (1 << 52) + fraction)
-    == mantissa_of(field, fraction) * two(max(field, 1) - 1075)
-
-  unfold size_of_bits(field * (1 << 52) + fraction)
-}
-
-pub spec fn mantissa_of(field: Int, fraction: Int) -> Int {
-  if field == 0 { fraction } else { fraction + (1 << 52) }
-}

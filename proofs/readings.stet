@@ -12,16 +12,6 @@ spec fn is_floor(count: Int, number: Int, unit: Int) -> Bool {
   count * unit <= number < (count + 1) * unit
 }
 
-pub proof fn stored_by_parts(x: F64, field: Int, fraction: Int) {
-  require field == (x.bits() >> 52) & 0x7ff, fraction == x.bits() & ((1 << 52) - 1)
-  claim size_of(stored(x)) == meaning.mantissa_of(field, fraction) * two(max(field, 1) - 1075)
-  claim stored(x) == if Int.wrap(x.bits()) < 0 { -size_of(stored(x)) } else { size_of(stored(x)) }
-
-  prove meaning.size_bits(x) == field * (1 << 52) + fraction
-
-  meaning.size_by_parts(field, fraction)
-}
-
 // A double has fifteen digits at the guessed place, or sixteen that begin with a 1.
 proof fn guess_is_near(field: Int, fraction: Int) {
   require 0 <= field < 0x7ff, 0 <= fraction < 1 << 52

@@ -1,0 +1,136 @@
+// General facts about the decimal that a double reads as.
+
+part of meaning
+
+// Whether `size` has fifteen digits when it's rounded at this place, or fewer at the finest one.
+pub spec fn ends_at(size: Int, place: Int) -> Bool {
+  -323 <= place <= 294
+    and 2 * size < (2_000_000_000_000_000 - 1) * ten(place)
+    and (place == -323 or 20 * size >= (2_000_000_000_000_000 - 1) * ten(place))
+}
+
+proof fn last_place_is(size: Int, place: Int, from: Int) {
+  decreases place - from
+  require ends_at(size, place), -323 <= from <= place
+  claim last_place(size, from) == place
+
+  if from < place {
+    ten_grows(from, place)
+    last_place_is(size, place, from + 1)
+  }
+}
+
+pub proof fn typed_is(x: F64, digits: Int, place: Int) {
+  require ends_at(size_of(stored(x)), place), is_rounding(stored(x), digits, ten(place), :half_up)
+  claim typed(x) == digits * ten(place)
+
+  last_place_is(size_of(stored(x)), place, -323)
+  rounding_is_unique(stored(x), digits, ten(place), :half_up)
+  unfold typed(x)
+}
+
+proof fn last_place_ends(size: Int, from: Int) {
+  decreases 294 - from
+  require -323 <= from <= 294, size < two(1024)
+  require from == -323 or 20 * size >= (2_000_000_000_000_000 - 1) * ten(from)
+  claim ends_at(size, last_place(size, from))
+
+  largest_is_past_doubles()
+  if from < 294 and 2 * size >= (2_000_000_000_000_000 - 1) * ten(from) {
+    ten_steps(from)
+    last_place_ends(size, from + 1)
+  }
+}
+
+// The place of a double's last digit, and the size of its digits.
+pub spec fn place_of(x: F64) -> Int { last_place(size_of(stored(x)), -323) }
+
+pub spec fn digits_of(x: F64) -> Int {
+  rounded_count(size_of(stored(x)), ten(place_of(x)), :half_up)
+}
+
+pub proof fn typed_by_parts(x: F64) {
+  require x.is_finite()
+
+  spec (size, unit) = (size_of(stored(x)), ten(place_of(x)))
+  claim ends_at(size, place_of(x)), -unit < 2 * (digits_of(x) * unit - size) <= unit
+  claim 0 <= digits_of(x) < 1_000_000_000_000_000, size_of(typed(x)) == digits_of(x) * unit
+  claim typed(x) == signed(Int.wrap(x.bits()), digits_of(x) * unit)
+
+  (field, fraction) = (Int((x.bits() >> 52) & 0x7ff), Int(x.bits() & ((1 << 52) - 1)))
+  stored_by_parts(x, field, fraction)
+  two_grows(max(field, 1) - 1075, 971)
+  two_scales(971, 1024)
+  product_grows(mantissa_of(field, fraction) + 1, 1 << 53, two(max(field, 1) - 1075))
+  last_place_ends(size, -323)
+  if digits_of(x) < 0 { product_grows(digits_of(x), -1, unit) }
+  if digits_of(x) >= 1_000_000_000_000_000 {
+    product_grows(1_000_000_000_000_000, digits_of(x), unit)
+  }
+
+  typed_is(x, signed(Int.wrap(x.bits()), digits_of(x)), place_of(x))
+}
+
+// A normal double is within 5.1e-15 of its reading, as a fraction of its size. Of the others, only
+// the very least reads as zero.
+pub proof fn typed_is_near(x: F64) {
+  require x.is_finite()
+
+  spec (size, seen) = (size_of(stored(x)), size_of(typed(x)))
+  claim if size_bits(x) >= 1 << 52 { size_of(seen - size) * 199_000_000_000_000 <= size }
+  claim if size_bits(x) < 1 << 52 { seen <= 2 * two(-1022) }
+  claim (seen == 0) == (size_bits(x) <= 1)
+
+  (field, fraction) = (Int((x.bits() >> 52) & 0x7ff), Int(x.bits() & ((1 << 52) - 1)))
+  stored_by_parts(x, field, fraction)
+  prove size_bits(x) == field * (1 << 52) + fraction
+  typed_by_parts(x)
+  finest_place()
+  ten_grows(-323, place_of(x))
+  two_grows(-1074, max(field, 1) - 1075)
+  product_grows(
+    min(mantissa_of(field, fraction), 1 << 52),
+    mantissa_of(field, fraction),
+    two(max(field, 1) - 1075),
+  )
+  product_grows(fraction, 1 << 52, two(-1074))
+  if fraction >= 2 { product_grows(2, fraction, two(-1074)) }
+  if digits_of(x) >= 1 { product_grows(1, digits_of(x), ten(place_of(x))) }
+}
+
+// The finest place is a little over twice the gap between the least doubles.
+proof fn finest_place() {
+  claim 2 * two(-1074) < ten(-323) < 3 * two(-1074), two(-1022) == (1 << 52) * two(-1074)
+}
+
+// A double that's within 4.5e-16 of a decimal of up to fifteen digits reads as that decimal. So
+// does one that's less than half of the finest place from it.
+pub proof fn reads_as(x: F64, digits: Int, place: Int) {
+  require x.is_finite(), 0 <= digits <= 1_000_000_000_000_000, place >= -323
+
+  spec miss = size_of(size_of(stored(x)) - digits * ten(place))
+
+  require miss * 2_222_222_222_222_222 <= digits * ten(place) or 3 * miss < ten(-323)
+
+  claim typed(x) == signed(Int.wrap(x.bits()), digits * ten(place))
+
+  typed_by_parts(x)
+  (last, unit) = (place_of(x), ten(place_of(x)))
+  ten_grows(-323, last)
+  if place >= last {
+    ten_scales(last, place)
+    count = digits * pow10(place - last)
+    prove count * unit == digits * ten(place)
+    if count < digits_of(x) { product_grows(count + 1, digits_of(x), unit) }
+    if count > digits_of(x) { product_grows(digits_of(x) + 1, count, unit) }
+  } else {
+    ten_grows(-323, place)
+    ten_grows(place, last - 1)
+    ten_steps(last - 1)
+    product_grows(digits, 1_000_000_000_000_000, ten(place))
+    if digits < 1_000_000_000_000_000 { product_grows(digits, 999_999_999_999_999, ten(place)) }
+    prove place == last - 1 and digits == 1_000_000_000_000_000
+    if digits_of(x) < 100_000_000_000_000 { product_grows(digits_of(x), 99_999_999_999_999, unit) }
+    if digits_of(x) > 100_000_000_000_000 { product_grows(100_000_000_000_001, digits_of(x), unit) }
+  }
+}
