@@ -5,7 +5,7 @@ pub module
 
 import ./binary
 import ./exact
-import ./meaning { follows_ieee, is_nearest, largest, rounded, size_of, ten, typed }
+import ./meaning { follows_ieee, is_nearest, largest, left_over, rounded, size_of, ten, typed }
 import ./nearest
 import ./readings
 import ./shortcut { Wholes }
@@ -29,6 +29,17 @@ Problem is Shown {
       :too_large => "the answer is too large for a double"
       :too_many_steps => "the series has more items than max_size, or than an Int can count"
     }
+  }
+}
+
+// Why a call that takes a number and a step has no answer, if it's clear from them alone.
+pub spec fn refusal(x: F64, step: F64) -> Problem? {
+  if not (x.is_finite() and step.is_finite()) {
+    :not_finite
+  } else if typed(step) == 0 {
+    :zero_step
+  } else {
+    none
   }
 }
 
@@ -69,17 +80,34 @@ fn round_reading(x: Reading, places: Int, mode: Round) -> F64 {
 // formula is round(x / step) * step, with a positive step.
 pub inline fn round_to_multiple(x: F64, step: F64, mode: Round = :half_up) -> Answer<F64>
     fails Problem {
-  number = reading(x)
-  value = match Wholes.of(number, step) {
-    some(wholes) => wholes.round_to_multiple(mode)
-    none => multiple_near_reading(number, step_reading(step), mode)
+  spec decimal = rounded(typed(x), size_of(typed(step)), mode)
+  claim if refusal(x, step) is some(reason) {
+    fails problem and problem == reason
+  } else {
+    succeeds or fails :too_large
   }
 
+  claim if succeeds { result.value.is_finite() }
+  claim if follows_ieee() and refusal(x, step) is none {
+    succeeds == (size_of(decimal) <= largest())
+  }
+
+  claim if follows_ieee() and succeeds { is_nearest(result.value, decimal) }
+
+  value = match Wholes.of(x, step) {
+    some(wholes) => wholes.round_to_multiple(mode)
+    none => multiple_near_reading(reading(x), step_reading(step), mode)
+  }
+
+  proof if follows_ieee() { meaning.nearest_is_finite(value, decimal) }
   answer(value, binary.round_to_multiple(x, step, mode))
 }
 
 fn multiple_near_reading(x: Reading, step: Reading, mode: Round) -> F64 {
   require step.digits != 0
+  claim if follows_ieee() {
+    is_nearest(result, rounded(x.value(), size_of(step.value()), mode))
+  }
 
   (a, b) = exact.round_to_multiple(x, step, mode)
   nearest.of_sum(a, b)
@@ -87,21 +115,39 @@ fn multiple_near_reading(x: Reading, step: Reading, mode: Round) -> F64 {
 
 // The greatest multiple of step that's at most x, as in FLOOR.MATH.
 pub inline fn floor_to_multiple(x: F64, step: F64) -> Answer<F64> fails Problem {
+  claim if follows_ieee() and succeeds {
+    is_nearest(result.value, rounded(typed(x), size_of(typed(step)), :floor))
+  }
+
   round_to_multiple(x, step, :floor)
 }
 
 // The least multiple of step that's at least x, as in CEILING.MATH.
 pub inline fn ceiling_to_multiple(x: F64, step: F64) -> Answer<F64> fails Problem {
+  claim if follows_ieee() and succeeds {
+    is_nearest(result.value, rounded(typed(x), size_of(typed(step)), :ceiling))
+  }
+
   round_to_multiple(x, step, :ceiling)
 }
 
 // What's left of x after taking out whole divisors. As in MOD, it has the divisor's sign. The
 // binary formula is x - divisor * floor(x / divisor).
 pub inline fn remainder(x: F64, divisor: F64) -> Answer<F64> fails Problem {
-  number = reading(x)
-  value = match Wholes.of(number, divisor) {
+  claim if refusal(x, divisor) is some(reason) { fails problem and problem == reason }
+  claim if succeeds { result.value.is_finite() }
+  claim if follows_ieee() and refusal(x, divisor) is none {
+    succeeds and is_nearest(result.value, left_over(typed(x), typed(divisor)))
+  }
+
+  value = match Wholes.of(x, divisor) {
     some(wholes) => wholes.remainder()
-    none => remainder_of_reading(number, step_reading(divisor))
+    none => remainder_of_reading(reading(x), step_reading(divisor))
+  }
+
+  proof if follows_ieee() {
+    meaning.typed_is_at_most_largest(divisor)
+    meaning.nearest_is_finite(value, left_over(typed(x), typed(divisor)))
   }
 
   answer(value, binary.remainder(x, divisor))
@@ -109,6 +155,7 @@ pub inline fn remainder(x: F64, divisor: F64) -> Answer<F64> fails Problem {
 
 fn remainder_of_reading(x: Reading, divisor: Reading) -> F64 {
   require divisor.digits != 0
+  claim if follows_ieee() { is_nearest(result, left_over(x.value(), divisor.value())) }
 
   (a, b) = exact.remainder(x, divisor)
   nearest.of_sum(a, b)
@@ -116,10 +163,15 @@ fn remainder_of_reading(x: Reading, divisor: Reading) -> F64 {
 
 // Whether x is a whole count of steps. The binary formula is x - step * floor(x / step) == 0.
 pub inline fn is_multiple(x: F64, step: F64) -> Answer<Bool> fails Problem {
-  number = reading(x)
-  value = match Wholes.of(number, step) {
+  claim if refusal(x, step) is some(reason) {
+    fails problem and problem == reason
+  } else {
+    succeeds and result.value == (left_over(typed(x), typed(step)) == 0)
+  }
+
+  value = match Wholes.of(x, step) {
     some(wholes) => wholes.is_multiple()
-    none => exact.is_multiple(number, step_reading(step))
+    none => exact.is_multiple(reading(x), step_reading(step))
   }
 
   Answer { value, binary_disagrees: value != (binary.remainder(x, step) == 0.0) }
@@ -164,7 +216,20 @@ pub fn Series.values(self, max_size: Size = Size.max_items()) -> Answer<List<F64
 }
 
 inline fn step_reading(step: F64) -> Reading fails Problem {
+  claim if succeeds {
+    step.is_finite() and result.digits != 0 and result.value() == typed(step) and typed(step) != 0
+  }
+
+  claim if fails problem {
+    if step.is_finite() {
+      typed(step) == 0 and problem == :zero_step
+    } else {
+      problem == :not_finite
+    }
+  }
+
   found = reading(step)
+  proof meaning.size_scales(found.digits, ten(found.exponent))
   if found.digits == 0 { fail :zero_step }
   found
 }

@@ -23,7 +23,7 @@ pub fn has_extent(start: F64, end: F64, step: F64, size: Int, includes_end: Bool
   last.to_int() == size - 1 and (item(start, step, last) == end) == includes_end
 }
 
-pub inline fn whole(x: F64, mode: Round) -> F64 {
+inline fn whole(x: F64, mode: Round) -> F64 {
   match mode {
     :down => x.trunc()
     :up => x.abs().ceil().copysign(x)

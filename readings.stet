@@ -2,7 +2,7 @@
 
 part proofs/readings
 
-import ./meaning { ends_at, size_of, stored, ten, two, typed }
+import ./meaning { ends_at, signed, size_of, stored, ten, two, typed }
 import ./powers
 
 // The last place that a reading has. Doubles are never less than 4.9e-324 apart, so this is the
@@ -11,7 +11,7 @@ pub const min_exponent = -323
 pub const max_exponent = 294
 
 const min_digits = 100_000_000_000_000
-const digits_limit = 1_000_000_000_000_000
+pub const digits_limit = 1_000_000_000_000_000
 
 // The number `digits` * 10^`exponent`. It has exactly fifteen digits, unless it's below 1e-309, so
 // each number has only one Reading.
@@ -27,6 +27,20 @@ pub spec fn Reading.value(self) -> Int { @digits * ten(@exponent) }
 pub inline fn of(x: F64) -> Reading? {
   claim (result is not none) == x.is_finite()
   claim if result is some(found) { found.value() == typed(x) }
+
+  (size, exponent) = try unsigned(x)
+  Reading { digits: with_sign_of(Int.wrap(x.bits()), size), exponent }
+}
+
+// The size of the reading's digits, and its exponent.
+pub inline fn unsigned(x: F64) -> (Int, Int)? {
+  claim (result is not none) == x.is_finite()
+  claim if result is some((size, exponent)) {
+    0 <= size < digits_limit
+      and min_exponent <= exponent <= max_exponent
+      and (exponent == min_exponent or size >= min_digits)
+      and typed(x) == signed(Int.wrap(x.bits()), size) * ten(exponent)
+  }
 
   bits = x.bits()
   field = Int((bits >> 52) & 0x7ff)
@@ -46,14 +60,14 @@ pub inline fn of(x: F64) -> Reading? {
   // If that would round to sixteen digits, the last place is one further left.
   is_long = halves >= 2 * digits_limit - 1
   size = (halves - Int(is_long) * (halves - halves / 10) + 1) >> 1
-  (digits, exponent) = (with_sign_of(Int.wrap(bits), size), guess + Int(is_long))
+  exponent = guess + Int(is_long)
   proof {
     guess_is_near(field, Int(fraction))
     halves_give_digits(size_of(stored(x)), guess, halves, size, exponent)
-    meaning.typed_is(x, digits, exponent)
+    meaning.typed_is(x, signed(Int.wrap(bits), size), exponent)
   }
 
-  Reading { digits, exponent }
+  (size, exponent)
 }
 
 // How many whole halves of 10^lowest_exponent(field) there are in a double. The power was rounded
@@ -76,12 +90,12 @@ fn halves_shift(field: Int) -> Int {
   1084 - max(field, 1) - powers.binary_exponent(-lowest_exponent(field))
 }
 
-// Negates size if `signed` is negative. Signs are hard to predict, so this has no branch.
-pub inline fn with_sign_of(signed: Int, size: Int) -> Int {
+// Negates size if `like` is negative. Signs are hard to predict, so this has no branch.
+pub inline fn with_sign_of(like: Int, size: Int) -> Int {
   require size > Int.min_value()
-  claim result == if signed < 0 { -size } else { size }
+  claim result == signed(like, size)
 
-  (size ^ (signed >> 63)) - (signed >> 63)
+  size * (1 + 2 * (like >> 63))
 }
 
 // Doubles that have this exponent field read with this power of ten, or with the next one.

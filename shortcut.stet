@@ -6,19 +6,21 @@
 
 part proofs/shortcut
 
-import ./binary
 import ./exact
-import ./meaning { follows_ieee, is_nearest, rounded, signed, size_of, stored, ten, two, typed }
+import ./meaning {
+  follows_ieee, is_nearest, left_over, rounded, signed, size_of, stored, ten, two, typed,
+}
 import ./nearest { Term }
 import ./powers
-import ./readings { Reading, with_sign_of }
+import ./readings { digits_limit, with_sign_of }
 
 // The two bounds, in the units of a Scaled's size.
 const same_margin = 1 << 9
 const apart_margin = 1 << 15
 
 // The number size / 2^point.
-data Scaled { size: Int, point: Int } where 1 << 60 <= size < 1 << 62, -1100 <= point <= 1200
+type Scaled { size: Int, point: Int } where 0 <= size < 1 << 62, -1100 <= point <= 1200
+  claim @size >= 1 << 60
 
 // The size of x times 10^places, to 60 bits. For a subnormal x or a zero, it's just something tiny.
 inline fn Scaled.of(x: F64, places: Int) -> Scaled {
@@ -76,30 +78,62 @@ pub inline fn round(x: F64, places: Int, mode: Round) -> F64? {
   nearest.of_small(with_sign_of(sign, count), -places)
 }
 
-const surely_same = 3e-16
+// The sizes of a number's reading and a step's, as counts of 10^exponent, and their signs.
+pub type Wholes { size: Int, unit: Int, sign: Int, step_sign: Int, exponent: Int }
+  where 0 <= size < 1 << 54, 0 < unit <= digits_limit, -22 <= exponent <= 0
+  claim @size < digits_limit
 
-// The readings of a number and a step, times `scale`. Both are whole and at most 10^15, so their
-// quotient can't be rounded onto a half or a whole number, and the products and differences in the
-// binary formulas are exact. Only the final division rounds.
-pub type Wholes { x: F64, step: F64, scale: F64 }
+pub spec fn Wholes.number(self) -> Int { signed(@sign, @size) * ten(@exponent) }
+
+pub spec fn Wholes.step(self) -> Int { signed(@step_sign, @unit) * ten(@exponent) }
 
 // This works if the step has no digit beyond x's last place, and none before its first.
-pub inline fn Wholes.of(x: Reading, step: F64) -> Wholes? {
-  if not -22 <= x.exponent <= 0 { return none }
-  scale = powers.float[-x.exponent]
-  size = step.abs() * scale
-  whole = nearest_whole(size)
-  if not (0.5 < size < 1e15 and (size - whole).abs() <= size * surely_same) { return none }
-  Wholes { x: F64(x.digits), step: whole.copysign(step), scale }
+pub inline fn Wholes.of(x: F64, step: F64) -> Wholes? {
+  claim if result is some(wholes) {
+    x.is_finite()
+      and step.is_finite()
+      and typed(step) != 0
+      and wholes.number() == typed(x)
+      and wholes.step() == typed(step)
+  }
+
+  (size, exponent) = try readings.unsigned(x)
+  if not -22 <= exponent <= 0 { return none }
+  scaled = Scaled.of(step, -exponent)
+  if not 11 <= scaled.point <= 62 { return none }
+  unit = (scaled.size + same_margin) >> scaled.point
+  past = scaled.size + same_margin - (unit << scaled.point)
+  if past > 2 * same_margin or not 0 < unit <= digits_limit { return none }
+  proof is_surely_same(step, -exponent, scaled, unit, exponent, unit * (1 << scaled.point))
+  Wholes { size, unit, sign: Int.wrap(x.bits()), step_sign: Int.wrap(step.bits()), exponent }
 }
 
 pub inline fn Wholes.round_to_multiple(self, mode: Round) -> F64 {
-  (binary.round_to_multiple(@x, @step, mode) + 0.0) / @scale
+  claim if follows_ieee() {
+    is_nearest(result, rounded(@number(), size_of(@step()), mode))
+  }
+
+  rest = @size % @unit
+  is_away = exact.goes_away(mode, @sign < 0, @size / @unit % 2 == 1, rest, @unit)
+  proof exact.change_rounds(signed(@sign, @size), @unit, mode, ten(@exponent))
+  nearest.of_small(with_sign_of(@sign, @size - rest + (@unit * Int(is_away))), @exponent)
 }
 
-pub inline fn Wholes.remainder(self) -> F64 { binary.remainder(@x, @step) / @scale }
+pub inline fn Wholes.remainder(self) -> F64 {
+  claim if follows_ieee() { is_nearest(result, left_over(@number(), @step())) }
 
-pub inline fn Wholes.is_multiple(self) -> Bool { binary.remainder(@x, @step) == 0.0 }
+  rest = @size % @unit
+  wraps = ((@sign < 0) != (@step_sign < 0)) & (rest != 0)
+  proof exact.rest_is_left_over(signed(@sign, @size), signed(@step_sign, @unit), ten(@exponent))
+  nearest.of_small(with_sign_of(@sign, rest - (@unit * Int(wraps))), @exponent)
+}
+
+pub inline fn Wholes.is_multiple(self) -> Bool {
+  claim result == (left_over(@number(), @step()) == 0)
+
+  proof exact.rest_is_left_over(signed(@sign, @size), signed(@step_sign, @unit), ten(@exponent))
+  @size % @unit == 0
+}
 
 // A series' start and step, times `scale`. They're whole, and so small that every item's product
 // and sum are exact. Only the final division rounds.
@@ -120,9 +154,4 @@ pub inline fn WholeSteps.item(self, index: Int) -> F64 { (@start + F64(index) * 
 fn small_count(term: Term, place: Int) -> Int? {
   count = try term.digits.checked_mul(try powers.wide.get(term.exponent - place))
   if -(1 << 53) <= count <= 1 << 53 { Int(count) } else { none }
-}
-
-// For a size from 0 to 2^52. Doubles from there on are whole, so the addition does the rounding.
-inline fn nearest_whole(size: F64) -> F64 {
-  (size + 4_503_599_627_370_496.0) - 4_503_599_627_370_496.0
 }

@@ -38,9 +38,11 @@ test "the shortcut rounds every double around a half as the general code does" (
 }
 
 test "ordinary numbers and steps are scaled to whole numbers" {
-  expect Wholes.of(reading(19.99), -0.05) == Wholes { x: 1999e11, step: -5e11, scale: 1e13 }
-  expect Wholes.of(reading(19.99), each(0.0, 1.0 / 3.0, 1e-14, 500.0, F64.infinity(), F64.nan()))
-    is none
+  expect Wholes.of(19.99, -0.05) is some(found)
+    and (found.size, found.unit, found.exponent) == (199_900_000_000_000, 500_000_000_000, -13)
+    and found.sign >= 0
+    and found.step_sign < 0
+  expect Wholes.of(19.99, each(0.0, 1.0 / 3.0, 1e-14, 500.0, F64.infinity(), F64.nan())) is none
 }
 
 test "whole numbers give the general code's answers, for every double around a step" (seed: u64) {
@@ -58,11 +60,12 @@ test "whole numbers give the general code's answers, for every double around a s
   size = (100_000_000_000_000 + rng.below(900_000_000_000_000)).round_up(max(unit / 2, 1))
     + rng.below(3)
     - 1
-  x = reading(samples.parse("{if rng.chance(0.5) { size } else { -size }}e{exponent}"))
+  number = samples.parse("{if rng.chance(0.5) { size } else { -size }}e{exponent}")
+  x = reading(number)
   middle = samples.parse("{unit}e{exponent}").bits()
   for bits in middle - 50..=middle + 50 {
     step = F64.from_bits(bits) * if rng.chance(0.5) { 1.0 } else { -1.0 }
-    wholes = Wholes.of(x, step) else continue
+    wholes = Wholes.of(number, step) else continue
     expect wholes.is_multiple() == exact.is_multiple(x, reading(step))
     expect wholes.remainder().bits() == bits_of_sum(exact.remainder(x, reading(step)))
     for mode in Round.all {

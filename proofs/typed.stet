@@ -53,7 +53,9 @@ pub proof fn typed_by_parts(x: F64) {
   require x.is_finite()
 
   spec (size, unit) = (size_of(stored(x)), ten(place_of(x)))
-  claim ends_at(size, place_of(x)), -unit < 2 * (digits_of(x) * unit - size) <= unit
+  claim size < two(1024),
+    ends_at(size, place_of(x)),
+    -unit < 2 * (digits_of(x) * unit - size) <= unit
   claim 0 <= digits_of(x) < 1_000_000_000_000_000, size_of(typed(x)) == digits_of(x) * unit
   claim typed(x) == signed(Int.wrap(x.bits()), digits_of(x) * unit)
 
@@ -132,5 +134,19 @@ pub proof fn reads_as(x: F64, digits: Int, place: Int) {
     prove place == last - 1 and digits == 1_000_000_000_000_000
     if digits_of(x) < 100_000_000_000_000 { product_grows(digits_of(x), 99_999_999_999_999, unit) }
     if digits_of(x) > 100_000_000_000_000 { product_grows(100_000_000_000_001, digits_of(x), unit) }
+  }
+}
+
+pub proof fn typed_is_at_most_largest(x: F64) {
+  require x.is_finite()
+  claim size_of(typed(x)) <= largest()
+
+  typed_by_parts(x)
+  largest_is_past_doubles()
+  if place_of(x) < 294 {
+    ten_grows(place_of(x), 294)
+    product_grows(digits_of(x), 1_000_000_000_000_000, ten(place_of(x)))
+  } else if digits_of(x) > 179_769_313_486_232 {
+    product_grows(179_769_313_486_233, digits_of(x), ten(294))
   }
 }
