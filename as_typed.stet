@@ -5,7 +5,10 @@ pub module
 
 import ./binary
 import ./exact
-import ./meaning { follows_ieee, is_nearest, largest, left_over, rounded, size_of, ten, typed }
+import ./meaning {
+  follows_ieee, is_nearest, largest, left_over, look_alike, rounded, size_of, ten, typed,
+  whole_steps,
+}
 import ./nearest
 import ./readings
 import ./shortcut { Wholes }
@@ -179,13 +182,56 @@ pub inline fn is_multiple(x: F64, step: F64) -> Answer<Bool> fails Problem {
 
 // A stepped series. Its items are worked out when they're asked for, so it may be of any size.
 pub type Series { steps: Steps, start: F64, step: F64 }
+  claim every i in 0..@steps.extent.size { size_of(@steps.decimal(i)) <= largest() }
+
+// The exact value of an item.
+pub spec fn Series.decimal(self, index: Int) -> Int { @steps.decimal(index) }
 
 // The numbers start, start + step and so on, as far as end. It's empty if step leads away from end.
 // The binary formula has floor((end - start) / step) + 1 items, which are start + index * step.
 // `binary_disagrees` is about how many there are and whether the last is end. Each item has its
 // own.
 pub fn series(start: F64, end: F64, step: F64) -> Answer<Series> fails Problem {
+  spec count = whole_steps(typed(end) - typed(start), typed(step))
+  claim if not end.is_finite() {
+    fails :not_finite
+  } else if refusal(start, step) is some(reason) {
+    fails problem and problem == reason
+  } else if count >= Int.max_value() {
+    fails :too_many_steps
+  } else {
+    succeeds
+  }
+
+  claim if succeeds {
+    every i: Int { result.value.decimal(i) == typed(start) + i * typed(step) }
+  }
+
+  // It includes its end exactly when a step lands on it, and then it has every step up to there.
+  claim if succeeds {
+    result.value.includes_end() == (count >= 0 and result.value.decimal(count) == typed(end))
+  }
+
+  claim if succeeds and result.value.includes_end() { result.value.size() == count + 1 }
+
+  // Otherwise it has each step before the end, except for those that would pass for the end.
+  claim if succeeds { result.value.size() <= max(count + 1, 0) }
+  claim if follows_ieee() and succeeds and not result.value.includes_end() {
+    every i in 0..=count {
+      (i < result.value.size()) == not look_alike(typed(start) + i * typed(step), typed(end))
+    }
+  }
+
   steps = Steps.of(reading(start), reading(end), step_reading(step)) else fail :too_many_steps
+  proof {
+    meaning.typed_is_at_most_largest(start)
+    meaning.typed_is_at_most_largest(end)
+  }
+
+  prove every i in 0..steps.extent.size { size_of(steps.decimal(i)) <= largest() } by {
+    meaning.steps_are_in_order(typed(end) - typed(start), typed(step), i, i)
+  }
+
   differs = not binary.has_extent(start, end, step, steps.extent.size, steps.extent.lands)
   Answer { value: Series { steps, start, step }, binary_disagrees: differs }
 }
@@ -197,14 +243,30 @@ pub fn Series.includes_end(self) -> Bool { @steps.extent.lands }
 
 // Returns none if the index is outside the series.
 pub inline fn Series.get(self, index: Int) -> Answer<F64>? {
+  claim (result is not none) == (0 <= index < @size())
+  claim if follows_ieee() and result is some(item) {
+    item.value.is_finite() and is_nearest(item.value, @decimal(index))
+  }
+
   if not 0 <= index < @size() { return none }
   value = @steps.item(index)
+  proof if follows_ieee() { meaning.nearest_is_finite(value, @decimal(index)) }
   Answer { value, binary_disagrees: value != binary.item(@start, @step, F64(index)) }
 }
 
 // All the items, and whether binary disagrees about any of them. They take eight bytes each, so
 // pass a `max_size` if the series came from outside. The default is the most that a list can hold.
 pub fn Series.values(self, max_size: Size = Size.max_items()) -> Answer<List<F64>> fails Problem {
+  claim if @size() > min(max_size, Size.max_items()) {
+    fails :too_many_steps
+  } else {
+    succeeds and result.value.size == @size()
+  }
+
+  claim if follows_ieee() and succeeds {
+    every i, item in result.value { is_nearest(item, @decimal(i)) }
+  }
+
   if @size() > min(max_size, Size.max_items()) { fail :too_many_steps }
   value = List.filled_by(@size(), index => @steps.item(index))
   var binary_disagrees = false

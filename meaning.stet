@@ -79,6 +79,13 @@ pub spec fn left_over(number: Int, divisor: Int) -> Int {
   number - rounded(number, size_of(divisor), if divisor > 0 { :floor } else { :ceiling })
 }
 
+// How many whole steps fit in `span`. It's negative if they lead away from it.
+pub spec fn whole_steps(span: Int, step: Int) -> Int {
+  require step != 0
+
+  rounded_count(signed(step, span), size_of(step), :floor)
+}
+
 // A double's bits, apart from its sign.
 pub spec fn size_bits(x: F64) -> Int { Int(x.bits()) % (1 << 63) }
 
@@ -136,7 +143,15 @@ pub spec fn goes_to(size: Int, bits: Int) -> Bool {
 pub spec fn is_nearest(x: F64, value: Int) -> Bool {
   opaque
 
-  goes_to(size_of(value), size_bits(x)) and (x.bits() >= 1 << 63) == (value < 0)
+  goes_to(size_of(value), size_bits(x))
+    and (x.bits() >= 1 << 63) == (value < 0 and size_bits(x) != 0)
+}
+
+// Whether two values have the same nearest double.
+pub spec fn look_alike(a: Int, b: Int) -> Bool {
+  opaque
+
+  any x: F64 { is_nearest(x, a) and is_nearest(x, b) }
 }
 
 // The one thing that the claims assume. A whole number of up to 53 bits converts exactly, and its

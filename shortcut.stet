@@ -135,23 +135,50 @@ pub inline fn Wholes.is_multiple(self) -> Bool {
   @size % @unit == 0
 }
 
-// A series' start and step, times `scale`. They're whole, and so small that every item's product
-// and sum are exact. Only the final division rounds.
-pub type WholeSteps { start: F64, step: F64, scale: F64 }
+// A series' start and step, as counts of 10^exponent. They're so small that a double can hold each
+// of the first `size` counts exactly.
+pub type WholeSteps { start: Int, step: Int, exponent: Int, pub readonly size: Int }
+  where -22 <= exponent <= 0
+  claim size_of(@start) + size_of(@step) * @size <= 1 << 53
+
+pub spec fn WholeSteps.is_from(self, start: Term, step: Term) -> Bool {
+  @start * ten(@exponent) == start.value() and @step * ten(@exponent) == step.value()
+}
+
+pub spec fn WholeSteps.decimal(self, index: Int) -> Int {
+  @start * ten(@exponent) + index * (@step * ten(@exponent))
+}
 
 pub fn WholeSteps.of(start: Term, step: Term, size: Int) -> WholeSteps? {
+  claim if result is some(steps) { steps.is_from(start, step) and steps.size == size }
+
   place = min(min(start.exponent, step.exponent), 0)
   if place < -22 { return none }
   first = try small_count(start, place)
   stride = try small_count(step, place)
   if first.abs() + i128(stride.abs()) * size > 1 << 53 { return none }
-  WholeSteps { start: F64(first), step: F64(stride), scale: powers.float[-place] }
+  WholeSteps { start: first, step: stride, exponent: place, size }
 }
 
-pub inline fn WholeSteps.item(self, index: Int) -> F64 { (@start + F64(index) * @step) / @scale }
+pub inline fn WholeSteps.item(self, index: Int) -> F64 {
+  proved require 0 <= index < @size
+  claim if follows_ieee() { is_nearest(result, @decimal(index)) }
+
+  proof meaning.product_grows(index, @size, size_of(@step))
+  prove size_of(index * @step) == index * size_of(@step)
+  nearest.of_small(@start + index * @step, @exponent)
+}
 
 // The term as a count of 10^place, if a double can hold that exactly.
-fn small_count(term: Term, place: Int) -> Int? {
+fn small_count(term: Term, place: powers.Power) -> Int? {
+  claim if result is some(count) { -(1 << 53) <= count <= 1 << 53 }
+  claim if result is some(count) { count * ten(place) == term.value() }
+
   count = try term.digits.checked_mul(try powers.wide.get(term.exponent - place))
+  proof {
+    powers.wide_is_power(term.exponent - place)
+    meaning.ten_scales(place, term.exponent)
+  }
+
   if -(1 << 53) <= count <= 1 << 53 { Int(count) } else { none }
 }

@@ -1,19 +1,48 @@
 // The exact side of a stepped series: how many steps there are, and where each one falls.
 
+import ./meaning { follows_ieee, is_nearest, look_alike, size_of, ten, whole_steps }
 import ./nearest { Term }
 import ./powers
-import ./readings { Reading }
+import ./readings { Reading, digits_limit }
 import ./shortcut { WholeSteps }
 
 // `lands` is true if the last of the `size` items is exactly the end.
 pub data Extent { size: Int, lands: Bool } where size >= 0
 
+// A term that has no more digits than a reading.
+type Short = Term where -digits_limit < it.digits < digits_limit
+
 // The items start + i * step, for each i in 0..size.
-pub data Steps { start: Term, step: Term, extent: Extent, wholes: WholeSteps? }
+pub type Steps {
+  pub readonly start: Short,
+  pub readonly step: Short,
+  pub readonly extent: Extent,
+  wholes: WholeSteps?,
+}
+  claim if @wholes is some(wholes) {
+    wholes.is_from(@start, @step) and wholes.size >= @extent.size
+  }
+
+pub spec fn Steps.decimal(self, index: Int) -> Int { @start.value() + index * @step.value() }
 
 // Returns none if there would be more items than an Int can count.
 pub fn Steps.of(start: Reading, end: Reading, step: Reading) -> Steps? {
   require step.digits != 0
+  spec count = whole_steps(end.value() - start.value(), step.value())
+  claim (result is none) == (count >= Int.max_value())
+  claim if result is some(steps) {
+    steps.start.value() == start.value()
+      and steps.step.value() == step.value()
+      and steps.extent.lands == (count >= 0 and steps.decimal(count) == end.value())
+      and steps.extent.size <= max(count + 1, 0)
+      and (not steps.extent.lands or steps.extent.size == count + 1)
+  }
+
+  claim if follows_ieee() and result is some(steps) and not steps.extent.lands {
+    every i in 0..=count {
+      (i < steps.extent.size) == not look_alike(steps.decimal(i), end.value())
+    }
+  }
 
   // Short digits keep ordinary series within the quickest arithmetic.
   stride = shortened(step, 0)
@@ -22,40 +51,101 @@ pub fn Steps.of(start: Reading, end: Reading, step: Reading) -> Steps? {
   extent = try measure(first, last, stride)
   wholes = WholeSteps.of(first, stride, extent.size)
   var steps = Steps { start: first, step: stride, extent, wholes }
-  if not steps.extent.lands { steps.stop_short_of(nearest.of(last)) }
+  if not extent.lands { steps.extent.size = steps.size_short_of(last) }
   steps
 }
 
 // Each item comes straight from the start, so no error builds up.
 pub inline fn Steps.item(self, index: Int) -> F64 {
+  proved require 0 <= index < @extent.size
+  claim if follows_ieee() { is_nearest(result, @decimal(index)) }
+
   if @wholes is some(wholes) { wholes.item(index) } else { @wide_item(index) }
 }
 
 fn Steps.wide_item(self, index: Int) -> F64 {
+  claim if follows_ieee() { is_nearest(result, @decimal(index)) }
+
   nearest.of_sum(@start, Term { digits: @step.digits * index, exponent: @step.exponent })
 }
 
-// Leaves out the items that miss the end by less than a double can show, since a caller would take
-// them for the end itself.
-fn Steps.stop_short_of(edit self, end: F64) {
-  if @extent.size == 0 or @item(@extent.size - 1) != end { return }
-
-  // The items only move toward the end, so search for the first that's equal to it.
-  var low = 0, high = @extent.size - 1
-  while low < high {
-    middle = low + (high - low) / 2
-    if @item(middle) == end { high = middle } else { low = middle + 1 }
+// The size without the items that miss the end by less than a double can show, since a caller would
+// take them for the end itself.
+fn Steps.size_short_of(self, end: Term) -> Int {
+  spec count = whole_steps(end.value() - @start.value(), @step.value())
+  proved require @step.value() != 0, @extent.size == max(count + 1, 0)
+  claim 0 <= result <= @extent.size
+  claim every i in 0..=count {
+    if follows_ieee() { (i < result) == not look_alike(@decimal(i), end.value()) }
   }
 
-  @extent.size = high
+  limit = nearest.of(end)
+  size = @first_at(limit, end)
+  prove every i in 0..=count {
+    if follows_ieee() { (i < size) == not look_alike(@decimal(i), end.value()) }
+  } by {
+    if follows_ieee() {
+      meaning.alike_from(@start.value(), end.value(), @step.value(), limit, size, i)
+    }
+  }
+
+  size
+}
+
+// Searches for the first item that's equal to `limit`, which is the end's double. Returns the size
+// if the last one isn't.
+inline fn Steps.first_at(self, limit: F64, end: Term) -> Int {
+  proved require if follows_ieee() { is_nearest(limit, end.value()) }
+  claim 0 <= result <= @extent.size
+  claim if follows_ieee() { result == 0 or not is_nearest(limit, @decimal(result - 1)) }
+  claim if follows_ieee() {
+    result == @extent.size or is_nearest(limit, @decimal(result))
+  }
+
+  if @extent.size == 0 or not @is_at(@extent.size - 1, limit, end) { return @extent.size }
+  var low = 0, high = @extent.size - 1
+  while low < high {
+    invariant 0 <= low <= high < @extent.size
+    invariant if follows_ieee() { low == 0 or not is_nearest(limit, @decimal(low - 1)) }
+    invariant if follows_ieee() { is_nearest(limit, @decimal(high)) }
+
+    middle = low + (high - low) / 2
+    if @is_at(middle, limit, end) { high = middle } else { low = middle + 1 }
+  }
+
+  high
+}
+
+inline fn Steps.is_at(self, index: Int, limit: F64, end: Term) -> Bool {
+  proved require 0 <= index < @extent.size, if follows_ieee() { is_nearest(limit, end.value()) }
+  claim if follows_ieee() { result == is_nearest(limit, @decimal(index)) }
+
+  item = @item(index)
+  proof if follows_ieee() {
+    meaning.nearest_is_unique(item, @decimal(index), limit, end.value())
+  }
+
+  item == limit
 }
 
 // Takes the trailing zeros off x's digits. Zero fits any exponent, and gets the one that's given.
-fn shortened(x: Reading, exponent_of_zero: powers.Power) -> Term {
+fn shortened(x: Reading, exponent_of_zero: powers.Power) -> Short {
+  claim (result.digits == 0) == (x.digits == 0)
+  claim result.value() == x.value()
+
   if x.digits == 0 { return Term { digits: 0, exponent: exponent_of_zero } }
   var digits = x.digits, exponent = x.exponent
-  for zeros in [8, 4, 2, 1] {
+  for at, zeros in [8, 4, 2, 1] {
+    invariant digits != 0, -digits_limit < digits < digits_limit
+    invariant x.exponent <= exponent <= x.exponent + 16 - (16 >> at)
+    invariant digits * ten(exponent) == x.value()
+
     if digits % powers.whole[zeros] == 0 {
+      proof {
+        powers.whole_is_power(zeros)
+        meaning.ten_scales(exponent, exponent + zeros)
+      }
+
       digits /= powers.whole[zeros]
       exponent += zeros
     }
@@ -64,7 +154,15 @@ fn shortened(x: Reading, exponent_of_zero: powers.Power) -> Term {
   Term { digits, exponent }
 }
 
-fn measure(start: Term, end: Term, step: Term) -> Extent? {
+fn measure(start: Short, end: Short, step: Short) -> Extent? {
+  require step.digits != 0
+  spec steps = whole_steps(end.value() - start.value(), step.value())
+  claim (result is none) == (steps >= Int.max_value())
+  claim if result is some(extent) {
+    extent.size == max(steps + 1, 0)
+      and extent.lands == (steps >= 0 and steps * step.value() == end.value() - start.value())
+  }
+
   place = min(min(start.exponent, end.exponent), step.exponent)
 
   // Fifteen digits and up to 22 zeros fit in an i128.
@@ -72,14 +170,31 @@ fn measure(start: Term, end: Term, step: Term) -> Extent? {
     span = narrow_count(end, place) - narrow_count(start, place)
     stride = narrow_count(step, place)
     count = span.floor_div(stride)
+    proof meaning.steps_scale(span, stride, count, ten(place))
     if count < 0 { return Extent { size: 0, lands: false } }
     return Extent { size: try Int.of(count + 1), lands: count * stride == span }
   }
 
   span = end.count_of(place).sub(start.count_of(place))
-  division = span.div_rem_floor(step.count_of(place)) else panic("the step isn't zero")
-  if division.quotient.negative { return Extent { size: 0, lands: false } }
+  stride = step.count_of(place)
+  division = span.div_rem_floor(stride) else never
+  proof meaning.steps_scale(span.value(), stride.value(), division.quotient.value(), ten(place))
+  prove span.value() * ten(place) == end.value() - start.value()
+  prove steps == division.quotient.value()
+  prove (division.quotient.sign() < 0) == (steps < 0)
+  if division.quotient.sign() < 0 { return Extent { size: 0, lands: false } }
   Extent { size: try division.quotient.add_int(1).to_int(), lands: division.remainder.is_zero() }
 }
 
-fn narrow_count(x: Term, place: Int) -> i128 { x.digits * powers.wide[x.exponent - place] }
+fn narrow_count(x: Short, place: Int) -> i128 {
+  require place >= -323, 0 <= x.exponent - place <= 22
+  claim -(1 << 125) < result < 1 << 125, (result == 0) == (x.digits == 0)
+  claim result * ten(place) == x.value()
+
+  proof {
+    powers.wide_is_power(x.exponent - place)
+    meaning.ten_scales(place, x.exponent)
+  }
+
+  x.digits * powers.wide[x.exponent - place]
+}

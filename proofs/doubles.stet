@@ -35,7 +35,8 @@ pub proof fn zero_is_nearest() { claim is_nearest(0.0, 0) }
 
 pub proof fn bits_go_to_nearest(x: F64, value: Int) {
   claim is_nearest(x, value)
-    == (goes_to(size_of(value), size_bits(x)) and (x.bits() >= 1 << 63) == (value < 0))
+    == (goes_to(size_of(value), size_bits(x))
+      and (x.bits() >= 1 << 63) == (value < 0 and size_bits(x) != 0))
 
   unfold is_nearest(x, value)
 }
@@ -173,4 +174,71 @@ pub proof fn beyond_largest(x: F64, value: Int, other: Int) {
   prove size_bits(x) == infinity_bits
   bits_go_to_nearest(x, value)
   bits_go_to_nearest(x, other)
+}
+
+// No decimal but zero itself goes to zero.
+pub proof fn decimal_is_seen(size: Int, exponent: Int) {
+  require size > 0, exponent >= -323
+  claim reaches(size * ten(exponent), 1)
+
+  prove reaches(ten(-323), 1)
+
+  ten_grows(-323, exponent)
+  product_grows(1, size, ten(exponent))
+}
+
+// A value has one nearest double, and `==` can tell it from any other's.
+pub proof fn nearest_is_unique(x: F64, value: Int, y: F64, other: Int) {
+  require is_nearest(x, value), is_nearest(y, other)
+  claim (x == y) == identical(x, y), (x == y) == is_nearest(y, value)
+
+  nearest_is_finite(x, value)
+  nearest_is_finite(y, other)
+  bits_go_to_nearest(x, value)
+  bits_go_to_nearest(y, other)
+  bits_go_to_nearest(y, value)
+  if size_bits(x) < size_bits(y) {
+    reaches_lower_bits(size_of(value), size_bits(x) + 1, size_bits(y))
+  }
+
+  if size_bits(y) < size_bits(x) {
+    reaches_lower_bits(size_of(value), size_bits(y) + 1, size_bits(x))
+  }
+
+  prove is_nearest(y, value) == (x.bits() == y.bits())
+}
+
+pub proof fn alike_by_double(value: Int, x: F64, other: Int) {
+  require is_nearest(x, other)
+  claim look_alike(value, other) == is_nearest(x, value)
+
+  prove every y: F64 {
+    if is_nearest(y, other) { identical(y, x) }
+  } by {
+    nearest_is_unique(y, other, x, other)
+  }
+
+  unfold look_alike(value, other)
+}
+
+// A series' items only move toward the end, so once one has the end's double, all the later ones
+// do.
+pub proof fn alike_from(start: Int, end: Int, step: Int, limit: F64, size: Int, index: Int) {
+  require step != 0, is_nearest(limit, end), size >= 0
+
+  spec count = whole_steps(end - start, step)
+
+  require 0 <= index <= count, size <= count + 1
+  require size == 0 or not is_nearest(limit, start + (size - 1) * step)
+  require size == count + 1 or is_nearest(limit, start + size * step)
+
+  claim (index < size) == not look_alike(start + index * step, end)
+
+  alike_by_double(start + index * step, limit, end)
+  (earlier, later) = if index < size { (index, size - 1) } else { (size, index) }
+  steps_are_in_order(end - start, step, earlier, later)
+  if is_nearest(limit, start + earlier * step) {
+    (from, between) = (start + earlier * step, start + later * step)
+    nearest_between(limit, min(from, end), between, max(from, end))
+  }
 }

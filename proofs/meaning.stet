@@ -95,3 +95,31 @@ pub proof fn left_over_scales(number: Int, divisor: Int, count: Int, left: Int, 
     scale,
   )
 }
+
+pub proof fn steps_scale(span: Int, step: Int, count: Int, scale: Int) {
+  spec left = span - count * step
+
+  require scale > 0, 0 <= left < step or step < left <= 0
+
+  claim step * scale != 0, whole_steps(span * scale, step * scale) == count
+  claim (count * (step * scale) == span * scale) == (left == 0)
+
+  size_scales(step, scale)
+  size_scales(left, scale)
+  rounding_scales(signed(step, span), count, size_of(step), :floor, scale)
+  rounding_is_unique(signed(step, span) * scale, count, size_of(step) * scale, :floor)
+}
+
+// The steps up to the last whole one are in order, and don't pass the end of the span.
+pub proof fn steps_are_in_order(span: Int, step: Int, low: Int, high: Int) {
+  require step != 0, 0 <= low <= high <= whole_steps(span, step)
+  claim if step > 0 {
+    0 <= low * step <= high * step <= span
+  } else {
+    span <= high * step <= low * step <= 0
+  }
+
+  product_grows(0, low, size_of(step))
+  product_grows(low, high, size_of(step))
+  product_grows(high, whole_steps(span, step), size_of(step))
+}

@@ -3,11 +3,12 @@
 part of nearest
 
 proof fn signed_term(bits: u64, is_negative: Bool, digits: Int, exponent: Int) {
-  require bits <= meaning.infinity_bits, is_negative == (digits < 0)
+  require bits <= meaning.infinity_bits, is_negative == (digits < 0), exponent >= -323
   require goes_to(size_of(digits) * ten(exponent), Int(bits))
   claim is_nearest(with_sign(bits, is_negative), digits * ten(exponent))
 
   meaning.size_scales(digits, ten(exponent))
+  if is_negative { meaning.decimal_is_seen(-digits, exponent) }
   meaning.bits_go_to_nearest(with_sign(bits, is_negative), digits * ten(exponent))
 }
 
