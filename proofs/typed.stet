@@ -150,3 +150,95 @@ pub proof fn typed_is_at_most_largest(x: F64) {
     product_grows(179_769_313_486_233, digits_of(x), ten(294))
   }
 }
+
+// The double that's nearest to a decimal of up to fifteen digits reads as that decimal.
+pub proof fn nearest_reads_back(x: F64, digits: Int, place: Int) {
+  require size_of(digits) <= 1_000_000_000_000_000, place >= -323
+  require x.is_finite(), is_nearest(x, digits * ten(place))
+  claim typed(x) == digits * ten(place)
+
+  (size, bits) = (size_of(digits) * ten(place), size_bits(x))
+  size_scales(digits, ten(place))
+  bits_go_to_nearest(x, digits * ten(place))
+  if digits != 0 { decimal_is_seen(size_of(digits), place) }
+  prove size_of(stored(x)) == size_of_bits(bits) by {
+    size_grows(0, bits)
+    size_by_parts(0, 0)
+  }
+
+  if bits == infinity_bits - 1 and size > size_of_bits(bits) {
+    only_largest_is_past_doubles(size_of(digits), place)
+    largest_is_past_doubles()
+    two_scales(971, 1024)
+    typed_is(x, signed(digits, 179_769_313_486_232), 294)
+  } else {
+    nearest_is_close(size, bits)
+    reads_as(x, size_of(digits), place)
+  }
+}
+
+proof fn nearest_is_close(size: Int, bits: Int) {
+  require size >= 0, 0 <= bits < infinity_bits, goes_to(size, bits)
+  require bits < infinity_bits - 1 or size <= size_of_bits(bits)
+
+  spec miss = size_of(size_of_bits(bits) - size)
+  claim miss * 2_222_222_222_222_222 <= size or 3 * miss < ten(-323)
+
+  (field, fraction) = (bits / (1 << 52), bits % (1 << 52))
+  gap = two(max(field, 1) - 1075)
+  size_by_parts(field, fraction)
+  size_steps_up(bits)
+  if bits > 0 {
+    size_steps_up(bits - 1)
+    two_grows(max((bits - 1) / (1 << 52), 1) - 1075, max(field, 1) - 1075)
+  }
+
+  prove 2 * miss <= gap
+  finest_place()
+  product_grows(0, fraction, gap)
+}
+
+proof fn only_largest_is_past_doubles(digits: Int, place: Int) {
+  require 0 <= digits <= 1_000_000_000_000_000, place >= -323
+  require size_of_bits(infinity_bits - 1) < digits * ten(place) <= largest()
+  claim digits * ten(place) == largest()
+
+  largest_is_past_doubles()
+  if place < 294 {
+    ten_grows(place, 294)
+    product_grows(digits, 1_000_000_000_000_000, ten(place))
+  } else {
+    ten_scales(294, place)
+    count = digits * pow10(place - 294)
+    prove digits * ten(place) == count * ten(294)
+    if count < 179_769_313_486_232 { product_grows(count, 179_769_313_486_231, ten(294)) }
+  }
+}
+
+// A reading that's been rounded still has at most fifteen digits, so its nearest double reads as
+// it.
+pub proof fn rounding_reads_back(x: F64, place: Int, mode: Round, y: F64) {
+  require x.is_finite(), y.is_finite(), is_nearest(y, rounded(typed(x), ten(place), mode))
+  claim typed(y) == rounded(typed(x), ten(place), mode)
+
+  typed_by_parts(x)
+  (digits, last, at) = (signed(Int.wrap(x.bits()), digits_of(x)), place_of(x), max(place, -323))
+  prove ten(place) == ten(at) by {
+    unfold ten(place)
+    unfold ten(at)
+  }
+
+  prove typed(x) == digits * ten(last)
+  if at <= last {
+    ten_scales(at, last)
+    multiple_stays(digits * pow10(last - at), ten(at), mode)
+    nearest_reads_back(y, digits, last)
+  } else {
+    count = rounded_count(typed(x), ten(at), mode)
+    ten_grows(last, at)
+    product_grows(digits_of(x), 1_000_000_000_000_000, ten(last))
+    if count > 1_000_000_000_000_000 { product_grows(1_000_000_000_000_000, count, ten(at)) }
+    if count < -1_000_000_000_000_000 { product_grows(count, -1_000_000_000_000_000, ten(at)) }
+    nearest_reads_back(y, count, at)
+  }
+}

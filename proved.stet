@@ -1,0 +1,160 @@
+// The promises in SPEC.md, proved of the functions that a user calls. This file has no "pub module"
+// line, so the package's users can't import it.
+
+import ./as_typed { is_multiple, reading, remainder, round, round_to_multiple, series }
+import ./meaning { follows_ieee, is_nearest, rounded, size_of, stored, ten, typed }
+
+// Any decimal of up to fifteen digits is read as it was typed.
+pub proof fn a_typed_number_is_read_as_typed(x: F64, digits: Int, exponent: Int) {
+  require size_of(digits) < 1_000_000_000_000_000, exponent >= -323
+  require x.is_finite(), is_nearest(x, digits * ten(exponent))
+  claim reading(x).value() == digits * ten(exponent)
+
+  meaning.nearest_reads_back(x, digits, exponent)
+}
+
+// Rounding an already rounded value to the same places changes nothing, even in another mode.
+pub proof fn rounding_again_changes_nothing(x: F64, places: Int, mode: Round, again: Round) {
+  require follows_ieee(), round(x, places, mode) succeeds
+
+  spec once = round(x, places, mode).value
+  claim identical(round(once, places, again).value, once)
+
+  decimal = rounded(typed(x), ten(-places), mode)
+  meaning.rounding_reads_back(x, -places, mode, once)
+  meaning.multiple_stays(meaning.rounded_count(typed(x), ten(-places), mode), ten(-places), again)
+  prove round(once, places, again) succeeds
+  meaning.nearest_is_unique(round(once, places, again).value, decimal, once, decimal)
+}
+
+spec fn read_alike(x: F64, y: F64) -> Bool {
+  x.is_finite() and y.is_finite() and typed(x) == typed(y)
+}
+
+// The laws below apply to any two values for which `reading` returns the same.
+pub proof fn same_readings_read_alike(x: F64, y: F64) {
+  claim if reading(x) returns a and reading(y) returns b and a == b { read_alike(x, y) }
+}
+
+// Values with the same reading round alike.
+pub proof fn same_reading_same_rounding(x: F64, y: F64, places: Int, mode: Round) {
+  require follows_ieee(), read_alike(x, y)
+  claim if round(x, places, mode) returns a { identical(round(y, places, mode).value, a.value) }
+  claim if round(x, places, mode) fails :too_large { round(y, places, mode) fails :too_large }
+
+  decimal = rounded(typed(x), ten(-places), mode)
+  if round(x, places, mode) returns a and round(y, places, mode) returns b {
+    meaning.nearest_is_unique(a.value, decimal, b.value, decimal)
+  }
+}
+
+// Values and steps with the same readings have the same multiples.
+pub proof fn same_reading_same_multiple(x: F64, y: F64, x_step: F64, y_step: F64, mode: Round) {
+  require follows_ieee(), read_alike(x, y), read_alike(x_step, y_step)
+  claim if round_to_multiple(x, x_step, mode) returns a {
+    identical(round_to_multiple(y, y_step, mode).value, a.value)
+  }
+
+  claim if round_to_multiple(x, x_step, mode) fails a {
+    round_to_multiple(y, y_step, mode) fails b and a == b
+  }
+
+  if round_to_multiple(x, x_step, mode) returns a and round_to_multiple(y, y_step, mode) returns b {
+    decimal = rounded(typed(x), size_of(typed(x_step)), mode)
+    meaning.nearest_is_unique(a.value, decimal, b.value, decimal)
+  }
+}
+
+// Values and divisors with the same readings leave the same remainder.
+pub proof fn same_reading_same_remainder(x: F64, y: F64, x_step: F64, y_step: F64) {
+  require follows_ieee(), read_alike(x, y), read_alike(x_step, y_step)
+  claim if remainder(x, x_step) returns a { identical(remainder(y, y_step).value, a.value) }
+  claim if is_multiple(x, x_step) returns a { is_multiple(y, y_step).value == a.value }
+
+  if remainder(x, x_step) returns a and remainder(y, y_step) returns b {
+    decimal = meaning.left_over(typed(x), typed(x_step))
+    meaning.nearest_is_unique(a.value, decimal, b.value, decimal)
+  }
+}
+
+// Series whose numbers have the same readings have the same size, end and items.
+pub proof fn same_reading_same_series(x: (F64, F64, F64), y: (F64, F64, F64), index: Int) {
+  require follows_ieee(), read_alike(x.0, y.0), read_alike(x.1, y.1), read_alike(x.2, y.2)
+  claim if series(x.0, x.1, x.2) fails a { series(y.0, y.1, y.2) fails b and a == b }
+  claim if series(x.0, x.1, x.2) returns a and series(y.0, y.1, y.2) returns b {
+    a.value.size() == b.value.size()
+      and a.value.includes_end() == b.value.includes_end()
+      and identical(a.value.get(index)?.value, b.value.get(index)?.value)
+  }
+
+  if series(x.0, x.1, x.2) returns a and series(y.0, y.1, y.2) returns b {
+    prove a.value.includes_end() == b.value.includes_end()
+    if not a.value.includes_end() {
+      prove every i in 0..=meaning.whole_steps(typed(x.1) - typed(x.0), typed(x.2)) {
+        (i < a.value.size()) == (i < b.value.size())
+      }
+
+      shorter = min(a.value.size(), b.value.size())
+      prove (shorter < a.value.size()) == (shorter < b.value.size())
+    }
+
+    if a.value.get(index) is some(item) and b.value.get(index) is some(other) {
+      decimal = typed(x.0) + index * typed(x.2)
+      prove a.value.decimal(index) == decimal, b.value.decimal(index) == decimal
+      meaning.nearest_is_unique(item.value, decimal, other.value, decimal)
+    }
+  }
+}
+
+// A series says that it includes its end exactly when some count of the decimal steps lands on it.
+pub proof fn includes_end_when_steps_land(start: F64, end: F64, step: F64) {
+  require series(start, end, step) succeeds
+
+  spec found = series(start, end, step).value
+  claim found.includes_end()
+    == any n: Int { n >= 0 and typed(start) + n * typed(step) == typed(end) }
+
+  prove every n: Int {
+    if typed(start) + n * typed(step) == typed(end) {
+      meaning.whole_steps(typed(end) - typed(start), typed(step)) == n
+    }
+  } by {
+    meaning.steps_scale(typed(end) - typed(start), typed(step), n, 1)
+  }
+}
+
+// If it says so, its last item is the end. If it doesn't, no item could be taken for the end.
+pub proof fn end_is_an_item_only_if_included(start: F64, end: F64, step: F64, index: Int) {
+  require follows_ieee(), series(start, end, step) succeeds
+
+  spec found = series(start, end, step).value
+  claim if found.includes_end() {
+    found.get(found.size() - 1) is some(last) and is_nearest(last.value, typed(end))
+  }
+
+  claim if not found.includes_end() and found.get(index) is some(item) {
+    not is_nearest(item.value, typed(end))
+  }
+
+  if found.get(index) is some(item) and is_nearest(item.value, typed(end)) {
+    meaning.alike_by_double(found.decimal(index), item.value, typed(end))
+  }
+}
+
+// The terms mean what they should on numbers that can be checked by hand. If the assumption were
+// worded so that it's false, every claim that rests on it would be empty, so it's tried here too.
+pub proof fn the_terms_fit_examples() {
+  claim stored(0.75) * 100 == 75 * ten(0), stored(1.005) < 1005 * ten(-3)
+  claim typed(1.005) == 1005 * ten(-3), typed(-2.0 / 3.0) == -666_666_666_666_667 * ten(-15)
+  claim rounded(typed(1.005), ten(-2), :half_up) == 101 * ten(-2)
+  claim meaning.left_over(typed(0.3), typed(0.1)) == 0,
+    meaning.left_over(-ten(0), 3 * ten(0)) == 2 * ten(0)
+  claim is_nearest(0.3, 3 * ten(-1)),
+    not is_nearest(0.1 + 0.2, 3 * ten(-1)),
+    not is_nearest(-0.0, 0)
+  claim is_nearest(1e23, ten(23)), is_nearest(F64.max_value(), meaning.largest())
+  claim every n in -20..21 {
+    meaning.scales_to_nearest(n, 10.0, 1)
+      and meaning.scales_to_nearest(n * 450_359_962_737_049, 1e22, 22)
+  }
+}
