@@ -3,6 +3,8 @@
 
 pub module
 
+must not panic
+
 import ./binary
 import ./exact
 import ./meaning {

@@ -18,6 +18,8 @@ pub inline fn item(start: F64, step: F64, index: F64) -> F64 { start + index * s
 // Whether binary arithmetic finds this many items in a series, and the same answer to whether the
 // last of them is the end.
 pub fn has_extent(start: F64, end: F64, step: F64, size: Int, includes_end: Bool) -> Bool {
+  require size >= 0
+
   last = ((end - start) / step).floor()
   if last < 0.0 { return size == 0 }
   last.to_int() == size - 1 and (item(start, step, last) == end) == includes_end

@@ -146,15 +146,16 @@ inline fn by_product(size: i128, exponent: Power) -> u64? {
   if is_doubtful or field < 1 or field > 2046 { return none }
 
   // The mantissa's top bit adds one to the field, and so does a carry out of it.
-  bits = (u64(field - 1) << 52) + ((halves + 1) >> 1)
+  mantissa = (halves + 1) >> 1
+  bits = (u64(field - 1) << 52) + mantissa
   proof {
     spec product = high * (1 << 64) + low
-    is_sure(high, low, is_full)
+    is_sure(high, low, is_full, Int(mantissa))
     product_is_close(size, width, exponent, power, product)
-    product_rounds(size * ten(exponent), product, is_full, field, Int(bits))
+    product_rounds(size * ten(exponent), product, is_full, field, Int(mantissa))
     if size >= 1 << 121 {
-      product_rounds((size - 1) * ten(exponent), product, is_full, field, Int(bits))
-      product_rounds((size + 1) * ten(exponent), product, is_full, field, Int(bits))
+      product_rounds((size - 1) * ten(exponent), product, is_full, field, Int(mantissa))
+      product_rounds((size + 1) * ten(exponent), product, is_full, field, Int(mantissa))
     }
   }
 
@@ -169,19 +170,11 @@ inline fn leading_product(aligned: i128, power: powers.Significand) -> (u64, u64
   claim is_leading(result.0 * (1 << 64) + result.1, aligned, power.value())
 
   (size_high, size_low) = (u64(aligned >> 63), u64.wrap(aligned) <<% 1)
-  prove 2 * aligned == size_high * (1 << 64) + size_low
-  proof words_multiply(Int(size_high), Int(size_low), Int(power.high), Int(power.low))
+  proof words_multiply(aligned, power, size_high, size_low)
   low = i128(size_high *% power.high)
     + size_high.mul_high(power.low)
     + size_low.mul_high(power.high)
     + margin
-  prove size_high *% power.high == size_high * power.high % (1 << 64)
-  prove size_high.mul_high(power.high) == size_high * power.high / (1 << 64)
-  prove size_high.mul_high(power.low) == size_high * power.low / (1 << 64)
-  prove size_low.mul_high(power.high) == size_low * power.high / (1 << 64)
-  prove 2 * aligned * power.value()
-    == (size_high * (1 << 64) + size_low) * (power.high * (1 << 64) + power.low)
-  prove is_leading(size_high.mul_high(power.high) * (1 << 64) + low, aligned, power.value())
   (size_high.mul_high(power.high) + u64(low >> 64), u64.wrap(low))
 }
 

@@ -18,7 +18,7 @@ pub const digits_limit = 1_000_000_000_000_000
 pub data Reading { digits: Int, exponent: Int }
   where -digits_limit < digits < digits_limit,
     min_exponent <= exponent <= max_exponent,
-    exponent == min_exponent or digits.abs() >= min_digits
+    exponent == min_exponent or not -min_digits < digits < min_digits
 
 pub spec fn Reading.value(self) -> Int { @digits * ten(@exponent) }
 

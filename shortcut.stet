@@ -166,7 +166,9 @@ pub inline fn WholeSteps.item(self, index: Int) -> F64 {
 
   proof meaning.product_grows(index, @size, size_of(@step))
   prove size_of(index * @step) == index * size_of(@step)
-  nearest.of_small(@start + index * @step, @exponent)
+
+  // The claim shows that nothing wraps, so a list of items needs no guards.
+  nearest.of_small(@start +% index *% @step, @exponent)
 }
 
 // The term as a count of 10^place, if a double can hold that exactly.

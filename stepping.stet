@@ -196,5 +196,10 @@ fn narrow_count(x: Short, place: Int) -> i128 {
     meaning.ten_scales(place, x.exponent)
   }
 
+  proof meaning.size_scales(x.digits, powers.wide[x.exponent - place])
+  prove 1 <= powers.wide[x.exponent - place] <= 10_000_000_000_000_000_000_000 by {
+    pow10_grows(x.exponent - place, 22)
+  }
+
   x.digits * powers.wide[x.exponent - place]
 }

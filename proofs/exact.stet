@@ -213,16 +213,21 @@ pub proof fn far_places_agree(x: Reading, place: Int, mode: Round, value: F64) {
   claim meaning.is_nearest(value, rounded(x.value(), ten(place), mode))
 
   count = meaning.rounded_count(x.value(), ten(323), mode)
-  meaning.size_scales(x.digits, ten(x.exponent))
-  meaning.product_grows(x.digits.abs(), 1_000_000_000_000_000, ten(x.exponent))
-  meaning.ten_grows(x.exponent, 294)
-  meaning.ten_scales(294, 323)
+  is_far_below(x)
   meaning.ten_grows(323, place)
   larger_unit(x.value(), count, ten(323), ten(place), mode)
   meaning.rounding_is_unique(x.value(), count, ten(place), mode)
   if count != 0 {
-    meaning.size_scales(count, ten(323))
-    meaning.size_scales(count, ten(place))
+    prove count * ten(323) == signed(count, ten(323)),
+      count * ten(place) == signed(count, ten(place))
     meaning.beyond_largest(value, count * ten(323), count * ten(place))
   }
+}
+
+proof fn is_far_below(x: Reading) {
+  claim 2 * size_of(x.value()) < ten(323), meaning.largest() < ten(323)
+
+  meaning.size_scales(x.digits, ten(x.exponent))
+  meaning.product_grows(x.digits.abs(), 1_000_000_000_000_000, ten(x.exponent))
+  meaning.ten_grows(x.exponent, 294)
 }

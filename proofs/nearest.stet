@@ -93,16 +93,37 @@ proof fn aligns(size: Int, width: Int) {
 
 // Whether `product` is the top 128 bits of 2 * aligned * power, plus the margin, less up to 3.
 spec fn is_leading(product: Int, aligned: Int, power: Int) -> Bool {
+  opaque
+
   (product - margin) * (1 << 127) <= aligned * power < (product - margin + 3) * (1 << 127)
 }
 
-proof fn words_multiply(a_high: Int, a_low: Int, b_high: Int, b_low: Int) {
-  require 1 << 63 <= a_high < 1 << 64, 0 <= a_low < 1 << 64
-  require 1 << 63 <= b_high < (1 << 64) - 1, 0 <= b_low < 1 << 64
-  claim (a_high * (1 << 64) + a_low) * (b_high * (1 << 64) + b_low)
+proof fn words_multiply(aligned: i128, power: powers.Significand, high: u64, low: u64) {
+  require aligned >= 1 << 126, 1 << 63 <= power.high < u64.max_value()
+  require high == aligned >> 63, low == u64.wrap(aligned) <<% 1
+
+  spec top = high.mul_high(power.high)
+  spec rest = (high *% power.high) + high.mul_high(power.low) + low.mul_high(power.high) + margin
+  claim 1 << 62 <= top, top * (1 << 64) + rest < 1 << 128
+  claim is_leading(top * (1 << 64) + rest, aligned, power.value())
+
+  prove 2 * aligned == high * (1 << 64) + low
+  splits_product(high, power.high)
+  splits_product(high, power.low)
+  splits_product(low, power.high)
+  splits_product(low, power.low)
+  expands(Int(high), Int(low), Int(power.high), Int(power.low), aligned, power.value())
+  unfold is_leading(top * (1 << 64) + rest, aligned, power.value())
+}
+
+proof fn splits_product(a: u64, b: u64) { claim a * b == a.mul_high(b) * (1 << 64) + (a *% b) }
+
+proof fn expands(a_high: Int, a_low: Int, b_high: Int, b_low: Int, half_a: Int, b: Int) {
+  require 1 << 63 <= a_high < 1 << 64, 1 << 63 <= b_high < (1 << 64) - 1
+  require 2 * half_a == a_high * (1 << 64) + a_low, b == b_high * (1 << 64) + b_low
+  claim 2 * (half_a * b)
     == a_high * b_high * (1 << 128) + (a_high * b_low + a_low * b_high) * (1 << 64) + a_low * b_low
-  claim 1 << 126 <= a_high * b_high <= ((1 << 64) - 1) * ((1 << 64) - 2),
-    0 <= a_low * b_low < 1 << 128
+  claim 1 << 126 <= a_high * b_high <= ((1 << 64) - 1) * ((1 << 64) - 2)
 }
 
 spec fn is_just_below(truth: Int, product: Int, unit: Int) -> Bool {
@@ -144,16 +165,19 @@ proof fn product_is_close(
   }
 }
 
-proof fn is_sure(high: u64, low: u64, is_full: Int) {
-  require is_full == high >> 63
-  require low >= 2 * margin or high != ((high >> (9 + is_full)) | 1) << (9 + is_full)
-  claim if is_full == 1 {
-    (high * (1 << 64) + low + (1 << 74)) % (1 << 75) >= 2 * margin
-  }
+// Whether `mantissa` is the product's top 53 bits, rounded, and would be if it were a little less.
+spec fn is_clear_of_ties(product: Int, mantissa: Int, half: Int) -> Bool {
+  (1 << 53) * half <= product
+    and (2 * mantissa - 1) * half <= product - 2 * margin
+    and product <= (2 * mantissa + 1) * half
+}
 
-  claim if is_full == 0 {
-    (high * (1 << 64) + low + (1 << 73)) % (1 << 74) >= 2 * margin
-  }
+proof fn is_sure(high: u64, low: u64, is_full: Int, mantissa: Int) {
+  require high >= 1 << 62, is_full == high >> 63, mantissa == ((high >> (9 + is_full)) + 1) >> 1
+  require low >= 2 * margin or high != ((high >> (9 + is_full)) | 1) << (9 + is_full)
+  claim mantissa <= 1 << 53
+  claim if is_full == 1 { is_clear_of_ties(high * (1 << 64) + low, mantissa, 1 << 74) }
+  claim if is_full == 0 { is_clear_of_ties(high * (1 << 64) + low, mantissa, 1 << 73) }
 
   if is_full == 1 {
     prove (high >> 10) | 1 == high / 2048 * 2 + 1
@@ -163,30 +187,50 @@ proof fn is_sure(high: u64, low: u64, is_full: Int) {
 }
 
 // If the product isn't just above the middle of two doubles, it rounds as the truth does.
-proof fn product_rounds(truth: Int, product: Int, is_full: Int, field: Int, bits: Int) {
-  require 1 << 126 <= product < 1 << 128, is_full == product >> 127, field >= 1
-
-  spec half = if is_full == 1 { 1 << 74 } else { 1 << 73 }
-  spec mantissa = (product + half) / (2 * half)
-
+proof fn product_rounds(truth: Int, product: Int, is_full: Int, field: Int, mantissa: Int) {
+  require 0 <= is_full <= 1, field >= 1, mantissa <= 1 << 53
   require is_just_below(truth, product, two(field - 1149 - is_full))
-  require (product + half) % (2 * half) >= 2 * margin, bits == (field - 1) * (1 << 52) + mantissa
+  require if is_full == 1 {
+    is_clear_of_ties(product, mantissa, 1 << 74)
+  } else {
+    is_clear_of_ties(product, mantissa, 1 << 73)
+  }
 
+  spec bits = (field - 1) * (1 << 52) + mantissa
   claim if bits < meaning.infinity_bits { goes_to(truth, bits) }
 
-  unit = two(field - 1149 - is_full)
-  meaning.two_scales(field - 1149 - is_full, field - 1075)
   if is_full == 1 {
-    meaning.product_grows(1 << 127, product, unit)
-    meaning.product_grows((2 * mantissa - 1) * (1 << 74), product - 2 * margin, unit)
-    meaning.product_grows(product, (2 * mantissa + 1) * (1 << 74), unit)
-    meaning.mantissa_encodes(truth, field, mantissa)
+    meaning.two_scales(field - 1150, field - 1075)
+    stays_between_ties(truth, product, mantissa, 1 << 74, two(field - 1150), two(field - 1075))
   } else {
-    meaning.product_grows(1 << 126, product, unit)
-    meaning.product_grows((2 * mantissa - 1) * (1 << 73), product - 2 * margin, unit)
-    meaning.product_grows(product, (2 * mantissa + 1) * (1 << 73), unit)
-    meaning.mantissa_encodes(truth, field, mantissa)
+    meaning.two_scales(field - 1149, field - 1075)
+    stays_between_ties(truth, product, mantissa, 1 << 73, two(field - 1149), two(field - 1075))
   }
+
+  meaning.mantissa_encodes(truth, field, mantissa)
+}
+
+proof fn stays_between_ties(
+  truth: Int,
+  product: Int,
+  mantissa: Int,
+  half: Int,
+  unit: Int,
+  last_bit: Int,
+) {
+  require unit > 0,
+    half >= 4 * margin,
+    last_bit == 2 * half * unit,
+    is_just_below(truth, product, unit)
+  require is_clear_of_ties(product, mantissa, half)
+  claim meaning.is_rounding(truth, mantissa, last_bit, :half_even),
+    4 * truth >= ((1 << 54) - 1) * last_bit
+
+  meaning.product_grows(4 * margin, half, unit)
+  meaning.product_grows((1 << 53) * half, product, unit)
+  meaning.product_grows((2 * mantissa - 1) * half, product - 2 * margin, unit)
+  meaning.product_grows(product, (2 * mantissa + 1) * half, unit)
+  prove mantissa * last_bit == 2 * mantissa * half * unit
 }
 
 proof fn width_gives_field(size: Int, width: Int, place: Power, field: Int) {

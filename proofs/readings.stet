@@ -137,16 +137,22 @@ data Neighbor { top: Int, bottom: Int, gap: i128 }
 spec fn Neighbor.ratio(self) -> Ratio { Ratio { top: @top, bottom: @bottom } }
 
 // Moves toward the neighbor on the other side, while that uses up no more than `room` of the gap,
-// or until the denominator is large enough.
+// or until the denominator is large enough. That ends the search, so the gap is then unused.
 fn Neighbor.toward(self, other: Neighbor, room: i128) -> Neighbor {
   require @bottom + other.bottom < 1 << 53, 0 <= room <= @gap
 
   enough = (1 << 53) / other.bottom + 1
-  times = if other.gap > 0 { Int(min(room / other.gap, enough)) } else { enough }
+  (most, left) = if other.gap > 0 {
+    (room / other.gap, room % other.gap)
+  } else {
+    (i128(enough), room)
+  }
+
+  times = Int(min(most, enough))
   Neighbor {
     top: @top + times * other.top,
     bottom: @bottom + times * other.bottom,
-    gap: @gap - times * other.gap,
+    gap: @gap - room + left,
   }
 }
 
@@ -161,7 +167,7 @@ fn neighbors_of(field: Int) -> (Neighbor, Neighbor) {
   var high = Neighbor {
     top: 1,
     bottom: 1,
-    gap: ((i128(1) << (110 + halves_shift(field))) - target).abs(),
+    gap: max(i128(1 << halves_shift(field)) * (1 << 110) - target, 0),
   }
 
   for _ in 0..100 {
@@ -206,10 +212,14 @@ proof fn fields_are_precise() {
   claim every field in 0..0x7ff { is_precise(field) }
 
   // The prover works out each case, and all of them at once are past its limit.
-  prove every field in 0..0x200 { is_precise(field) }
-  prove every field in 0x200..0x400 { is_precise(field) }
-  prove every field in 0x400..0x600 { is_precise(field) }
-  prove every field in 0x600..0x7ff { is_precise(field) }
+  prove every field in 0..0x100 { is_precise(field) }
+  prove every field in 0x100..0x200 { is_precise(field) }
+  prove every field in 0x200..0x300 { is_precise(field) }
+  prove every field in 0x300..0x400 { is_precise(field) }
+  prove every field in 0x400..0x500 { is_precise(field) }
+  prove every field in 0x500..0x600 { is_precise(field) }
+  prove every field in 0x600..0x700 { is_precise(field) }
+  prove every field in 0x700..0x7ff { is_precise(field) }
 }
 
 proof fn power_is_precise(field: Int, mantissa: Int, halves: Int) {

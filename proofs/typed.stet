@@ -142,13 +142,19 @@ pub proof fn typed_is_at_most_largest(x: F64) {
   claim size_of(typed(x)) <= largest()
 
   typed_by_parts(x)
+  digits_are_at_most_largest(digits_of(x), place_of(x), size_of(stored(x)))
+}
+
+proof fn digits_are_at_most_largest(digits: Int, place: Int, size: Int) {
+  require -323 <= place <= 294, 0 <= digits < 1_000_000_000_000_000
+  require size < two(1024), 2 * (digits * ten(place) - size) <= ten(place)
+  claim digits * ten(place) <= largest()
+
   largest_is_past_doubles()
-  if place_of(x) < 294 {
-    ten_grows(place_of(x), 294)
-    product_grows(digits_of(x), 1_000_000_000_000_000, ten(place_of(x)))
-  } else if digits_of(x) > 179_769_313_486_232 {
-    product_grows(179_769_313_486_233, digits_of(x), ten(294))
-  }
+  ten_grows(place, 294)
+  product_grows(digits, 1_000_000_000_000_000, ten(place))
+  if digits > 179_769_313_486_232 { product_grows(179_769_313_486_233, digits, ten(place)) }
+  if digits <= 179_769_313_486_232 { product_grows(digits, 179_769_313_486_232, ten(place)) }
 }
 
 // The double that's nearest to a decimal of up to fifteen digits reads as that decimal.
@@ -168,13 +174,19 @@ pub proof fn nearest_reads_back(x: F64, digits: Int, place: Int) {
 
   if bits == infinity_bits - 1 and size > size_of_bits(bits) {
     only_largest_is_past_doubles(size_of(digits), place)
-    largest_is_past_doubles()
-    two_scales(971, 1024)
-    typed_is(x, signed(digits, 179_769_313_486_232), 294)
+    largest_double_reads(x)
   } else {
     nearest_is_close(size, bits)
     reads_as(x, size_of(digits), place)
   }
+}
+
+proof fn largest_double_reads(x: F64) {
+  require size_bits(x) == infinity_bits - 1
+  claim typed(x) == signed(Int.wrap(x.bits()), largest())
+
+  prove identical(x, F64.max_value()) or identical(x, F64.min_value())
+  prove typed(F64.max_value()) == largest(), typed(F64.min_value()) == -largest()
 }
 
 proof fn nearest_is_close(size: Int, bits: Int) {
