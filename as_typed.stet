@@ -150,11 +150,7 @@ pub inline fn remainder(x: F64, divisor: F64) -> Answer<F64> fails Problem {
     none => remainder_of_reading(reading(x), step_reading(divisor))
   }
 
-  proof if follows_ieee() {
-    meaning.typed_is_at_most_largest(divisor)
-    meaning.nearest_is_finite(value, left_over(typed(x), typed(divisor)))
-  }
-
+  proof if follows_ieee() { meaning.typed_is_at_most_largest(divisor) }
   answer(value, binary.remainder(x, divisor))
 }
 
@@ -252,7 +248,6 @@ pub inline fn Series.get(self, index: Int) -> Answer<F64>? {
 
   if not 0 <= index < @size() { return none }
   value = @steps.item(index)
-  proof if follows_ieee() { meaning.nearest_is_finite(value, @decimal(index)) }
   Answer { value, binary_disagrees: value != binary.item(@start, @step, F64(index)) }
 }
 
@@ -293,7 +288,6 @@ inline fn step_reading(step: F64) -> Reading fails Problem {
   }
 
   found = reading(step)
-  proof meaning.size_scales(found.digits, ten(found.exponent))
   if found.digits == 0 { fail :zero_step }
   found
 }

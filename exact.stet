@@ -85,7 +85,6 @@ inline fn divide(x: Reading, step: Reading) -> (Int, Bool) {
 
   unit = step.digits.abs()
   var rest = u64(x.digits.abs()), zeros = x.exponent - step.exponent
-  proof meaning.size_scales(x.digits, pow10(zeros))
   loop {
     invariant zeros >= 0, rest * pow10(zeros) % (2 * unit) == size % (2 * unit)
     decreases zeros
@@ -107,7 +106,6 @@ inline fn product_mod(a: u64, b: u64, modulus: u64) -> u64 {
   claim result == a * b % modulus
 
   high = a.mul_high(b)
-  proof high_word_reduces(Int(high), Int(a *% b), Int(modulus))
   (if high < modulus { high } else { high % modulus }).div_wide(a *% b, modulus).1
 }
 
@@ -117,7 +115,6 @@ pub inline fn round_to_multiple(x: Reading, step: Reading, mode: Round) -> (Term
   claim result.0.value() + result.1.value() == rounded(x.value(), size_of(step.value()), mode)
 
   unit = step.digits.abs()
-  proof meaning.size_scales(step.digits, ten(step.exponent))
   if x.exponent < step.exponent {
     // x is less than one step. From two places down it's less than half of one, too.
     scaled_unit = unit * powers.whole[min(step.exponent - x.exponent, 2)]

@@ -7,7 +7,7 @@ part proofs/meaning, proofs/doubles, proofs/typed
 
 import big
 
-// 10^n in grains, for an n of -323 or more.
+// 10^n in grains. No reading has a digit beyond 10^-323, and any lower power counts as that one.
 pub spec fn ten(n: Int) -> Int {
   opaque
 

@@ -55,13 +55,7 @@ pub inline fn of_sum(a: Term, b: Term) -> F64 {
 
   proof sum_is_close(coarse, fine, bit_width(coarse.digits.abs()), moved, rest)
   digits = coarse.digits * powers.wide[moved] + rest
-  found = quickly(digits, coarse.exponent - moved) else return exactly(a, b)
-  proof if dropped > 0 {
-    spec unit = ten(coarse.exponent - moved)
-    meaning.nearest_between(found, (digits - 1) * unit, a.value() + b.value(), (digits + 1) * unit)
-  }
-
-  found
+  quickly(digits, coarse.exponent - moved) else exactly(a, b)
 }
 
 // Both operands are exact here, so the processor's one rounding is the right one.
@@ -94,17 +88,9 @@ inline fn quickly(digits: i128, exponent: Power) -> F64? {
 
   size = digits.abs()
   if size < 1 << 53 and -22 <= exponent <= 22 { return of_small(Int(digits), exponent) }
-  proof meaning.zero_is_nearest()
   if digits == 0 { return 0.0 }
   bits = try by_product(size, exponent)
-  proof {
-    signed_term(bits, digits < 0, digits, exponent)
-    if size >= 1 << 121 {
-      signed_term(bits, digits < 0, digits - 1, exponent)
-      signed_term(bits, digits < 0, digits + 1, exponent)
-    }
-  }
-
+  proof signed_term(bits, digits < 0, digits, exponent)
   with_sign(bits, digits < 0)
 }
 
@@ -192,7 +178,6 @@ fn exactly(a: Term, b: Term) -> F64 {
 
   place = min(min(a.exponent, b.exponent), 0)
   sum = a.count_of(place).add(b.count_of(place))
-  prove sum.value() * ten(place) == a.value() + b.value()
   proof meaning.zero_is_nearest()
   if sum.is_zero() { return 0.0 }
   bits = by_division(sum.abs(), place)
@@ -222,8 +207,6 @@ fn by_division(size: Integer, place: Power) -> u64 {
   if bits < F64.infinity().bits() { return u64(bits) }
   limit = largest_reading.count_of(place)
   prove limit.value() * ten(place) == meaning.largest()
-  proof meaning.size_scales(size.value() - limit.value(), ten(place))
-  prove (size.value() > limit.value()) == (value > meaning.largest())
   if size.compare(limit) <= 0 { F64.max_value().bits() } else { F64.infinity().bits() }
 }
 
@@ -235,12 +218,7 @@ fn mantissa_at(size: Integer, place: Power, field: Int) -> Int {
 
   numerator = size.shl(max(1075 - field, 0))
   denominator = Integer.from_int(10).pow(-place).shl(max(field - 1075, 0))
-  proof {
-    meaning.big_powers(-place)
-    meaning.big_powers(max(1075 - field, 0))
-    meaning.big_powers(max(field - 1075, 0))
-  }
-
+  proof meaning.big_powers(-place)
   count = numerator.div_rounded(denominator, :half_even) else never
   proof quotient_rounds(size.value(), place, field - 1075, count.value())
   count.to_int() else never

@@ -23,7 +23,6 @@ pub proof fn rounding_again_changes_nothing(x: F64, places: Int, mode: Round, ag
   decimal = rounded(typed(x), ten(-places), mode)
   meaning.rounding_reads_back(x, -places, mode, once)
   meaning.multiple_stays(meaning.rounded_count(typed(x), ten(-places), mode), ten(-places), again)
-  prove round(once, places, again) succeeds
   meaning.nearest_is_unique(round(once, places, again).value, decimal, once, decimal)
 }
 
@@ -100,7 +99,6 @@ pub proof fn same_reading_same_series(x: (F64, F64, F64), y: (F64, F64, F64), in
 
     if a.value.get(index) is some(item) and b.value.get(index) is some(other) {
       decimal = typed(x.0) + index * typed(x.2)
-      prove a.value.decimal(index) == decimal, b.value.decimal(index) == decimal
       meaning.nearest_is_unique(item.value, decimal, other.value, decimal)
     }
   }
@@ -118,8 +116,6 @@ pub proof fn includes_end_when_steps_land(start: F64, end: F64, step: F64) {
     if typed(start) + n * typed(step) == typed(end) {
       meaning.whole_steps(typed(end) - typed(start), typed(step)) == n
     }
-  } by {
-    meaning.steps_scale(typed(end) - typed(start), typed(step), n, 1)
   }
 }
 

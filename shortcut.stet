@@ -22,7 +22,8 @@ const apart_margin = 1 << 15
 type Scaled { size: Int, point: Int } where 0 <= size < 1 << 62, -1100 <= point <= 1200
   claim @size >= 1 << 60
 
-// The size of x times 10^places, to 60 bits. For a subnormal x or a zero, it's just something tiny.
+// The size of x times 10^places, to 60 bits. For a subnormal x or a zero it's just something tiny,
+// and for an infinity or a NaN its point is negative.
 inline fn Scaled.of(x: F64, places: Int) -> Scaled {
   require -22 <= places <= 22
   claim result.stands_for(x, places)
@@ -51,7 +52,7 @@ pub inline fn round(x: F64, places: Int, mode: Round) -> F64? {
   if scaled.point < 16 { return none }
   shift = min(scaled.point - 1, 63)
   mask = Int.max_value() >> (63 - shift)
-  reads_as_zero = x.bits() <<% 1 <= 2
+  reads_as_zero = x.bits() <<% 1 <= 2  // So does 5e-324.
   is_on_half = ((scaled.size + same_margin) & mask <= 2 * same_margin) | reads_as_zero
   is_apart = (scaled.size + apart_margin) & mask > 2 * apart_margin
   if not (is_on_half | is_apart) { return none }
@@ -63,7 +64,6 @@ pub inline fn round(x: F64, places: Int, mode: Round) -> F64? {
   count = (halves >> 1) + Int(exact.goes_away(mode, sign < 0, halves & 2 != 0, quarters, 4))
   proof {
     splits_at(scaled.size + same_margin, shift)
-    splits_at(scaled.size + apart_margin, shift)
     locates(x, places, scaled, shift, halves, (scaled.size + apart_margin) >> shift, is_on_half)
     exact.away_is_rounding(
       signed(sign, 4 * (halves >> 1) + quarters),
@@ -116,7 +116,7 @@ pub inline fn Wholes.round_to_multiple(self, mode: Round) -> F64 {
   rest = @size % @unit
   is_away = exact.goes_away(mode, @sign < 0, @size / @unit % 2 == 1, rest, @unit)
   proof exact.change_rounds(signed(@sign, @size), @unit, mode, ten(@exponent))
-  nearest.of_small(with_sign_of(@sign, @size - rest + (@unit * Int(is_away))), @exponent)
+  nearest.of_small(with_sign_of(@sign, @size - rest + @unit * Int(is_away)), @exponent)
 }
 
 pub inline fn Wholes.remainder(self) -> F64 {
@@ -125,7 +125,7 @@ pub inline fn Wholes.remainder(self) -> F64 {
   rest = @size % @unit
   wraps = ((@sign < 0) != (@step_sign < 0)) & (rest != 0)
   proof exact.rest_is_left_over(signed(@sign, @size), signed(@step_sign, @unit), ten(@exponent))
-  nearest.of_small(with_sign_of(@sign, rest - (@unit * Int(wraps))), @exponent)
+  nearest.of_small(with_sign_of(@sign, rest - @unit * Int(wraps)), @exponent)
 }
 
 pub inline fn Wholes.is_multiple(self) -> Bool {
@@ -163,9 +163,6 @@ pub fn WholeSteps.of(start: Term, step: Term, size: Int) -> WholeSteps? {
 pub inline fn WholeSteps.item(self, index: Int) -> F64 {
   proved require 0 <= index < @size
   claim if follows_ieee() { is_nearest(result, @decimal(index)) }
-
-  proof meaning.product_grows(index, @size, size_of(@step))
-  prove size_of(index * @step) == index * size_of(@step)
 
   // The claim shows that nothing wraps, so a list of items needs no guards.
   nearest.of_small(@start +% index *% @step, @exponent)

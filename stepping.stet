@@ -106,6 +106,8 @@ inline fn Steps.first_at(self, limit: F64, end: Term) -> Int {
   var low = 0, high = @extent.size - 1
   while low < high {
     invariant 0 <= low <= high < @extent.size
+
+    // The item before `low` isn't the limit, and the one at `high` is.
     invariant if follows_ieee() { low == 0 or not is_nearest(limit, @decimal(low - 1)) }
     invariant if follows_ieee() { is_nearest(limit, @decimal(high)) }
 
@@ -135,16 +137,9 @@ fn shortened(x: Reading, exponent_of_zero: powers.Power) -> Short {
 
   if x.digits == 0 { return Term { digits: 0, exponent: exponent_of_zero } }
   var digits = x.digits, exponent = x.exponent
-  for at, zeros in [8, 4, 2, 1] {
-    invariant digits != 0, -digits_limit < digits < digits_limit
-    invariant x.exponent <= exponent <= x.exponent + 16 - (16 >> at)
-    invariant digits * ten(exponent) == x.value()
-
+  for zeros in [8, 4, 2, 1] {
     if digits % powers.whole[zeros] == 0 {
-      proof {
-        powers.whole_is_power(zeros)
-        meaning.ten_scales(exponent, exponent + zeros)
-      }
+      proof meaning.ten_scales(exponent, exponent + zeros)
 
       digits /= powers.whole[zeros]
       exponent += zeros
@@ -179,7 +174,6 @@ fn measure(start: Short, end: Short, step: Short) -> Extent? {
   stride = step.count_of(place)
   division = span.div_rem_floor(stride) else never
   proof meaning.steps_scale(span.value(), stride.value(), division.quotient.value(), ten(place))
-  prove span.value() * ten(place) == end.value() - start.value()
   prove steps == division.quotient.value()
   prove (division.quotient.sign() < 0) == (steps < 0)
   if division.quotient.sign() < 0 { return Extent { size: 0, lands: false } }
@@ -196,7 +190,6 @@ fn narrow_count(x: Short, place: Int) -> i128 {
     meaning.ten_scales(place, x.exponent)
   }
 
-  proof meaning.size_scales(x.digits, powers.wide[x.exponent - place])
   prove 1 <= powers.wide[x.exponent - place] <= 10_000_000_000_000_000_000_000 by {
     pow10_grows(x.exponent - place, 22)
   }

@@ -2,14 +2,6 @@
 
 part of meaning
 
-pub proof fn size_by_parts(field: Int, fraction: Int) {
-  require field >= 0, 0 <= fraction < 1 << 52
-  claim size_of_bits(field * (1 << 52) + fraction)
-    == mantissa_of(field, fraction) * two(max(field, 1) - 1075)
-
-  unfold size_of_bits(field * (1 << 52) + fraction)
-}
-
 pub spec fn mantissa_of(field: Int, fraction: Int) -> Int {
   if field == 0 { fraction } else { fraction + (1 << 52) }
 }
@@ -18,10 +10,6 @@ pub proof fn stored_by_parts(x: F64, field: Int, fraction: Int) {
   require field == (x.bits() >> 52) & 0x7ff, fraction == x.bits() & ((1 << 52) - 1)
   claim size_of(stored(x)) == mantissa_of(field, fraction) * two(max(field, 1) - 1075)
   claim stored(x) == if Int.wrap(x.bits()) < 0 { -size_of(stored(x)) } else { size_of(stored(x)) }
-
-  prove size_bits(x) == field * (1 << 52) + fraction
-
-  size_by_parts(field, fraction)
 }
 
 pub proof fn ieee_scales(n: Int, power: F64, zeros: Int) {
@@ -37,17 +25,6 @@ pub proof fn bits_go_to_nearest(x: F64, value: Int) {
   claim is_nearest(x, value)
     == (goes_to(size_of(value), size_bits(x))
       and (x.bits() >= 1 << 63) == (value < 0 and size_bits(x) != 0))
-
-  unfold is_nearest(x, value)
-}
-
-pub proof fn nearest_between(x: F64, low: Int, value: Int, high: Int) {
-  require is_nearest(x, low), is_nearest(x, high), low <= value <= high
-  claim is_nearest(x, value)
-
-  bits_go_to_nearest(x, low)
-  bits_go_to_nearest(x, value)
-  bits_go_to_nearest(x, high)
 }
 
 // The mantissa's top bit adds one to the field, and so does a carry out of it.
@@ -55,14 +32,7 @@ proof fn size_by_mantissa(field: Int, mantissa: Int) {
   require field >= 1, mantissa <= 1 << 53, mantissa >= 1 << 52 or (field == 1 and mantissa >= 0)
   claim size_of_bits((field - 1) * (1 << 52) + mantissa) == mantissa * two(field - 1075)
 
-  if mantissa < 1 << 52 {
-    size_by_parts(0, mantissa)
-  } else if mantissa < 1 << 53 {
-    size_by_parts(field, mantissa - (1 << 52))
-  } else {
-    size_by_parts(field + 1, 0)
-    two_scales(field - 1075, field - 1074)
-  }
+  if mantissa == 1 << 53 { two_scales(field - 1075, field - 1074) }
 }
 
 pub proof fn two_grows(low: Int, high: Int) {
@@ -70,7 +40,6 @@ pub proof fn two_grows(low: Int, high: Int) {
   claim two(low) <= two(high)
 
   two_scales(low, high)
-  product_grows(1, 1 << (high - low), two(low))
 }
 
 proof fn largest_is_past_doubles() {
@@ -91,23 +60,10 @@ pub proof fn mantissa_encodes(size: Int, field: Int, mantissa: Int) {
   claim mantissa >= 0,
     if bits < infinity_bits { goes_to(size, bits) } else { reaches(size, infinity_bits - 1) }
 
-  unit = two(field - 1075)
-  if mantissa < 0 { product_grows(mantissa, -1, unit) }
-  if mantissa < 1 << 52 { product_grows(mantissa, (1 << 52) - 1, unit) }
   size_by_mantissa(field, mantissa)
-  if mantissa > 1 << 52 or (field == 1 and mantissa > 0) {
-    size_by_mantissa(field, mantissa - 1)
-  } else if field > 1 {
-    size_by_mantissa(field - 1, (1 << 53) - 1)
-    two_scales(field - 1076, field - 1075)
-  }
+  if mantissa <= 1 << 52 and field > 1 { two_scales(field - 1076, field - 1075) }
 
-  if mantissa < 1 << 53 {
-    size_by_mantissa(field, mantissa + 1)
-  } else {
-    size_by_mantissa(field + 1, (1 << 52) + 1)
-    two_scales(field - 1075, field - 1074)
-  }
+  if mantissa < 1 << 53 { size_by_mantissa(field, mantissa + 1) }
 
   if bits >= infinity_bits - 1 {
     largest_is_past_doubles()
@@ -124,7 +80,6 @@ proof fn size_steps_up(bits: Int) {
   claim size_of_bits(bits + 1) == size_of_bits(bits) + two(max(bits / (1 << 52), 1) - 1075)
 
   field = max(bits / (1 << 52), 1)
-  size_by_mantissa(field, bits - (field - 1) * (1 << 52))
   size_by_mantissa(field, bits + 1 - (field - 1) * (1 << 52))
 }
 
@@ -145,9 +100,7 @@ proof fn reaches_lower_bits(size: Int, low: Int, high: Int) {
   claim if reaches(size, high) { reaches(size, low) }
 
   if 0 < low < high <= infinity_bits {
-    size_grows(low - 1, low)
     size_grows(low, high - 1)
-    size_grows(high - 1, high)
     largest_is_past_doubles()
     two_scales(971, 1024)
   }
@@ -157,7 +110,6 @@ pub proof fn nearest_is_finite(x: F64, value: Int) {
   require is_nearest(x, value)
   claim x.is_finite() == (size_of(value) <= largest()), size_bits(x) <= infinity_bits
 
-  bits_go_to_nearest(x, value)
   if size_bits(x) < infinity_bits {
     reaches_lower_bits(size_of(value), size_bits(x) + 1, infinity_bits)
   }
@@ -171,20 +123,6 @@ pub proof fn beyond_largest(x: F64, value: Int, other: Int) {
   claim is_nearest(x, other)
 
   nearest_is_finite(x, value)
-  prove size_bits(x) == infinity_bits
-  bits_go_to_nearest(x, value)
-  bits_go_to_nearest(x, other)
-}
-
-// No decimal but zero itself goes to zero.
-pub proof fn decimal_is_seen(size: Int, exponent: Int) {
-  require size > 0, exponent >= -323
-  claim reaches(size * ten(exponent), 1)
-
-  prove reaches(ten(-323), 1)
-
-  ten_grows(-323, exponent)
-  product_grows(1, size, ten(exponent))
 }
 
 // A value has one nearest double, and `==` can tell it from any other's.
@@ -192,11 +130,6 @@ pub proof fn nearest_is_unique(x: F64, value: Int, y: F64, other: Int) {
   require is_nearest(x, value), is_nearest(y, other)
   claim (x == y) == identical(x, y), (x == y) == is_nearest(y, value)
 
-  nearest_is_finite(x, value)
-  nearest_is_finite(y, other)
-  bits_go_to_nearest(x, value)
-  bits_go_to_nearest(y, other)
-  bits_go_to_nearest(y, value)
   if size_bits(x) < size_bits(y) {
     reaches_lower_bits(size_of(value), size_bits(x) + 1, size_bits(y))
   }
@@ -204,8 +137,6 @@ pub proof fn nearest_is_unique(x: F64, value: Int, y: F64, other: Int) {
   if size_bits(y) < size_bits(x) {
     reaches_lower_bits(size_of(value), size_bits(y) + 1, size_bits(x))
   }
-
-  prove is_nearest(y, value) == (x.bits() == y.bits())
 }
 
 pub proof fn alike_by_double(value: Int, x: F64, other: Int) {
@@ -217,8 +148,6 @@ pub proof fn alike_by_double(value: Int, x: F64, other: Int) {
   } by {
     nearest_is_unique(y, other, x, other)
   }
-
-  unfold look_alike(value, other)
 }
 
 // A series' items only move toward the end, so once one has the end's double, all the later ones
@@ -237,8 +166,4 @@ pub proof fn alike_from(start: Int, end: Int, step: Int, limit: F64, size: Int, 
   alike_by_double(start + index * step, limit, end)
   (earlier, later) = if index < size { (index, size - 1) } else { (size, index) }
   steps_are_in_order(end - start, step, earlier, later)
-  if is_nearest(limit, start + earlier * step) {
-    (from, between) = (start + earlier * step, start + later * step)
-    nearest_between(limit, min(from, end), between, max(from, end))
-  }
 }

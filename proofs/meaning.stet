@@ -34,26 +34,17 @@ pub proof fn ten_grows(low: Int, high: Int) {
   claim if low < high { 10 * ten(low) <= ten(high) }
 
   ten_scales(low, high)
-  if low < high { product_grows(10, pow10(high - low), ten(low)) }
 }
 
 pub proof fn ten_steps(n: Int) {
   require n >= -323
   claim ten(n + 1) == 10 * ten(n)
-
-  ten_scales(n, n + 1)
 }
 
 // A mode allows only one answer.
 pub proof fn rounding_is_unique(number: Int, count: Int, unit: Int, mode: Round) {
   require unit > 0, is_rounding(number, count, unit, mode)
   claim rounded_count(number, unit, mode) == count, rounded(number, unit, mode) == count * unit
-
-  other = rounded_count(number, unit, mode)
-  if other < count { product_grows(other + 1, count, unit) }
-  if other < count - 1 { product_grows(other + 2, count, unit) }
-  if other > count { product_grows(count + 1, other, unit) }
-  if other > count + 1 { product_grows(count + 2, other, unit) }
 }
 
 // Rounding doesn't depend on what the number and the unit are counted in.
@@ -62,8 +53,6 @@ pub proof fn rounding_scales(number: Int, count: Int, unit: Int, mode: Round, sc
   claim is_rounding(number * scale, count, unit * scale, mode)
   claim unit * scale > 0, rounded(number * scale, unit * scale, mode) == count * unit * scale
 
-  prove is_rounding(number * scale, count, unit * scale, mode) by { cases mode }
-
   rounding_is_unique(number * scale, count, unit * scale, mode)
 }
 
@@ -71,8 +60,6 @@ pub proof fn rounding_scales(number: Int, count: Int, unit: Int, mode: Round, sc
 pub proof fn multiple_stays(count: Int, unit: Int, mode: Round) {
   require unit > 0
   claim rounded(count * unit, unit, mode) == count * unit
-
-  rounding_is_unique(count * unit, count, unit, mode)
 }
 
 pub proof fn size_scales(n: Int, scale: Int) {
@@ -86,7 +73,6 @@ pub proof fn left_over_scales(number: Int, divisor: Int, count: Int, left: Int, 
   require 0 <= left < divisor or divisor < left <= 0
   claim divisor * scale != 0, left_over(number * scale, divisor * scale) == left * scale
 
-  size_scales(divisor, scale)
   rounding_scales(
     number,
     count,
@@ -103,11 +89,6 @@ pub proof fn steps_scale(span: Int, step: Int, count: Int, scale: Int) {
 
   claim step * scale != 0, whole_steps(span * scale, step * scale) == count
   claim (count * (step * scale) == span * scale) == (left == 0)
-
-  size_scales(step, scale)
-  size_scales(left, scale)
-  rounding_scales(signed(step, span), count, size_of(step), :floor, scale)
-  rounding_is_unique(signed(step, span) * scale, count, size_of(step) * scale, :floor)
 }
 
 // The steps up to the last whole one are in order, and don't pass the end of the span.
@@ -118,8 +99,4 @@ pub proof fn steps_are_in_order(span: Int, step: Int, low: Int, high: Int) {
   } else {
     span <= high * step <= low * step <= 0
   }
-
-  product_grows(0, low, size_of(step))
-  product_grows(low, high, size_of(step))
-  product_grows(high, whole_steps(span, step), size_of(step))
 }

@@ -8,8 +8,6 @@ proof fn signed_term(bits: u64, is_negative: Bool, digits: Int, exponent: Int) {
   claim is_nearest(with_sign(bits, is_negative), digits * ten(exponent))
 
   meaning.size_scales(digits, ten(exponent))
-  if is_negative { meaning.decimal_is_seen(-digits, exponent) }
-  meaning.bits_go_to_nearest(with_sign(bits, is_negative), digits * ten(exponent))
 }
 
 // The digits that `of_sum` works out are exact, or else have over 121 bits and are off by under
@@ -42,12 +40,9 @@ proof fn sum_is_close(coarse: Term, fine: Term, width: Int, moved: Int, rest: In
   claim (digits - 1) * unit <= coarse.value() + fine.value() <= (digits + 1) * unit
 
   if width > 113 { shift_of_sum(113, width - 114) }
-  prove width <= 113
   fills_bits(size_of(coarse.digits), width, moved)
   powers.wide_is_power(moved)
-  meaning.size_scales(coarse.digits, pow10(moved))
   meaning.ten_scales(coarse.exponent - moved, coarse.exponent)
-  prove coarse.value() == coarse.digits * powers.wide[moved] * unit
   if gap > moved { digits_drop(fine, gap - moved, rest) }
 }
 
@@ -61,12 +56,10 @@ proof fn fills_bits(size: Int, width: Int, moved: Int) {
   powers.wide_fills_bits(126 - width)
   powers.wide_is_power(most)
   pow10_grows(moved, most)
-  shift_of_sum(width, 126 - width)
   shift_of_sum(width - 1, 126 - width)
   meaning.product_grows(pow10(moved), 1 << (126 - width), size)
   meaning.product_grows(size + 1, 1 << width, 1 << (126 - width))
   meaning.product_grows(1 << (126 - width), 10 * pow10(most), size)
-  meaning.product_grows(1 << (width - 1), size, 1 << (126 - width))
 }
 
 proof fn digits_drop(fine: Term, dropped: Int, rest: Int) {
@@ -84,11 +77,6 @@ proof fn digits_drop(fine: Term, dropped: Int, rest: Int) {
 proof fn aligns(size: Int, width: Int) {
   require 1 <= width <= 127, 1 << (width - 1) <= size < 1 << width
   claim 1 << 126 <= size << (127 - width) < 1 << 127
-
-  shift_of_sum(width, 127 - width)
-  shift_of_sum(width - 1, 127 - width)
-  meaning.product_grows(size + 1, 1 << width, 1 << (127 - width))
-  meaning.product_grows(1 << (width - 1), size, 1 << (127 - width))
 }
 
 // Whether `product` is the top 128 bits of 2 * aligned * power, plus the margin, less up to 3.
@@ -112,19 +100,9 @@ proof fn words_multiply(aligned: i128, power: powers.Significand, high: u64, low
   splits_product(high, power.low)
   splits_product(low, power.high)
   splits_product(low, power.low)
-  expands(Int(high), Int(low), Int(power.high), Int(power.low), aligned, power.value())
-  unfold is_leading(top * (1 << 64) + rest, aligned, power.value())
 }
 
 proof fn splits_product(a: u64, b: u64) { claim a * b == a.mul_high(b) * (1 << 64) + (a *% b) }
-
-proof fn expands(a_high: Int, a_low: Int, b_high: Int, b_low: Int, half_a: Int, b: Int) {
-  require 1 << 63 <= a_high < 1 << 64, 1 << 63 <= b_high < (1 << 64) - 1
-  require 2 * half_a == a_high * (1 << 64) + a_low, b == b_high * (1 << 64) + b_low
-  claim 2 * (half_a * b)
-    == a_high * b_high * (1 << 128) + (a_high * b_low + a_low * b_high) * (1 << 64) + a_low * b_low
-  claim 1 << 126 <= a_high * b_high <= ((1 << 64) - 1) * ((1 << 64) - 2)
-}
 
 spec fn is_just_below(truth: Int, product: Int, unit: Int) -> Bool {
   (product - 2 * margin) * unit < truth < product * unit
@@ -156,13 +134,9 @@ proof fn product_is_close(
   meaning.product_grows((product - margin) * (1 << 127), (size << (127 - width)) * bits, unit)
   meaning.product_grows((size << (127 - width)) * bits, (product - margin + 3) * (1 << 127), unit)
   prove (product - margin) * unit <= size * bits * bit <= (product - margin + 3) * unit
-  meaning.product_grows((bits - 1) * bit, ten(exponent), size)
   meaning.product_grows(ten(exponent), bits * bit, size)
   meaning.product_grows(size, 1 << width, bit)
-  if size >= 1 << 121 {
-    meaning.product_grows(1 << 121, size, bit)
-    meaning.product_grows(bits, 1 << 128, bit)
-  }
+  if size >= 1 << 121 { meaning.product_grows(bits, 1 << 128, bit) }
 }
 
 // Whether `mantissa` is the product's top 53 bits, rounded, and would be if it were a little less.
@@ -179,11 +153,7 @@ proof fn is_sure(high: u64, low: u64, is_full: Int, mantissa: Int) {
   claim if is_full == 1 { is_clear_of_ties(high * (1 << 64) + low, mantissa, 1 << 74) }
   claim if is_full == 0 { is_clear_of_ties(high * (1 << 64) + low, mantissa, 1 << 73) }
 
-  if is_full == 1 {
-    prove (high >> 10) | 1 == high / 2048 * 2 + 1
-  } else {
-    prove (high >> 9) | 1 == high / 1024 * 2 + 1
-  }
+  if is_full == 1 { prove (high >> 10) | 1 == high / 2048 * 2 + 1 }
 }
 
 // If the product isn't just above the middle of two doubles, it rounds as the truth does.
@@ -225,12 +195,6 @@ proof fn stays_between_ties(
   require is_clear_of_ties(product, mantissa, half)
   claim meaning.is_rounding(truth, mantissa, last_bit, :half_even),
     4 * truth >= ((1 << 54) - 1) * last_bit
-
-  meaning.product_grows(4 * margin, half, unit)
-  meaning.product_grows((1 << 53) * half, product, unit)
-  meaning.product_grows((2 * mantissa - 1) * half, product - 2 * margin, unit)
-  meaning.product_grows(product, (2 * mantissa + 1) * half, unit)
-  prove mantissa * last_bit == 2 * mantissa * half * unit
 }
 
 proof fn width_gives_field(size: Int, width: Int, place: Power, field: Int) {
@@ -246,10 +210,6 @@ proof fn width_gives_field(size: Int, width: Int, place: Power, field: Int) {
   meaning.two_scales(twos, twos + width - 1)
   meaning.two_scales(field - 1075, field - 1023)
   meaning.two_grows(twos + width - 1, field - 1023)
-  meaning.product_grows(1 << (width - 1), size, two(twos))
-  meaning.product_grows(two(twos), ten(place), size)
-  meaning.product_grows(size, 2 * (1 << (width - 1)), two(twos))
-  meaning.product_grows(ten(place), 2 * two(twos), size)
 }
 
 // Rounding the fraction that `mantissa_at` builds is rounding the number itself.
@@ -266,9 +226,8 @@ proof fn quotient_rounds(size: Int, place: Int, twos: Int, count: Int) {
   pow2_of_sum(up, 1200 - up)
   pow2_of_sum(down, 1200 - up)
   pow10_of_sum(-place, place + 323)
-  prove ten(place) == pow2(up) * scale by { unfold ten(place) }
-  prove two(twos) == pow10(-place) * pow2(down) * scale by { unfold two(twos) }
+  prove ten(place) == pow2(up) * scale
+  prove two(twos) == pow10(-place) * pow2(down) * scale
   meaning.rounding_scales(size * pow2(up), count, pow10(-place) * pow2(down), :half_even, scale)
-  if count < 0 { meaning.product_grows(count, -1, two(twos)) }
   if count > 1 << 54 { meaning.product_grows((1 << 54) + 1, count, two(twos)) }
 }

@@ -13,7 +13,6 @@ pub proof fn decimal_exponent_is_floor(n: Int) {
   claim ten(decimal_exponent(n)) <= two(n) < ten(decimal_exponent(n) + 1)
 
   prove every twos in -1022..1024 { is_logarithm(decimal_exponent(twos), twos) }
-  prove is_logarithm(decimal_exponent(n), n)
 }
 
 pub proof fn whole_is_power(n: Int) {
@@ -36,17 +35,12 @@ pub proof fn float_is_power(n: Int) {
 pub proof fn wide_fills_bits(bits: Int) {
   require 0 <= bits < 126
   claim wide[decimal_exponent(bits)] <= 1 << bits < 10 * wide[decimal_exponent(bits)]
-
-  prove every n in 0..126 {
-    wide[decimal_exponent(n)] <= 1 << n < 10 * wide[decimal_exponent(n)]
-  }
 }
 
 pub proof fn binary_exponent_is_floor(n: Power) {
   claim two(binary_exponent(n)) <= ten(n) < 2 * two(binary_exponent(n))
 
   prove every tens in -323..324 { is_binary_logarithm(binary_exponent(tens), tens) }
-  prove is_binary_logarithm(binary_exponent(n), n)
 }
 
 spec fn is_binary_logarithm(twos: Int, tens: Int) -> Bool { two(twos) <= ten(tens) < 2 * two(twos) }

@@ -24,17 +24,8 @@ proof fn guess_is_near(field: Int, fraction: Int) {
   meaning.two_scales(twos, twos + 52)
   powers.decimal_exponent_is_floor(twos + 52)
   meaning.product_grows(fraction, 1 << 52, two(twos))
-  meaning.product_grows(0, fraction, two(twos))
-  if field == 0 {
-    meaning.ten_scales(-323, -308)
-    subnormals_are_small()
-  } else {
-    meaning.ten_scales(guess, guess + 14)
-    meaning.ten_steps(guess + 14)
-  }
+  if field > 0 { meaning.ten_scales(guess, guess + 14) }
 }
-
-proof fn subnormals_are_small() { claim two(-1022) < 3 * digits_limit * ten(-323) }
 
 proof fn halves_give_digits(size: Int, guess: Int, halves: Int, digits: Int, place: Int) {
   require -323 <= guess <= 293, is_floor(halves, 2 * size, ten(guess))
@@ -81,29 +72,17 @@ proof fn order_is_transitive(a: Ratio, b: Ratio, c: Ratio) {
   require a.bottom > 0, b.bottom > 0, c.bottom > 0, is_at_most(a, b)
   claim if is_at_most(b, c) { is_at_most(a, c) }
   claim if not is_at_most(c, b) { not is_at_most(c, a) }
-
-  meaning.product_grows(a.top * b.bottom, b.top * a.bottom, c.bottom)
-  if is_at_most(b, c) {
-    meaning.product_grows(b.top * c.bottom, c.top * b.bottom, a.bottom)
-  }
-
-  if not is_at_most(c, b) {
-    meaning.product_grows(b.top * c.bottom + 1, c.top * b.bottom, a.bottom)
-  }
 }
 
 proof fn nothing_is_between(low: Ratio, middle: Ratio, high: Ratio) {
   require are_neighbors(low, high), middle.bottom < 1 << 53
   claim is_at_most(middle, low) or is_at_most(high, middle)
 
+  // Its denominator is a sum of whole multiples of theirs.
   above = middle.top * low.bottom - low.top * middle.bottom
   below = high.top * middle.bottom - middle.top * high.bottom
   prove above * high.bottom + below * low.bottom
     == middle.bottom * (high.top * low.bottom - low.top * high.bottom)
-  if above >= 1 and below >= 1 {
-    meaning.product_grows(1, above, high.bottom)
-    meaning.product_grows(1, below, low.bottom)
-  }
 }
 
 spec fn is_bracket(low: Ratio, exact: Ratio, used: Ratio, high: Ratio) -> Bool {
@@ -124,9 +103,9 @@ proof fn same_floor(low: Ratio, exact: Ratio, used: Ratio, high: Ratio, mantissa
   if mantissa > 0 and is_floor(count, mantissa * used.top, used.bottom) {
     middle = Ratio { top: count, bottom: mantissa }
     order_is_transitive(middle, used, high)
+
+    // count / mantissa is below `high`, so it's at most `low`, and so at most the exact ratio.
     nothing_is_between(low, middle, high)
-    order_is_transitive(middle, low, exact)
-    order_is_transitive(exact, used, Ratio { top: count + 1, bottom: mantissa })
   }
 }
 

@@ -42,7 +42,6 @@ proof fn product_scales(
     prove (size - 2) * (1 << 119) <= whole * (power.value() - 1)
       and whole * power.value() <= (size + 2) * (1 << 119)
     meaning.product_grows((size - 2) * (1 << 119), whole * (power.value() - 1), unit)
-    meaning.product_grows(whole * power.value(), (size + 2) * (1 << 119), unit)
   }
 }
 
@@ -50,7 +49,7 @@ proof fn splits_at(n: Int, shift: Int) {
   require 0 <= n < 1 << 63, 0 <= shift <= 63
 
   spec low = n & (Int.max_value() >> (63 - shift))
-  claim n == (n >> shift) * (1 << shift) + low, 0 <= low < 1 << shift by { cases shift }
+  claim n == (n >> shift) * (1 << shift) + low, 0 <= low < 1 << shift
 }
 
 // A scaled double that's very near a short decimal reads as that decimal.
@@ -67,7 +66,6 @@ proof fn is_surely_same(x: F64, places: Int, scaled: Scaled, digits: Int, place:
   meaning.product_grows(scaled.size, target + same_margin, unit)
   meaning.product_grows((1 << 60) - same_margin, target, unit)
   meaning.size_scales(size - decimal, scale)
-  meaning.size_scales(decimal - size_of(size - decimal) * 2_222_222_222_222_222, scale)
   meaning.reads_as(x, digits, place)
 }
 
@@ -81,11 +79,7 @@ proof fn is_within_margin(x: F64, places: Int, scaled: Scaled) {
   spec (seen, unit) = (size_of(typed(x)) * (1 << scaled.point), ten(-places))
   claim (scaled.size - apart_margin) * unit < seen < (scaled.size + apart_margin) * unit
 
-  (size, scale) = (size_of(stored(x)), 1 << scaled.point)
   meaning.typed_is_near(x)
-  meaning.product_grows((size_of(typed(x)) - size) * 199_000_000_000_000, size, scale)
-  meaning.product_grows((size - size_of(typed(x))) * 199_000_000_000_000, size, scale)
-  meaning.product_grows(scaled.size, 1 << 62, unit)
 }
 
 // Whether `size` is this many halves of the unit, or else between that and one more.
@@ -122,11 +116,8 @@ proof fn locates(
   claim is_located(size_of(typed(x)), ten(-places), halves, is_on_half)
 
   (seen, unit) = (size_of(typed(x)), ten(-places))
-  prove x.is_finite()
   meaning.typed_by_parts(x)
   meaning.typed_is_near(x)
-  shift_of_sum(15, shift - 15)
-  prove halves >= 0
   meaning.product_grows(1 << 15, half, halves)
   if shift == 63 { prove halves == 0 and past > 2 * same_margin }
   if meaning.size_bits(x) < 1 << 52 {
@@ -138,14 +129,10 @@ proof fn locates(
     is_surely_same(x, places, scaled, 5 * halves, -places - 1, halves * half)
   } else {
     is_within_margin(x, places, scaled)
-    if further < halves { meaning.product_grows(further + 1, halves, half) }
-    if further > halves { meaning.product_grows(halves + 1, further, half) }
     meaning.product_grows(halves * half, scaled.size - apart_margin, unit)
     meaning.product_grows(scaled.size + apart_margin, (halves + 1) * half, unit)
     shift_of_sum(shift + 1, scaled.point - shift - 1)
-    shift_of_sum(shift, 1)
     meaning.product_grows(2 * half, 1 << scaled.point, seen)
-    meaning.size_scales((halves + 1) * unit - 2 * seen, half)
     meaning.size_scales(2 * seen - halves * unit, half)
   }
 }
@@ -164,11 +151,5 @@ proof fn rounds_as_quarter(
   require meaning.is_rounding(signed(sign, 2 * halves + Int(not is_on_half)), count, 4, mode)
   claim rounded(number, unit, mode) == count * unit
 
-  beyond = halves - 2 * signed(sign, count)
-  prove -2 <= beyond <= 1
-  prove halves * unit == 2 * signed(sign, count * unit) + beyond * unit
-  meaning.product_grows(0, halves, unit)
-  if halves > 0 { meaning.product_grows(1, halves, unit) }
-  prove meaning.is_rounding(number, count, unit, mode) by { cases beyond + 2, mode }
-  meaning.rounding_is_unique(number, count, unit, mode)
+  prove meaning.is_rounding(number, count, unit, mode)
 }

@@ -25,8 +25,6 @@ pub proof fn typed_is(x: F64, digits: Int, place: Int) {
   claim typed(x) == digits * ten(place)
 
   last_place_is(size_of(stored(x)), place, -323)
-  rounding_is_unique(stored(x), digits, ten(place), :half_up)
-  unfold typed(x)
 }
 
 proof fn last_place_ends(size: Int, from: Int) {
@@ -35,7 +33,6 @@ proof fn last_place_ends(size: Int, from: Int) {
   require from == -323 or 20 * size >= (2_000_000_000_000_000 - 1) * ten(from)
   claim ends_at(size, last_place(size, from))
 
-  largest_is_past_doubles()
   if from < 294 and 2 * size >= (2_000_000_000_000_000 - 1) * ten(from) {
     ten_steps(from)
     last_place_ends(size, from + 1)
@@ -63,12 +60,7 @@ pub proof fn typed_by_parts(x: F64) {
   stored_by_parts(x, field, fraction)
   two_grows(max(field, 1) - 1075, 971)
   two_scales(971, 1024)
-  product_grows(mantissa_of(field, fraction) + 1, 1 << 53, two(max(field, 1) - 1075))
   last_place_ends(size, -323)
-  if digits_of(x) < 0 { product_grows(digits_of(x), -1, unit) }
-  if digits_of(x) >= 1_000_000_000_000_000 {
-    product_grows(1_000_000_000_000_000, digits_of(x), unit)
-  }
 
   typed_is(x, signed(Int.wrap(x.bits()), digits_of(x)), place_of(x))
 }
@@ -90,14 +82,6 @@ pub proof fn typed_is_near(x: F64) {
   finest_place()
   ten_grows(-323, place_of(x))
   two_grows(-1074, max(field, 1) - 1075)
-  product_grows(
-    min(mantissa_of(field, fraction), 1 << 52),
-    mantissa_of(field, fraction),
-    two(max(field, 1) - 1075),
-  )
-  product_grows(fraction, 1 << 52, two(-1074))
-  if fraction >= 2 { product_grows(2, fraction, two(-1074)) }
-  if digits_of(x) >= 1 { product_grows(1, digits_of(x), ten(place_of(x))) }
 }
 
 // The finest place is a little over twice the gap between the least doubles.
@@ -164,13 +148,7 @@ pub proof fn nearest_reads_back(x: F64, digits: Int, place: Int) {
   claim typed(x) == digits * ten(place)
 
   (size, bits) = (size_of(digits) * ten(place), size_bits(x))
-  size_scales(digits, ten(place))
   bits_go_to_nearest(x, digits * ten(place))
-  if digits != 0 { decimal_is_seen(size_of(digits), place) }
-  prove size_of(stored(x)) == size_of_bits(bits) by {
-    size_grows(0, bits)
-    size_by_parts(0, 0)
-  }
 
   if bits == infinity_bits - 1 and size > size_of_bits(bits) {
     only_largest_is_past_doubles(size_of(digits), place)
@@ -185,7 +163,6 @@ proof fn largest_double_reads(x: F64) {
   require size_bits(x) == infinity_bits - 1
   claim typed(x) == signed(Int.wrap(x.bits()), largest())
 
-  prove identical(x, F64.max_value()) or identical(x, F64.min_value())
   prove typed(F64.max_value()) == largest(), typed(F64.min_value()) == -largest()
 }
 
@@ -197,17 +174,10 @@ proof fn nearest_is_close(size: Int, bits: Int) {
   claim miss * 2_222_222_222_222_222 <= size or 3 * miss < ten(-323)
 
   (field, fraction) = (bits / (1 << 52), bits % (1 << 52))
-  gap = two(max(field, 1) - 1075)
-  size_by_parts(field, fraction)
-  size_steps_up(bits)
   if bits > 0 {
     size_steps_up(bits - 1)
     two_grows(max((bits - 1) / (1 << 52), 1) - 1075, max(field, 1) - 1075)
   }
-
-  prove 2 * miss <= gap
-  finest_place()
-  product_grows(0, fraction, gap)
 }
 
 proof fn only_largest_is_past_doubles(digits: Int, place: Int) {
@@ -235,12 +205,8 @@ pub proof fn rounding_reads_back(x: F64, place: Int, mode: Round, y: F64) {
 
   typed_by_parts(x)
   (digits, last, at) = (signed(Int.wrap(x.bits()), digits_of(x)), place_of(x), max(place, -323))
-  prove ten(place) == ten(at) by {
-    unfold ten(place)
-    unfold ten(at)
-  }
+  prove ten(place) == ten(at) by { unfold ten(place) }
 
-  prove typed(x) == digits * ten(last)
   if at <= last {
     ten_scales(at, last)
     multiple_stays(digits * pow10(last - at), ten(at), mode)
@@ -248,7 +214,6 @@ pub proof fn rounding_reads_back(x: F64, place: Int, mode: Round, y: F64) {
   } else {
     count = rounded_count(typed(x), ten(at), mode)
     ten_grows(last, at)
-    product_grows(digits_of(x), 1_000_000_000_000_000, ten(last))
     if count > 1_000_000_000_000_000 { product_grows(1_000_000_000_000_000, count, ten(at)) }
     if count < -1_000_000_000_000_000 { product_grows(count, -1_000_000_000_000_000, ten(at)) }
     nearest_reads_back(y, count, at)
