@@ -120,6 +120,12 @@ fn multiple_near_reading(x: Reading, step: Reading, mode: Round) -> F64 {
 
 // The greatest multiple of step that's at most x, as in FLOOR.MATH.
 pub inline fn floor_to_multiple(x: F64, step: F64) -> Answer<F64> fails Problem {
+  claim if round_to_multiple(x, step, :floor) fails reason {
+    fails problem and problem == reason
+  } else {
+    succeeds and result.value.is_finite()
+  }
+
   claim if follows_ieee() and succeeds {
     is_nearest(result.value, rounded(typed(x), size_of(typed(step)), :floor))
   }
@@ -129,6 +135,12 @@ pub inline fn floor_to_multiple(x: F64, step: F64) -> Answer<F64> fails Problem 
 
 // The least multiple of step that's at least x, as in CEILING.MATH.
 pub inline fn ceiling_to_multiple(x: F64, step: F64) -> Answer<F64> fails Problem {
+  claim if round_to_multiple(x, step, :ceiling) fails reason {
+    fails problem and problem == reason
+  } else {
+    succeeds and result.value.is_finite()
+  }
+
   claim if follows_ieee() and succeeds {
     is_nearest(result.value, rounded(typed(x), size_of(typed(step)), :ceiling))
   }
@@ -261,7 +273,7 @@ pub fn Series.values(self, max_size: Size = Size.max_items()) -> Answer<List<F64
   }
 
   claim if follows_ieee() and succeeds {
-    every i, item in result.value { is_nearest(item, @decimal(i)) }
+    every i, item in result.value { item.is_finite() and is_nearest(item, @decimal(i)) }
   }
 
   if @size() > min(max_size, Size.max_items()) { fail :too_many_steps }

@@ -13,6 +13,18 @@ pub proof fn a_typed_number_is_read_as_typed(x: F64, digits: Int, exponent: Int)
   meaning.nearest_reads_back(x, digits, exponent)
 }
 
+// A remainder never has the opposite sign to its divisor, and no answer is a negative zero.
+pub proof fn answers_have_the_right_sign(x: F64, step: F64, places: Int, mode: Round) {
+  require follows_ieee()
+  claim if remainder(x, step) returns left {
+    if typed(step) > 0 { left.value >= 0.0 } else { left.value <= 0.0 }
+  }
+
+  claim if remainder(x, step) returns found { not identical(found.value, -0.0) }
+  claim if round(x, places, mode) returns found { not identical(found.value, -0.0) }
+  claim if round_to_multiple(x, step, mode) returns found { not identical(found.value, -0.0) }
+}
+
 // Rounding an already rounded value to the same places changes nothing, even in another mode.
 pub proof fn rounding_again_changes_nothing(x: F64, places: Int, mode: Round, again: Round) {
   require follows_ieee(), round(x, places, mode) succeeds
