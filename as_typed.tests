@@ -232,3 +232,12 @@ test "every pair of extreme numbers gives a finite answer or a true reason" {
     }
   }
 }
+
+test "each problem says why there's no answer" {
+  expect Problem.all.map(problem => "{problem}") == [
+    "a number is infinite or NaN",
+    "the step or divisor is zero",
+    "the answer is too large for a double",
+    "the series has more items than max_size, or than an Int can count",
+  ]
+}
