@@ -151,7 +151,12 @@ pub inline fn ceiling_to_multiple(x: F64, step: F64) -> Answer<F64> fails Proble
 // What's left of x after taking out whole divisors. As in MOD, it has the divisor's sign. The
 // binary formula is x - divisor * floor(x / divisor).
 pub inline fn remainder(x: F64, divisor: F64) -> Answer<F64> fails Problem {
-  claim if refusal(x, divisor) is some(reason) { fails problem and problem == reason }
+  claim if refusal(x, divisor) is some(reason) {
+    fails problem and problem == reason
+  } else {
+    succeeds or fails :too_large
+  }
+
   claim if succeeds { result.value.is_finite() }
   claim if follows_ieee() and refusal(x, divisor) is none {
     succeeds and is_nearest(result.value, left_over(typed(x), typed(divisor)))
