@@ -44,12 +44,28 @@ Each of these returns an `Answer { value, binary_disagrees }`. The flag is true 
 bench/main.stet times each call. On one core of a server, rounding a price takes about 12 ns, a multiple or a remainder 20 ns, and starting a series 100 ns. A list of 100 million items takes 0.3 s. Numbers of unusual sizes, and steps with many digits, take 30 to 250 ns. A subnormal answer, or a wide one at the very middle of two doubles, takes up to about 1 µs and allocates.
 
 ## What's proved and what's tested
-**Proved:** the whole-number step that rounds a fifteen-digit reading to some places gives what its mode describes, and doesn't move a reading that's already at those places. The proof takes the table of powers of ten as given.
+The claims are on the functions that you call, in as_typed.stet, and cover the shortcuts as well as the general code. proved.stet has those that compare calls. meaning.stet defines their terms in exact whole numbers, such as what a double reads as and which double is nearest, and calls none of the package's code.
 
-**Only tested:** everything else, which includes that table, reading a double, finding the nearest double, and the shortcuts in doubles that most ordinary calls take in place of the proved step.
-- Every call's value and flag are compared with a slow model in big integers, on random numbers that favor ties and the ends of the range.
-- Rounding twice changes nothing, values with the same reading give the same result, and a series ends on its endpoint exactly when the steps land on it.
-- For each of the 2,047 binary exponents, a test works out how near any double can come to a tie, and shows that 128-bit powers of ten are enough to tell them apart.
-- Random bits, and all combinations of extreme numbers, give a finite answer or a true reason for failing.
+**Proved, for every input:**
+- Every finite double is read as its exact value rounded to fifteen digits, or to the 323rd place. So if a decimal is within the doubles' range and has up to fifteen digits, none of them beyond that place, its nearest double reads as that decimal.
+- `is_multiple` is true exactly when the one reading is a whole count of the other.
+- A series' `includes_end()` is true exactly when the decimal steps land on the end, and it then has every step up to there.
+- A call fails with `:not_finite`, `:zero_step` or `:too_many_steps` exactly when the list above says. A rounding, a multiple or a remainder is never an infinity or a NaN.
+- No call panics, so a program that says `must not panic` can use the package. That doesn't cover running out of memory, as `values()` may.
 
-**Checked at run time:** some overflows and indexes in the wide arithmetic aren't proved impossible, and would panic rather than give a wrong answer.
+**Proved, assuming that the processor follows IEEE 754:**
+- A rounding, a multiple, a remainder or a series' item is the double nearest to the exact decimal answer, with ties going to even and no negative zero. A call fails with `:too_large` exactly when that answer is beyond the largest reading, which a remainder or an item never is.
+- Rounding an already rounded value to the same places changes nothing, in any mode.
+- Values with the same reading give the same values, and the same series.
+- If a series includes its end, that's its last item. If it doesn't, it has each step before the end, except those whose nearest double is the end's.
+
+The assumption is `follows_ieee` in meaning.stet: multiplying or dividing a whole double of up to 53 bits by a power of ten up to 10^22 gives the nearest double. Stet promises that, but its prover can't show it, so it's tested. The proofs also take the claims of Stet's library and its `big` package as given.
+
+**Only tested:**
+- `binary_disagrees`. Every call's flag and value are compared with a slow model in big integers, on random numbers that favor ties and the ends of the range.
+- The default arguments, and the problems' messages.
+- That every call ends, and that ordinary numbers take the shortcuts.
+
+Some overflows and indexes are still checked at run time, although they're proved never to fail.
+
+`stet add` and `stet prove` in your own project prove the claims that rule out a panic again, which takes about a minute the first time. After changing a proof here, run slow/as_a_user.sh to see that it still passes there.

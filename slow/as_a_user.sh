@@ -35,4 +35,4 @@ fn call_everything(x: F64) {
   _ = found.values(max_size: 10)
 }
 END
-stet prove
+stet prove --fresh
