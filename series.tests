@@ -37,6 +37,20 @@ test "a step that only looks like the end is left out" {
   expect crowded.last() == F64(1.00000000000001e20).nextafter(0.0)
 }
 
+test "a step that misses the end, but reads as it, is left out" {
+  // Twelve of these steps make 0.9999999999999996, which reads as 1.
+  for end in [1.0, 0.9999999999999996] {
+    twelfths = series(0.0, end, 1.0 / 12.0).value
+    expect not twelfths.includes_end()
+    expect twelfths.values().value.last() == 0.9166666666666663
+  }
+
+  expect values(-1e-16, 1.0, 0.5).size == 2
+
+  // This one reads as another number, so it stays.
+  expect values(0.0, 1.0, 1.0 / 3.0).last() == 0.999999999999999
+}
+
 test "series at the ends of the range" {
   largest = F64.max_value()
   expect values(-largest, largest, largest) == [-largest, 0.0, largest]
