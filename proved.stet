@@ -131,7 +131,7 @@ pub proof fn includes_end_when_steps_land(start: F64, end: F64, step: F64) {
   }
 }
 
-// If it says so, its last item is the end. If it doesn't, no item could be taken for the end.
+// If it says so, its last item is the end. If it doesn't, no item reads as the end.
 pub proof fn end_is_an_item_only_if_included(start: F64, end: F64, step: F64, index: Int) {
   require follows_ieee(), series(start, end, step) succeeds
 
@@ -142,6 +142,10 @@ pub proof fn end_is_an_item_only_if_included(start: F64, end: F64, step: F64, in
 
   claim if not found.includes_end() and found.get(index) is some(item) {
     not is_nearest(item.value, typed(end))
+  }
+
+  claim if not found.includes_end() and found.get(index) is some(item) {
+    not read_alike(item.value, end)
   }
 
   if found.get(index) is some(item) and is_nearest(item.value, typed(end)) {

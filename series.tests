@@ -106,7 +106,9 @@ test "a series agrees with the model" (seed: u64) {
     end_value = model.double(model.reading(end))
     expect found.size() == size
       or (not lands and found.size() < size and model.item(start, step, found.size()) == end_value)
-    expect (found.get(found.size() - 1)?.value == end_value) == lands
+    last = found.get(found.size() - 1)?.value
+    expect (last == end_value) == lands
+    expect (last.map(x => model.reading(x)) == model.reading(end)) == lands
     if found.size() == 0 { continue }
 
     twin = series(
