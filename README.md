@@ -36,7 +36,7 @@ Each of these returns an `Answer { value, binary_disagrees }`. The flag is true 
 
 - `mode` is any of Stet's seven `Round` modes. `:half_up` takes ties away from zero.
 - Rounding to a multiple ignores the step's sign.
-- A series also has `size()` and `includes_end()`. It's empty if the step leads away from the end. It stores no items, but `values()` takes eight bytes for each, so call `values(max_size: n)` if the numbers came from outside, or it may run out of memory.
+- A series also has `size()` and `includes_end()`. It's empty if the step leads away from the end. A step that misses the end but would read as it is left out, so 0 to 1 by 1/12 stops at eleven twelfths. It stores no items, but `values()` takes eight bytes for each, so call `values(max_size: n)` if the numbers came from outside, or it may run out of memory.
 - `reading(x)` returns the fifteen `digits` and the `exponent` that x is taken to be. A number below 1e-309 has fewer digits, as NOTES.md explains.
 - A call fails with `:not_finite` for an infinity or a NaN, `:zero_step` for a step or divisor that reads as zero (where some spreadsheet functions give 0), `:too_large` for an answer beyond the doubles, and `:too_many_steps` for a series whose size doesn't fit in an Int, or is more than `values` may list.
 
@@ -57,7 +57,7 @@ The claims are on the functions that you call, in as_typed.stet, and cover the s
 - A rounding, a multiple, a remainder or a series' item is the double nearest to the exact decimal answer, with ties going to even and no negative zero. A call fails with `:too_large` exactly when that answer is beyond the largest reading, which a remainder or an item never is.
 - Rounding an already rounded value to the same places changes nothing, in any mode.
 - Values with the same reading give the same values, and the same series.
-- If a series includes its end, that's its last item. If it doesn't, it has each step before the end, except those whose nearest double is the end's.
+- If a series includes its end, that's its last item. If it doesn't, no item reads as the end, and it has every other step before the end.
 
 The assumption is `follows_ieee` in meaning.stet: multiplying or dividing a whole double of up to 53 bits by a power of ten up to 10^22 gives the nearest double. Stet promises that, but its prover can't show it, so it's tested. The proofs also take the claims of Stet's library and its `big` package as given.
 

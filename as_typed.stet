@@ -8,7 +8,7 @@ must not panic
 import ./binary
 import ./exact
 import ./meaning {
-  follows_ieee, is_nearest, largest, left_over, look_alike, rounded, size_of, ten, typed,
+  follows_ieee, is_nearest, largest, left_over, passes_for, rounded, size_of, ten, typed,
   whole_steps,
 }
 import ./nearest
@@ -203,6 +203,7 @@ pub type Series { steps: Steps, start: F64, step: F64 }
 pub spec fn Series.decimal(self, index: Int) -> Int { @steps.decimal(index) }
 
 // The numbers start, start + step and so on, as far as end. It's empty if step leads away from end.
+// If no step lands on end, any that would read as end are left out.
 // The binary formula has floor((end - start) / step) + 1 items, which are start + index * step.
 // `binary_disagrees` is about how many there are and whether the last is end. Each item has its
 // own.
@@ -233,15 +234,13 @@ pub fn series(start: F64, end: F64, step: F64) -> Answer<Series> fails Problem {
   claim if succeeds { result.value.size() <= max(count + 1, 0) }
   claim if follows_ieee() and succeeds and not result.value.includes_end() {
     every i in 0..=count {
-      (i < result.value.size()) == not look_alike(typed(start) + i * typed(step), typed(end))
+      (i < result.value.size()) == not passes_for(typed(start) + i * typed(step), typed(end))
     }
   }
 
+  proof if end.is_finite() { meaning.typed_is_at_most_largest(end) }
   steps = Steps.of(reading(start), reading(end), step_reading(step)) else fail :too_many_steps
-  proof {
-    meaning.typed_is_at_most_largest(start)
-    meaning.typed_is_at_most_largest(end)
-  }
+  proof meaning.typed_is_at_most_largest(start)
 
   prove every i in 0..steps.extent.size { size_of(steps.decimal(i)) <= largest() } by {
     meaning.steps_are_in_order(typed(end) - typed(start), typed(step), i, i)

@@ -147,11 +147,12 @@ pub spec fn is_nearest(x: F64, value: Int) -> Bool {
     and (x.bits() >= 1 << 63) == (value < 0 and size_bits(x) != 0)
 }
 
-// Whether two values have the same nearest double.
-pub spec fn look_alike(a: Int, b: Int) -> Bool {
+// Whether a user would take `value` for the decimal `seen`, because its nearest double reads as
+// that.
+pub spec fn passes_for(value: Int, seen: Int) -> Bool {
   opaque
 
-  any x: F64 { is_nearest(x, a) and is_nearest(x, b) }
+  any x: F64 { x.is_finite() and is_nearest(x, value) and typed(x) == seen }
 }
 
 // The one thing that the claims assume. A whole number of up to 53 bits converts exactly, and its

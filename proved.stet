@@ -148,8 +148,11 @@ pub proof fn end_is_an_item_only_if_included(start: F64, end: F64, step: F64, in
     not read_alike(item.value, end)
   }
 
-  if found.get(index) is some(item) and is_nearest(item.value, typed(end)) {
-    meaning.alike_by_double(found.decimal(index), item.value, typed(end))
+  if found.get(index) is some(item) {
+    meaning.passes_by_double(item.value, found.decimal(index), typed(end))
+    if is_nearest(item.value, typed(end)) {
+      meaning.nearest_reads_back(item.value, reading(end).digits, reading(end).exponent)
+    }
   }
 }
 

@@ -32,9 +32,10 @@ test "a step that only looks like the end is left out" {
   expect values(-1e-30, 1.0, 0.5) == [-1e-30, 0.5]
   expect values(1e-30, 1.0, 0.5) == [1e-30, 0.5]
 
-  // Doubles are 16,384 apart here, so over 2,000 steps are nearest to the end.
+  // Readings are a million apart here, and doubles 16,384. So the last item is the last double
+  // that's less than half a million from the start.
   crowded = values(1e20, 1.00000000000001e20, 3.0)
-  expect crowded.last() == F64(1.00000000000001e20).nextafter(0.0)
+  expect crowded.last() == 1e20 + 30.0 * 16_384.0
 }
 
 test "a step that misses the end, but reads as it, is left out" {
@@ -101,14 +102,15 @@ test "a series agrees with the model" (seed: u64) {
     expect answer.binary_disagrees
       == (model.binary_extent(start, end, step) != (found.size(), lands))
 
-    // A step is left out only if it would pass for the end, and the last is the end only if it
-    // lands.
-    end_value = model.double(model.reading(end))
+    // A step is left out only if it reads as the end, and the last item does so only if it lands.
+    limit = model.reading(end)
     expect found.size() == size
-      or (not lands and found.size() < size and model.item(start, step, found.size()) == end_value)
+      or (not lands
+        and found.size() < size
+        and model.reading(model.item(start, step, found.size())) == limit)
     last = found.get(found.size() - 1)?.value
-    expect (last == end_value) == lands
-    expect (last.map(x => model.reading(x)) == model.reading(end)) == lands
+    expect (last == model.double(limit)) == lands
+    expect (last.map(x => model.reading(x)) == limit) == lands
     if found.size() == 0 { continue }
 
     twin = series(

@@ -1,6 +1,6 @@
 // The exact side of a stepped series: how many steps there are, and where each one falls.
 
-import ./meaning { follows_ieee, is_nearest, look_alike, size_of, ten, whole_steps }
+import ./meaning { follows_ieee, is_nearest, largest, passes_for, size_of, ten, whole_steps }
 import ./nearest { Term }
 import ./powers
 import ./readings { Reading, digits_limit }
@@ -28,6 +28,7 @@ pub spec fn Steps.decimal(self, index: Int) -> Int { @start.value() + index * @s
 // Returns none if there would be more items than an Int can count.
 pub fn Steps.of(start: Reading, end: Reading, step: Reading) -> Steps? {
   require step.digits != 0
+  proved require size_of(end.value()) <= largest()
   spec count = whole_steps(end.value() - start.value(), step.value())
   claim (result is none) == (count >= Int.max_value())
   claim if result is some(steps) {
@@ -40,7 +41,7 @@ pub fn Steps.of(start: Reading, end: Reading, step: Reading) -> Steps? {
 
   claim if follows_ieee() and result is some(steps) and not steps.extent.lands {
     every i in 0..=count {
-      (i < steps.extent.size) == not look_alike(steps.decimal(i), end.value())
+      (i < steps.extent.size) == not passes_for(steps.decimal(i), end.value())
     }
   }
 
@@ -51,7 +52,7 @@ pub fn Steps.of(start: Reading, end: Reading, step: Reading) -> Steps? {
   extent = try measure(first, last, stride)
   wholes = WholeSteps.of(first, stride, extent.size)
   var steps = Steps { start: first, step: stride, extent, wholes }
-  if not extent.lands { steps.extent.size = steps.size_short_of(last) }
+  if not extent.lands { steps.extent.size = steps.size_short_of(end) }
   steps
 }
 
@@ -69,65 +70,66 @@ fn Steps.wide_item(self, index: Int) -> F64 {
   nearest.of_sum(@start, Term { digits: @step.digits * index, exponent: @step.exponent })
 }
 
-// The size without the items that miss the end by less than a double can show, since a caller would
-// take them for the end itself.
-fn Steps.size_short_of(self, end: Term) -> Int {
+// The size without the items that miss the end but read as it, since a caller would take them for
+// the end itself.
+fn Steps.size_short_of(self, end: Reading) -> Int {
   spec count = whole_steps(end.value() - @start.value(), @step.value())
   proved require @step.value() != 0, @extent.size == max(count + 1, 0)
+  proved require size_of(end.value()) <= largest()
   claim 0 <= result <= @extent.size
   claim every i in 0..=count {
-    if follows_ieee() { (i < result) == not look_alike(@decimal(i), end.value()) }
+    if follows_ieee() { (i < result) == not passes_for(@decimal(i), end.value()) }
   }
 
-  limit = nearest.of(end)
-  size = @first_at(limit, end)
+  size = @first_at(end)
   prove every i in 0..=count {
-    if follows_ieee() { (i < size) == not look_alike(@decimal(i), end.value()) }
+    if follows_ieee() { (i < size) == not passes_for(@decimal(i), end.value()) }
   } by {
-    if follows_ieee() {
-      meaning.alike_from(@start.value(), end.value(), @step.value(), limit, size, i)
-    }
+    // The items only move toward the end, so once one reads as the end, all the later ones do.
+    (earlier, later) = if i < size { (i, size - 1) } else { (size, i) }
+    meaning.steps_are_in_order(end.value() - @start.value(), @step.value(), earlier, later)
+    meaning.passes_between(@decimal(earlier), @decimal(later), end.digits, end.exponent)
   }
 
   size
 }
 
-// Searches for the first item that's equal to `limit`, which is the end's double. Returns the size
-// if the last one isn't.
-inline fn Steps.first_at(self, limit: F64, end: Term) -> Int {
-  proved require if follows_ieee() { is_nearest(limit, end.value()) }
+// Searches for the first item that reads as the end. Returns the size if the last one doesn't.
+inline fn Steps.first_at(self, end: Reading) -> Int {
   claim 0 <= result <= @extent.size
-  claim if follows_ieee() { result == 0 or not is_nearest(limit, @decimal(result - 1)) }
   claim if follows_ieee() {
-    result == @extent.size or is_nearest(limit, @decimal(result))
+    result == 0 or not passes_for(@decimal(result - 1), end.value())
   }
 
-  if @extent.size == 0 or not @is_at(@extent.size - 1, limit, end) { return @extent.size }
+  claim if follows_ieee() {
+    result == @extent.size or passes_for(@decimal(result), end.value())
+  }
+
+  if @extent.size == 0 or not @is_at(@extent.size - 1, end) { return @extent.size }
   var low = 0, high = @extent.size - 1
   while low < high {
     invariant 0 <= low <= high < @extent.size
 
-    // The item before `low` isn't the limit, and the one at `high` is.
-    invariant if follows_ieee() { low == 0 or not is_nearest(limit, @decimal(low - 1)) }
-    invariant if follows_ieee() { is_nearest(limit, @decimal(high)) }
+    // The item before `low` doesn't read as the end, and the one at `high` does.
+    invariant if follows_ieee() { low == 0 or not passes_for(@decimal(low - 1), end.value()) }
+    invariant if follows_ieee() { passes_for(@decimal(high), end.value()) }
 
     middle = low + (high - low) / 2
-    if @is_at(middle, limit, end) { high = middle } else { low = middle + 1 }
+    if @is_at(middle, end) { high = middle } else { low = middle + 1 }
   }
 
   high
 }
 
-inline fn Steps.is_at(self, index: Int, limit: F64, end: Term) -> Bool {
-  proved require 0 <= index < @extent.size, if follows_ieee() { is_nearest(limit, end.value()) }
-  claim if follows_ieee() { result == is_nearest(limit, @decimal(index)) }
+fn Steps.is_at(self, index: Int, end: Reading) -> Bool {
+  proved require 0 <= index < @extent.size
+  claim if follows_ieee() { result == passes_for(@decimal(index), end.value()) }
 
   item = @item(index)
-  proof if follows_ieee() {
-    meaning.nearest_is_unique(item, @decimal(index), limit, end.value())
-  }
-
-  item == limit
+  proof if follows_ieee() { meaning.passes_by_double(item, @decimal(index), end.value()) }
+  seen = readings.of(item) else return false
+  proof readings.value_has_one_reading(seen, end)
+  seen == end
 }
 
 // Takes the trailing zeros off x's digits. Zero fits any exponent, and gets the one that's given.

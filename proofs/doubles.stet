@@ -139,31 +139,34 @@ pub proof fn nearest_is_unique(x: F64, value: Int, y: F64, other: Int) {
   }
 }
 
-pub proof fn alike_by_double(value: Int, x: F64, other: Int) {
-  require is_nearest(x, other)
-  claim look_alike(value, other) == is_nearest(x, value)
+// A larger size never goes to a smaller double.
+proof fn nearest_keeps_order(x: F64, low: Int, y: F64, high: Int) {
+  require is_nearest(x, low), is_nearest(y, high), size_of(low) <= size_of(high)
+  claim size_of(stored(x)) <= size_of(stored(y))
 
-  prove every y: F64 {
-    if is_nearest(y, other) { identical(y, x) }
-  } by {
-    nearest_is_unique(y, other, x, other)
+  bits_go_to_nearest(x, low)
+  bits_go_to_nearest(y, high)
+  if size_bits(y) < size_bits(x) {
+    reaches_lower_bits(size_of(low), size_bits(y) + 1, size_bits(x))
+  } else {
+    size_grows(size_bits(x), size_bits(y))
   }
 }
 
-// A series' items only move toward the end, so once one has the end's double, all the later ones
-// do.
-pub proof fn alike_from(start: Int, end: Int, step: Int, limit: F64, size: Int, index: Int) {
-  require step != 0, is_nearest(limit, end), size >= 0
+// Every value has a nearest double. This finds it, by trying each from the largest down.
+spec fn double_of(value: Int) -> F64 {
+  opaque
 
-  spec count = whole_steps(end - start, step)
+  claim is_nearest(result, value)
 
-  require 0 <= index <= count, size <= count + 1
-  require size == 0 or not is_nearest(limit, start + (size - 1) * step)
-  require size == count + 1 or is_nearest(limit, start + size * step)
+  bits = bits_below(size_of(value), infinity_bits)
+  F64.from_bits(u64(if value < 0 and bits != 0 { bits + (1 << 63) } else { bits }))
+}
 
-  claim (index < size) == not look_alike(start + index * step, end)
+spec fn bits_below(size: Int, from: Int) -> Int {
+  decreases from
+  require from >= 0, not reaches(size, from + 1)
+  claim 0 <= result <= from, goes_to(size, result)
 
-  alike_by_double(start + index * step, limit, end)
-  (earlier, later) = if index < size { (index, size - 1) } else { (size, index) }
-  steps_are_in_order(end - start, step, earlier, later)
+  if reaches(size, from) { from } else { bits_below(size, from - 1) }
 }

@@ -211,3 +211,21 @@ proof fn power_is_precise(field: Int, mantissa: Int, halves: Int) {
   (low, high) = neighbors[field]
   same_floor(low.ratio(), exact_ratio(field), used_ratio(field), high.ratio(), mantissa, halves)
 }
+
+pub proof fn value_has_one_reading(a: Reading, b: Reading) {
+  claim (a == b) == (a.value() == b.value())
+
+  meaning.size_scales(a.digits, ten(a.exponent))
+  meaning.size_scales(b.digits, ten(b.exponent))
+  if a.exponent < b.exponent { coarser_is_larger(a, b) }
+  if b.exponent < a.exponent { coarser_is_larger(b, a) }
+}
+
+proof fn coarser_is_larger(fine: Reading, coarse: Reading) {
+  require fine.exponent < coarse.exponent
+  claim size_of(fine.digits) * ten(fine.exponent) < size_of(coarse.digits) * ten(coarse.exponent)
+
+  meaning.ten_grows(fine.exponent, coarse.exponent)
+  meaning.product_grows(size_of(fine.digits), digits_limit - 1, ten(fine.exponent))
+  meaning.product_grows(min_digits, size_of(coarse.digits), ten(coarse.exponent))
+}

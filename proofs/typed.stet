@@ -219,3 +219,90 @@ pub proof fn rounding_reads_back(x: F64, place: Int, mode: Round, y: F64) {
     nearest_reads_back(y, count, at)
   }
 }
+
+// A larger double never reads as less.
+proof fn typed_keeps_order(x: F64, y: F64) {
+  require x.is_finite(), y.is_finite(), size_of(stored(x)) <= size_of(stored(y))
+  claim size_of(typed(x)) <= size_of(typed(y))
+
+  typed_by_parts(x)
+  typed_by_parts(y)
+  (digits, place) = (digits_of(x), place_of(x))
+  (high_digits, high_place) = (digits_of(y), place_of(y))
+  ten_grows(min(place, high_place), max(place, high_place))
+  if place < high_place {
+    product_grows(digits, 1_000_000_000_000_000, ten(place))
+    if high_digits < 100_000_000_000_000 {
+      product_grows(high_digits, 99_999_999_999_999, ten(high_place))
+    } else {
+      product_grows(100_000_000_000_000, high_digits, ten(high_place))
+    }
+  } else if digits > high_digits {
+    product_grows(high_digits + 1, digits, ten(place))
+  }
+}
+
+// So of two values, the larger one's nearest double never reads as less.
+proof fn readings_keep_order(x: F64, low: Int, y: F64, high: Int) {
+  require x.is_finite(), y.is_finite(), is_nearest(x, low), is_nearest(y, high), low <= high
+  claim typed(x) <= typed(y)
+
+  reading_keeps_sign(x, low)
+  reading_keeps_sign(y, high)
+  if size_of(low) <= size_of(high) {
+    nearest_keeps_order(x, low, y, high)
+    typed_keeps_order(x, y)
+  }
+
+  if size_of(high) <= size_of(low) {
+    nearest_keeps_order(y, high, x, low)
+    typed_keeps_order(y, x)
+  }
+}
+
+proof fn reading_keeps_sign(x: F64, value: Int) {
+  require x.is_finite(), is_nearest(x, value)
+  claim if value < 0 { typed(x) <= 0 } else { typed(x) >= 0 }
+
+  bits_go_to_nearest(x, value)
+  typed_by_parts(x)
+  typed_is_near(x)
+}
+
+pub proof fn passes_by_double(x: F64, value: Int, seen: Int) {
+  require is_nearest(x, value)
+  claim passes_for(value, seen) == (x.is_finite() and typed(x) == seen)
+
+  prove every y: F64 {
+    if is_nearest(y, value) { identical(y, x) }
+  } by {
+    nearest_is_unique(y, value, x, value)
+  }
+}
+
+// If a value passes for a reading, so does any that's between the two.
+pub proof fn passes_between(value: Int, between: Int, digits: Int, place: Int) {
+  spec seen = digits * ten(place)
+
+  require size_of(digits) <= 1_000_000_000_000_000, place >= -323, size_of(seen) <= largest()
+  require value <= between <= seen or seen <= between <= value
+
+  claim if passes_for(value, seen) { passes_for(between, seen) }
+
+  (x, y, z) = (double_of(value), double_of(between), double_of(seen))
+  passes_by_double(x, value, seen)
+  passes_by_double(y, between, seen)
+  if x.is_finite() {
+    nearest_is_finite(x, value)
+    nearest_is_finite(y, between)
+    nearest_is_finite(z, seen)
+    nearest_reads_back(z, digits, place)
+    if value <= seen {
+      readings_keep_order(x, value, y, between)
+      readings_keep_order(y, between, z, seen)
+    } else {
+      readings_keep_order(y, between, x, value)
+      readings_keep_order(z, seen, y, between)
+    }
+  }
+}
