@@ -71,6 +71,10 @@ test "a series that's too long to list is refused" {
   expect series(0.0, 0.3, 0.1).value.values(max_size: 4).value.size == 4
 }
 
+test "listing a huge series fails, and doesn't run out of memory" {
+  expect series(0.0, 1.0, 1e-13).value.values() fails :too_many_steps
+}
+
 // A start, an end and a step. The end is usually at or near one of the steps.
 fn any_series(edit rng: Rng) -> (F64, F64, F64) {
   loop {
