@@ -156,6 +156,13 @@ pub proof fn end_is_an_item_only_if_included(start: F64, end: F64, step: F64, in
   }
 }
 
+// Whatever numbers a series came from, listing it takes no more than 8 MB unless its caller asks
+// for more, and any series that fits in that is listed.
+pub proof fn numbers_alone_cannot_fill_memory(found: as_typed.Series) {
+  claim if found.values() returns items { items.value.size <= 1 << 20 }
+  claim if found.values() fails _ { found.size() > 1 << 20 }
+}
+
 // The terms mean what they should on numbers that can be checked by hand. If the assumption were
 // worded so that it's false, every claim that rests on it would be empty, so it's tried here too.
 pub proof fn the_terms_fit_examples() {
