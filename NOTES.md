@@ -4,7 +4,7 @@
 1. **What does a number below 1e-309 read as?** A double that small holds fewer than fifteen digits, and there the spec's rules collide. 3e-320 would read as 2.99996660154805e-320, so flooring 3.5e-320 to 320 places would give 3e-320, and flooring that again would give 2e-320. We keep "rounding again changes nothing": a reading stops at the 323rd decimal place. So 3e-320 reads as it was typed, and 5e-324 reads as 0.
 2. **What if a series' last step misses the endpoint by less than fifteen digits can show?** From 0 to 1 by 1/12, the last step is 0.9999999999999996, which reads as 1. We keep "includes its endpoint exactly when the steps land on it", and leave out every such step. That can be many where the step is finer than the endpoint's last digit: from 1e15 to 1e15 + 10 by 3, the steps at 6 and 9 both go. The alternative is to keep them all, so that a list can show the endpoint while `includes_end()` is false.
 3. **Should a multiple or a remainder be cut to fifteen digits?** We don't cut it, as the spec asks for the nearest double. So with a step such as 1/3, a multiple can have more digits than the next call reads, and flooring it again can go down another step. And the remainder of -1e-30 by 1 is 1, the nearest double to 1 - 1e-30.
-4. **Should `values()` have a limit by default?** It has none, so listing a series of 10^14 items runs out of memory, which is the one way left for a number to break rule 7. The spec gives no limit, so we leave it to the caller's `max_size`.
+4. **How long a list should `values()` make by default?** The spec gives no limit, but without one a small step runs the program out of memory, against rule 7. We stop at 1,048,576 items, which is a spreadsheet's rows and takes 8 MB. A caller who wants more passes `max_size`.
 
 ## Rules that must always hold
 1. A number is treated as the fifteen digits that I see: 1.005 rounds to 1.01, and 0.3 is a multiple of 0.1.

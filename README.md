@@ -36,7 +36,8 @@ Each of these returns an `Answer { value, binary_disagrees }`. The flag is true 
 
 - `mode` is any of Stet's seven `Round` modes. `:half_up` takes ties away from zero.
 - Rounding to a multiple ignores the step's sign.
-- A series also has `size()` and `includes_end()`. It's empty if the step leads away from the end. A step that misses the end but would read as it is left out, so 0 to 1 by 1/12 stops at eleven twelfths. It stores no items, but `values()` takes eight bytes for each, so call `values(max_size: n)` if the numbers came from outside, or it may run out of memory.
+- A series also has `size()` and `includes_end()`. It's empty if the step leads away from the end. A step that misses the end but would read as it is left out, so 0 to 1 by 1/12 stops at eleven twelfths.
+- A series stores no items, but `values()` takes eight bytes for each. So it lists at most 1,048,576, which is a spreadsheet's rows, unless you call `values(max_size: n)`.
 - `reading(x)` returns the fifteen `digits` and the `exponent` that x is taken to be. A number below 1e-309 has fewer digits, as NOTES.md explains.
 - A call fails with `:not_finite` for an infinity or a NaN, `:zero_step` for a step or divisor that reads as zero (where some spreadsheet functions give 0), `:too_large` for an answer beyond the doubles, and `:too_many_steps` for a series whose size doesn't fit in an Int, or is more than `values` may list.
 
@@ -51,7 +52,7 @@ The claims are on the functions that you call, in as_typed.stet, and cover the s
 - `is_multiple` is true exactly when the one reading is a whole count of the other.
 - A series' `includes_end()` is true exactly when the decimal steps land on the end, and it then has every step up to there.
 - A call fails with `:not_finite`, `:zero_step` or `:too_many_steps` exactly when the list above says. A rounding, a multiple or a remainder is never an infinity or a NaN.
-- No call panics, so a program that says `must not panic` can use the package. That doesn't cover running out of memory, as `values()` may.
+- No call panics, so a program that says `must not panic` can use the package. That doesn't cover running out of memory, but `values()` never lists more than 1,048,576 items unless you raise `max_size`.
 
 **Proved, assuming that the processor follows IEEE 754:**
 - A rounding, a multiple, a remainder or a series' item is the double nearest to the exact decimal answer, with ties going to even and no negative zero. A call fails with `:too_large` exactly when that answer is beyond the largest reading, which a remainder or an item never is.
@@ -63,7 +64,7 @@ The assumption is `follows_ieee` in meaning.stet: multiplying or dividing a whol
 
 **Only tested:**
 - `binary_disagrees`. Every call's flag and value are compared with a slow model in big integers, on random numbers that favor ties and the ends of the range.
-- The default arguments, and the problems' messages.
+- The default places and modes, and the problems' messages.
 - That every call ends, and that ordinary numbers take the shortcuts.
 
 Some overflows and indexes are still checked at run time, although they're proved never to fail.

@@ -267,9 +267,10 @@ pub inline fn Series.get(self, index: Int) -> Answer<F64>? {
   Answer { value, binary_disagrees: value != binary.item(@start, @step, F64(index)) }
 }
 
-// All the items, and whether binary disagrees about any of them. They take eight bytes each, so
-// pass a `max_size` if the series came from outside. The default is the most that a list can hold.
-pub fn Series.values(self, max_size: Size = Size.max_items()) -> Answer<List<F64>> fails Problem {
+// All the items, and whether binary disagrees about any of them. They take eight bytes each, and a
+// small step could ask for more memory than there is. So by default there may only be as many as a
+// spreadsheet has rows.
+pub fn Series.values(self, max_size: Size = 1_048_576) -> Answer<List<F64>> fails Problem {
   claim if @size() > min(max_size, Size.max_items()) {
     fails :too_many_steps
   } else {

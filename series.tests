@@ -67,12 +67,20 @@ test "series at the ends of the range" {
 
 test "a series that's too long to list is refused" {
   expect series(0.0, 9e15, 0.001).value.values() fails :too_many_steps
+  expect series(0.0, 9e15, 0.001).value.values(max_size: 1 << 55) fails :too_many_steps
   expect series(0.0, 0.3, 0.1).value.values(max_size: 3) fails :too_many_steps
   expect series(0.0, 0.3, 0.1).value.values(max_size: 4).value.size == 4
 }
 
 test "listing a huge series fails, and doesn't run out of memory" {
   expect series(0.0, 1.0, 1e-13).value.values() fails :too_many_steps
+}
+
+test "a whole column is listed by default, and more if the caller allows it" {
+  expect values(1.0, 1_048_576.0, 1.0).size == 1_048_576
+  longer = series(0.0, 1_048_576.0, 1.0).value
+  expect longer.values() fails :too_many_steps
+  expect longer.values(max_size: longer.size()).value.last() == 1_048_576.0
 }
 
 // A start, an end and a step. The end is usually at or near one of the steps.
