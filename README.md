@@ -49,6 +49,7 @@ The claims are on the functions that you call, in as_typed.stet, and cover the s
 
 **Proved, for every input:**
 - Every finite double is read as its exact value rounded to fifteen digits, or to the 323rd place. So if a decimal is within the doubles' range and has up to fifteen digits, none of them beyond that place, its nearest double reads as that decimal.
+- Two doubles have equal `Reading`s exactly when they read as the same decimal.
 - `is_multiple` is true exactly when the one reading is a whole count of the other.
 - A series' `includes_end()` is true exactly when the decimal steps land on the end, and it then has every step up to there.
 - A call fails with `:not_finite`, `:zero_step` or `:too_many_steps` exactly when the list above says. A rounding, a multiple or a remainder is never an infinity or a NaN.
@@ -58,6 +59,7 @@ The claims are on the functions that you call, in as_typed.stet, and cover the s
 - A rounding, a multiple, a remainder or a series' item is the double nearest to the exact decimal answer, with ties going to even and no negative zero. A call fails with `:too_large` exactly when that answer is beyond the largest reading, which a remainder or an item never is.
 - Rounding an already rounded value to the same places changes nothing, in any mode.
 - Values with the same reading give the same values, and the same series.
+- A series is empty only if its step leads away from the end, and otherwise begins with its start.
 - If a series includes its end, that's its last item. If it doesn't, no item reads as the end, and it has every other step before the end.
 
 The assumption is `follows_ieee` in meaning.stet: multiplying or dividing a whole double of up to 53 bits by a power of ten up to 10^22 gives the nearest double. Stet promises that, but its prover can't show it, so it's tested. The proofs also take the claims of Stet's library and its `big` package as given.

@@ -3,6 +3,7 @@
 
 import ./as_typed { is_multiple, reading, remainder, round, round_to_multiple, series }
 import ./meaning { follows_ieee, is_nearest, rounded, size_of, stored, ten, typed }
+import ./readings
 
 // Any decimal of up to fifteen digits is read as it was typed.
 pub proof fn a_typed_number_is_read_as_typed(x: F64, digits: Int, exponent: Int) {
@@ -42,9 +43,11 @@ spec fn read_alike(x: F64, y: F64) -> Bool {
   x.is_finite() and y.is_finite() and typed(x) == typed(y)
 }
 
-// The laws below apply to any two values for which `reading` returns the same.
+// The laws below apply to just those values for which `reading` returns the same.
 pub proof fn same_readings_read_alike(x: F64, y: F64) {
-  claim if reading(x) returns a and reading(y) returns b and a == b { read_alike(x, y) }
+  claim if reading(x) returns a and reading(y) returns b { (a == b) == read_alike(x, y) }
+
+  if reading(x) returns a and reading(y) returns b { readings.value_has_one_reading(a, b) }
 }
 
 // Values with the same reading round alike.
@@ -128,6 +131,28 @@ pub proof fn includes_end_when_steps_land(start: F64, end: F64, step: F64) {
     if typed(start) + n * typed(step) == typed(end) {
       meaning.whole_steps(typed(end) - typed(start), typed(step)) == n
     }
+  }
+}
+
+// However many steps are left out, a series begins with its start, unless the step leads away from
+// the end.
+pub proof fn a_series_keeps_its_start(start: F64, end: F64, step: F64) {
+  require follows_ieee(), series(start, end, step) succeeds
+
+  spec found = series(start, end, step).value
+  spec leads_away = if typed(step) > 0 {
+    typed(end) < typed(start)
+  } else {
+    typed(end) > typed(start)
+  }
+
+  claim (found.size() == 0) == leads_away
+  claim if found.get(0) is some(first) { read_alike(first.value, start) }
+
+  meaning.reading_passes_for_itself(start, typed(end))
+  if found.get(0) is some(first) {
+    meaning.passes_by_double(first.value, typed(start), typed(start))
+    meaning.reading_passes_for_itself(start, typed(start))
   }
 }
 

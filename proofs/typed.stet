@@ -306,3 +306,16 @@ pub proof fn passes_between(value: Int, between: Int, digits: Int, place: Int) {
     }
   }
 }
+
+// A reading passes for itself, and for no other.
+pub proof fn reading_passes_for_itself(x: F64, seen: Int) {
+  require x.is_finite()
+  claim passes_for(typed(x), seen) == (seen == typed(x))
+
+  typed_by_parts(x)
+  typed_is_at_most_largest(x)
+  y = double_of(typed(x))
+  nearest_is_finite(y, typed(x))
+  nearest_reads_back(y, signed(Int.wrap(x.bits()), digits_of(x)), place_of(x))
+  passes_by_double(y, typed(x), seen)
+}
