@@ -53,6 +53,7 @@ The claims are on the functions that you call, in as_typed.stet, and cover the s
 - `is_multiple` is true exactly when the one reading is a whole count of the other.
 - A series' `includes_end()` is true exactly when the decimal steps land on the end, and it then has every step up to there.
 - A call fails with `:not_finite`, `:zero_step` or `:too_many_steps` exactly when the list above says. A rounding, a multiple or a remainder is never an infinity or a NaN.
+- Every call ends.
 - No call panics, so a program that says `must not panic` can use the package. That doesn't cover running out of memory, but `values()` never lists more than 1,048,576 items unless you raise `max_size`.
 
 **Proved, assuming that the processor follows IEEE 754:**
@@ -67,7 +68,7 @@ The assumption is `follows_ieee` in meaning.stet: multiplying or dividing a whol
 **Only tested:**
 - `binary_disagrees`. Every call's flag and value are compared with a slow model in big integers, on random numbers that favor ties and the ends of the range.
 - The default places and modes, and the problems' messages.
-- That every call ends, and that ordinary numbers take the shortcuts.
+- That ordinary numbers take the shortcuts.
 
 Some overflows and indexes are still checked at run time, although they're proved never to fail.
 

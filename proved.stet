@@ -1,6 +1,9 @@
 // The promises in SPEC.md, proved of the functions that a user calls. This file has no "pub module"
 // line, so the package's users can't import it.
 
+// This covers every call of the package. In as_typed.stet, it would make `stet add` report guards.
+must terminate
+
 import ./as_typed { is_multiple, reading, remainder, round, round_to_multiple, series }
 import ./meaning { follows_ieee, is_nearest, rounded, size_of, stored, ten, typed }
 import ./readings
