@@ -136,6 +136,19 @@ test "rounding to a multiple agrees with the model" (seed: u64) {
   }
 }
 
+test "floors and ceilings agree with the model" (seed: u64) {
+  var rng = random.new(seed)
+  for _ in 0..20 {
+    (x, step) = samples.number_and_step(edit rng)
+    below = or_infinity(x, () => floor_to_multiple(x, step))
+    above = or_infinity(x, () => ceiling_to_multiple(x, step))
+    for (found, mode) in [(below, Round.floor), (above, Round.ceiling)] {
+      in_binary = model.binary_round_to_multiple(x, step, mode)
+      expect matches(found, model.round_to_multiple(x, step, mode), in_binary)
+    }
+  }
+}
+
 test "a floor never reads as more than the number, or a ceiling as less" (seed: u64) {
   var rng = random.new(seed)
   for _ in 0..20 {
