@@ -215,8 +215,6 @@ proof fn power_is_precise(field: Int, mantissa: Int, halves: Int) {
 pub proof fn value_has_one_reading(a: Reading, b: Reading) {
   claim (a == b) == (a.value() == b.value())
 
-  meaning.size_scales(a.digits, ten(a.exponent))
-  meaning.size_scales(b.digits, ten(b.exponent))
   if a.exponent < b.exponent { coarser_is_larger(a, b) }
   if b.exponent < a.exponent { coarser_is_larger(b, a) }
 }
@@ -227,5 +225,4 @@ proof fn coarser_is_larger(fine: Reading, coarse: Reading) {
 
   meaning.ten_grows(fine.exponent, coarse.exponent)
   meaning.product_grows(size_of(fine.digits), digits_limit - 1, ten(fine.exponent))
-  meaning.product_grows(min_digits, size_of(coarse.digits), ten(coarse.exponent))
 }

@@ -247,6 +247,7 @@ proof fn readings_keep_order(x: F64, low: Int, y: F64, high: Int) {
   require x.is_finite(), y.is_finite(), is_nearest(x, low), is_nearest(y, high), low <= high
   claim typed(x) <= typed(y)
 
+  // A reading has its value's sign, so only their sizes have to be compared.
   reading_keeps_sign(x, low)
   reading_keeps_sign(y, high)
   if size_of(low) <= size_of(high) {
@@ -265,8 +266,6 @@ proof fn reading_keeps_sign(x: F64, value: Int) {
   claim if value < 0 { typed(x) <= 0 } else { typed(x) >= 0 }
 
   bits_go_to_nearest(x, value)
-  typed_by_parts(x)
-  typed_is_near(x)
 }
 
 pub proof fn passes_by_double(x: F64, value: Int, seen: Int) {
@@ -291,11 +290,7 @@ pub proof fn passes_between(value: Int, between: Int, digits: Int, place: Int) {
 
   (x, y, z) = (double_of(value), double_of(between), double_of(seen))
   passes_by_double(x, value, seen)
-  passes_by_double(y, between, seen)
   if x.is_finite() {
-    nearest_is_finite(x, value)
-    nearest_is_finite(y, between)
-    nearest_is_finite(z, seen)
     nearest_reads_back(z, digits, place)
     if value <= seen {
       readings_keep_order(x, value, y, between)
@@ -315,7 +310,6 @@ pub proof fn reading_passes_for_itself(x: F64, seen: Int) {
   typed_by_parts(x)
   typed_is_at_most_largest(x)
   y = double_of(typed(x))
-  nearest_is_finite(y, typed(x))
   nearest_reads_back(y, signed(Int.wrap(x.bits()), digits_of(x)), place_of(x))
   passes_by_double(y, typed(x), seen)
 }
