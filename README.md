@@ -36,10 +36,11 @@ Each of these returns an `Answer { value, binary_disagrees }`. The flag is true 
 
 - `mode` is any of Stet's seven `Round` modes. `:half_up` takes ties away from zero.
 - Rounding to a multiple ignores the step's sign.
+- A step is read as fifteen digits too, so 1/24 is 0.0416666666666667, and 0.5 isn't a multiple of it. For such fractions, scale your numbers so that the step is whole.
 - A series also has `size()` and `includes_end()`. It's empty if the step leads away from the end. A step that misses the end but would read as it is left out, so 0 to 1 by 1/12 stops at eleven twelfths.
 - A series stores no items, but `values()` takes eight bytes for each. So it lists at most 1,048,576, which is a spreadsheet's rows, unless you call `values(max_size: n)`.
 - `reading(x)` returns the fifteen `digits` and the `exponent` that x is taken to be. A number below 1e-309 has fewer digits, as NOTES.md explains.
-- A call fails with `:not_finite` for an infinity or a NaN, `:zero_step` for a step or divisor that reads as zero (where some spreadsheet functions give 0), `:too_large` for an answer beyond the doubles, and `:too_many_steps` for a series whose size doesn't fit in an Int, or is more than `values` may list.
+- A call fails with `:not_finite` for an infinity or a NaN, `:zero_step` for a step or divisor that reads as zero (where some spreadsheet functions give 0), `:too_large` for an answer beyond the doubles, and `:too_many_steps` for a series with more steps than an Int can count, or more items than `values` may list.
 
 ## Speed
 bench/main.stet times each call. On one core of a server, rounding a price takes about 12 ns, a multiple or a remainder 20 ns, and starting a series 100 ns. A list of 100 million items takes 0.3 s. Numbers of unusual sizes, and steps with many digits, take 30 to 250 ns. A subnormal answer, or a wide one at the very middle of two doubles, takes up to about 1 µs and allocates.

@@ -195,7 +195,7 @@ pub inline fn is_multiple(x: F64, step: F64) -> Answer<Bool> fails Problem {
   Answer { value, binary_disagrees: value != (binary.remainder(x, step) == 0.0) }
 }
 
-// A stepped series. Its items are worked out when they're asked for, so it may be of any size.
+// A stepped series. Its items are worked out when they're asked for, so a long one takes no memory.
 pub type Series { steps: Steps, start: F64, step: F64 }
   claim every i in 0..@steps.extent.size { size_of(@steps.decimal(i)) <= largest() }
 

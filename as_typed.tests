@@ -109,6 +109,14 @@ test "numbers round to multiples as they were typed" {
   expect round_to_multiple(0.09, 1.0) == agreed(0.0)
 }
 
+// These are the examples in NOTES.md's questions 3 and 5.
+test "a step with no short decimal is taken at its fifteen digits" {
+  once = floor_to_multiple(1.5, 1.0 / 3.0).value
+  expect not is_multiple(once, 1.0 / 3.0).value
+  expect floor_to_multiple(once, 1.0 / 3.0).value == 0.999999999999999
+  expect floor_to_multiple(0.5, 1.0 / 24.0) == disputed(0.4583333333333337)
+}
+
 test "multiples at the ends of the range" {
   expect floor_to_multiple(1e300, 7e-300).value == 1e300
   expect floor_to_multiple(-1e-300, 1e300).value == -1e300
