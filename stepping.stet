@@ -127,8 +127,8 @@ fn Steps.is_at(self, index: Int, end: Reading) -> Bool {
 
   item = @item(index)
   proof if follows_ieee() { meaning.passes_by_double(item, @decimal(index), end.value()) }
-  seen = readings.of(item) else return false
-  proof readings.value_has_one_reading(seen, end)
+  seen = readings.of(item)
+  proof if seen is some(found) { readings.value_has_one_reading(found, end) }
   seen == end
 }
 
