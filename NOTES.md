@@ -1,24 +1,37 @@
 # Notes
 
 ## Open questions
-1. **What does a number below 1e-309 read as?** A double that small holds fewer than fifteen digits, and there the spec's rules collide. 3e-320 would read as 2.99996660154805e-320, so flooring 3.5e-320 to 320 places would give 3e-320, and flooring that again would give 2e-320. We keep "rounding again changes nothing": a reading stops at the 323rd decimal place. So 3e-320 reads as it was typed, and 5e-324 reads as 0.
-2. **What if a series' last step misses the endpoint by less than fifteen digits can show?** From 0 to 1 by 1/12, the last step is 0.9999999999999996, which reads as 1. We keep "includes its endpoint exactly when the steps land on it", and leave out every such step. That can be many where the step is finer than the endpoint's last digit: from 1e15 to 1e15 + 10 by 3, the steps at 6 and 9 both go. The alternative is to keep them all, so that a list can show the endpoint while `includes_end()` is false.
-3. **Should a multiple or a remainder be cut to fifteen digits?** We don't cut it, as the spec asks for the nearest double. So a multiple can have more digits than the next call reads: 1.5 floored to a multiple of 1/3 is 1.333333333333332, which `is_multiple` refuses, and flooring that again gives 0.999999999999999. And a remainder can equal its divisor: that of 0.3 - (0.1 + 0.2) by 1 is 1.
-4. **How long a list should `values()` make by default?** The spec gives no limit, but without one a small step runs the program out of memory, against rule 7. We stop at 1,048,576 items, which is a spreadsheet's rows and takes 8 MB. A caller who wants more passes `max_size`.
-5. **Are steps such as 1/24 meant to work?** Spreadsheets use them for times of day, but 1/24 reads as 0.0416666666666667, which is a little too much. So 0.5, or noon, floored to the hour gives 11:00, where binary gives noon. We follow the spec, and `binary_disagrees` is true. The alternative is to cut the quotient to fifteen digits before flooring it.
-6. **Is `binary_disagrees` part of the "same result" for the same reading?** It can't be, if it's about the doubles that were passed: rounding 1.005 to two places sets it, and rounding the next double up doesn't. We promise only the same value. The alternative is to work out the binary formula on each reading's nearest double, which would miss the error in 0.1 + 0.2.
+1. **Must rounding to a fraction twice give the very same double?** It always gives the same reading. But where the step is finer than the last digit, the first answer can be on several multiples, and the second call takes the one nearest its reading. The ceiling of 1e14 to 3/4 is 100000000000000.5, and the ceiling of that is 100000000000001.25. Both read as 100000000000001. We take rule 3 to promise the same reading for a fraction, as rule 8 does. The alternative is for the first call to return the second's answer, which would break rule 2.
 
 ## Rules that must always hold
+They cover steps that are fractions too, whose exact answers and landings are given under "Fractions".
 1. A number is treated as the fifteen digits that I see: 1.005 rounds to 1.01, and 0.3 is a multiple of 0.1.
-2. I get the double that's nearest to the exact decimal answer.
+2. I get the double that's nearest to the exact answer.
 3. Rounding an already rounded value to the same places changes nothing.
 4. Values with the same fifteen-digit reading always give the same value.
-5. A series includes its endpoint exactly when the decimal steps land on it.
+5. A series includes its endpoint exactly when the exact steps land on it.
 6. I'm told exactly when plain binary arithmetic would have given another answer.
 7. No number crashes my program, or comes back as an infinity or a NaN. A call with no answer says why.
+8. A number that shows as a multiple of my fraction is one: no rounding to that fraction changes what I see, and it leaves no remainder.
+9. Whatever I round to a fraction comes back as such a number.
 
 ## Other rules
 - A double that's exactly halfway between two readings takes the one further from zero, so 1000000000000005 reads as 1000000000000010.
+- A reading stops at the 323rd decimal place, so a number below 1e-309 has fewer than fifteen digits. That keeps rule 3: 3e-320 reads as it was typed, and 5e-324 reads as 0.
 - An answer that's exactly halfway between two doubles takes the even one.
 - The largest doubles read as 1.79769313486232e308, which is a little more than any double. An answer up to that size comes back as the largest double, and only one beyond it is too large.
 - No answer is a negative zero.
+- A multiple or a remainder isn't cut to fifteen digits.
+- A double is never guessed to be a fraction.
+- `binary_disagrees` is about the very doubles that were passed, so it can differ for two with the same reading.
+- A series that doesn't land on its end leaves out every step that reads as the end. That can be many: from 1e15 to 1e15 + 10 by 3, the steps at 6 and 9 both go.
+- `values()` lists at most 1,048,576 items, unless the caller passes `max_size`.
+
+### Fractions
+- A number is *on* an exact value if that value's nearest double has the same reading as the number.
+- A number that's on a multiple of the fraction is taken as that multiple. If it's on several, it's the one nearest its reading, and of two equally near, the one further from zero.
+- In rounding, a number that's on no multiple, but on the point halfway between two, is a tie. Any other number is taken as its reading.
+- A series takes its start and its end each as a multiple of 1/denominator if it's on one, and otherwise as its reading. The denominator isn't reduced. The steps land if exact steps from that start reach exactly that end.
+- The binary formulas use the numerator divided by the denominator, in doubles, as the step.
+- A numerator or a denominator may have fifteen digits, and a denominator is at least 1.
+- If a call has several faults, an infinity or a NaN is reported first, then an invalid fraction, and then a zero numerator.

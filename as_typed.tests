@@ -109,7 +109,7 @@ test "numbers round to multiples as they were typed" {
   expect round_to_multiple(0.09, 1.0) == agreed(0.0)
 }
 
-// These are the examples in NOTES.md's questions 3 and 5.
+// A double is never guessed to be a fraction, and a multiple isn't cut to fifteen digits.
 test "a step with no short decimal is taken at its fifteen digits" {
   once = floor_to_multiple(1.5, 1.0 / 3.0).value
   expect not is_multiple(once, 1.0 / 3.0).value
