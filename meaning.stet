@@ -86,6 +86,20 @@ pub spec fn whole_steps(span: Int, step: Int) -> Int {
   rounded_count(signed(step, span), size_of(step), :floor)
 }
 
+// A fraction needn't be a whole count of grains. One that's between two counts is given the odd
+// one. Every double is an even count, and so is the middle of two, so that never changes which is
+// nearest.
+pub spec fn quotient(number: Int, divisor: Int) -> Int {
+  opaque
+
+  require divisor > 0
+  claim (result - 1) * divisor < number < (result + 1) * divisor
+  claim result * divisor == number or result % 2 != 0
+
+  inner = number / divisor
+  if inner * divisor == number or inner % 2 != 0 { inner } else { inner + signed(number, 1) }
+}
+
 // A double's bits, apart from its sign.
 pub spec fn size_bits(x: F64) -> Int { Int(x.bits()) % (1 << 63) }
 

@@ -36,6 +36,18 @@ pub fn double(n: Integer) -> F64 {
   if n.negative { -size } else { size }
 }
 
+// The double that's nearest to n / divisor. The middle of two doubles has at most 1,075 places, or
+// under 323 if it's above 1e-70. So the digits beyond those only matter if they aren't all zeros.
+pub fn quotient(n: Integer, divisor: Int) -> F64 {
+  if n.abs().compare(reading(F64.max_value()).mul_int(divisor)) > 0 { return double(n) }
+  extra = if n.magnitude.bit_length() > 900 { 0 } else { 752 }
+  scaled = n.abs().mul(ten_to(extra))
+  digits = divide(scaled, Integer.from_int(divisor), :down)
+  last = if digits.mul_int(divisor) == scaled { 0 } else { 1 }
+  size = "{digits.decimal()}{last}e-{324 + extra}".to_float() else F64.max_value()
+  if n.negative and size != 0.0 { -size } else { size }
+}
+
 pub fn round(x: F64, places: Int, mode: Round) -> F64 {
   unit = ten_to(max(323 - places, 0))
   double(divide(reading(x), unit, mode).mul(unit))

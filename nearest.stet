@@ -1,4 +1,4 @@
-// Finds the double that's nearest to an exact decimal, with ties going to even.
+// Finds the double that's nearest to an exact decimal or fraction, with ties going to even.
 //
 // There are three ways, and each is tried only if the one before can't be sure: one operation on
 // doubles, a product of 128-bit numbers, and whole numbers of any size.
@@ -6,7 +6,7 @@
 part proofs/nearest
 
 import big { Integer }
-import ./meaning { follows_ieee, goes_to, is_nearest, size_of, ten, two }
+import ./meaning { follows_ieee, goes_to, is_nearest, quotient, size_of, ten, two }
 import ./powers { Power }
 
 // A reading's digits times any Int is less than this.
@@ -17,6 +17,8 @@ pub data Term { digits: i128, exponent: Power } where -digits_limit < digits < d
 
 pub spec fn Term.value(self) -> Int { @digits * ten(@exponent) }
 
+pub type Divisor = Int where 1 <= it < 1_000_000_000_000_000
+
 pub const zero = Term { digits: 0, exponent: 0 }
 
 // The largest doubles read as this, although it's a little more than any of them.
@@ -26,7 +28,7 @@ const largest_reading = Term { digits: 179_769_313_486_232, exponent: 294 }
 pub inline fn of(term: Term) -> F64 {
   claim if follows_ieee() { is_nearest(result, term.value()) }
 
-  quickly(term.digits, term.exponent) else exactly(term, zero)
+  quickly(term.digits, term.exponent) else exactly(term, zero, 1)
 }
 
 // Returns an infinity if the sum is beyond the largest reading. The exponents may be any distance
@@ -55,7 +57,29 @@ pub inline fn of_sum(a: Term, b: Term) -> F64 {
 
   proof sum_is_close(coarse, fine, bit_width(coarse.digits.abs()), moved, rest)
   digits = coarse.digits * powers.wide[moved] + rest
-  quickly(digits, coarse.exponent - moved) else exactly(a, b)
+  quickly(digits, coarse.exponent - moved) else exactly(a, b, 1)
+}
+
+// The double that's nearest to (a + b) / divisor, or an infinity if that's beyond the largest
+// reading.
+pub fn of_quotient(a: Term, b: Term, divisor: Divisor) -> F64 {
+  claim is_nearest(result, quotient(a.value() + b.value(), divisor))
+
+  by_neighbors(a, b, divisor) else exactly(a, b, divisor)
+}
+
+// Divides to over twenty digits. If the decimals on either side of the quotient have the same
+// nearest double, so does the quotient.
+inline fn by_neighbors(a: Term, b: Term, divisor: Divisor) -> F64? {
+  place = min(a.exponent, b.exponent)
+  sum = try a.short_count_of(place) + try b.short_count_of(place)
+  if sum == 0 { return 0.0 }
+  zeros = powers.decimal_exponent(126 - bit_width(sum.abs()))
+  exponent = try Power.of(place - zeros)
+  digits = sum.abs() * powers.wide[zeros] / divisor
+  bits = try by_product(digits, exponent)
+  if by_product(digits + 1, exponent) != bits { return none }
+  with_sign(bits, sum < 0)
 }
 
 // Both operands are exact here, so the processor's one rounding is the right one.
@@ -173,54 +197,52 @@ inline fn bit_width(size: i128) -> Int {
   if high == 0 { u64.wrap(size).bit_width() } else { 64 + high.bit_width() }
 }
 
-fn exactly(a: Term, b: Term) -> F64 {
-  claim is_nearest(result, a.value() + b.value())
+fn exactly(a: Term, b: Term, divisor: Divisor) -> F64 {
+  claim is_nearest(result, quotient(a.value() + b.value(), divisor))
 
   place = min(min(a.exponent, b.exponent), 0)
   sum = a.count_of(place).add(b.count_of(place))
   proof meaning.zero_is_nearest()
   if sum.is_zero() { return 0.0 }
-  bits = by_division(sum.abs(), place)
-  proof signed_term(bits, sum.negative, sum.value(), place)
-  with_sign(bits, sum.negative)
+  bits = by_division(sum.abs(), place, divisor)
+  with_sign(bits, sum.negative and bits != 0)
 }
 
-// Returns the bits of the double that's nearest to size * 10^place.
-fn by_division(size: Integer, place: Power) -> u64 {
+// Returns the bits of the double that's nearest to size * 10^place / divisor.
+fn by_division(size: Integer, place: Power, divisor: Divisor) -> u64 {
   require size.sign() > 0, place <= 0
-  spec value = size.value() * ten(place)
+  spec value = quotient(size.value() * ten(place), divisor)
   claim result <= meaning.infinity_bits, goes_to(value, Int(result))
 
-  // This is the exponent field, or one less.
-  width = size.magnitude.bit_length()
+  // This is the exponent field, or up to two less.
+  width = size.magnitude.bit_length() - bit_width(divisor - 1)
   var field = max(width + powers.binary_exponent(place) + 1022, 1)
-  proof width_gives_field(size.value(), width, place, field)
-  var mantissa = mantissa_at(size, place, field)
-  if mantissa > 1 << 53 {
-    proof meaning.two_scales(field - 1075, field - 1074)
+  var mantissa = mantissa_at(size, place, divisor, field)
+  while mantissa > 1 << 53 {
     field += 1
-    mantissa = mantissa_at(size, place, field)
+    mantissa = mantissa_at(size, place, divisor, field)
   }
 
   proof meaning.mantissa_encodes(value, field, mantissa)
   bits = (i128(field - 1) << 52) + mantissa
   if bits < F64.infinity().bits() { return u64(bits) }
-  limit = largest_reading.count_of(place)
-  prove limit.value() * ten(place) == meaning.largest()
+  limit = largest_reading.count_of(place).mul_int(divisor)
   if size.compare(limit) <= 0 { F64.max_value().bits() } else { F64.infinity().bits() }
 }
 
-// Rounds size * 10^place to a whole count of the last bit of the doubles that have this field.
-fn mantissa_at(size: Integer, place: Power, field: Int) -> Int {
+// Rounds size * 10^place / divisor to a whole count of the last bit of the doubles that have this
+// field.
+fn mantissa_at(size: Integer, place: Power, divisor: Divisor, field: Int) -> Int {
   require place <= 0, 1 <= field <= 1 << 55
-  proved require 0 <= size.value() * ten(place) <= (1 << 54) * two(field - 1075)
-  claim meaning.is_rounding(size.value() * ten(place), result, two(field - 1075), :half_even)
+  spec value = quotient(size.value() * ten(place), divisor)
+  proved require 0 <= value <= (1 << 55) * two(field - 1075)
+  claim meaning.is_rounding(value, result, two(field - 1075), :half_even)
 
   numerator = size.shl(max(1075 - field, 0))
-  denominator = Integer.from_int(10).pow(-place).shl(max(field - 1075, 0))
+  var denominator = Integer.from_int(10).pow(-place).mul_int(divisor)
+  if field > 1075 { denominator = denominator.shl(field - 1075) }
   proof meaning.big_powers(-place)
   count = numerator.div_rounded(denominator, :half_even) else never
-  proof quotient_rounds(size.value(), place, field - 1075, count.value())
   count.to_int() else never
 }
 
@@ -235,4 +257,10 @@ pub fn Term.count_of(self, place: Int) -> Integer {
   }
 
   Integer.from_i128(@digits).mul(Integer.from_int(10).pow(@exponent - place))
+}
+
+// The same, or none if it has more digits than a Term can.
+inline fn Term.short_count_of(self, place: Power) -> i128? {
+  count = try @digits.checked_mul(try powers.wide.get(@exponent - place))
+  if -digits_limit < count < digits_limit { count } else { none }
 }

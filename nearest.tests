@@ -48,7 +48,7 @@ test "any term or sum gives the model's double" (seed: u64) {
     b = term(any_digits(edit rng), max(exponent - gap, -323))
     expect of(a).bits() == model.double(model.decimal(a.digits, a.exponent)).bits()
     expect agrees_with_model(a, b) and agrees_with_model(b, a)
-    expect exactly(a, b).bits() == of_sum(a, b).bits()
+    expect exactly(a, b, 1).bits() == of_sum(a, b).bits()
   }
 }
 
@@ -87,5 +87,48 @@ test "one operation on a whole double and a power of ten gives the model's doubl
       expect (F64(n) * power).bits() == model.double(model.decimal(n, zeros)).bits()
       expect (F64(n) / power).bits() == model.double(model.decimal(n, -zeros)).bits()
     }
+  }
+}
+
+test "quotients, their ties and the ends of their range" {
+  expect of_quotient(term(1, 0), zero, 3) == 1.0 / 3.0
+  expect of_quotient(term(-1, 0), term(-3, -1), 3) == -13.0 / 30.0
+  expect of_quotient(term(3, 23), zero, 3) == 1e23
+  expect of_quotient(term(3, 23), term(1, each(0, -323)), 3) == 1.0000000000000001e23
+  expect of_quotient(term(-1, -323), zero, 3) == -5e-324
+  expect of_quotient(term(-1, -323), zero, 5).bits() == 0
+
+  thrice_largest = term(3 * 179_769_313_486_232, 294)
+  expect of_quotient(thrice_largest, zero, 3) == F64.max_value()
+  expect of_quotient(thrice_largest, term(1, 0), 3) == F64.infinity()
+}
+
+test "ordinary quotients need no big integers" {
+  expect by_neighbors(term(66_240_960, 0), zero, 1440) == 66_240_960.0 / 1440.0
+  expect by_neighbors(term(-5, -1), term(1, 0), 999_999_999_999_999) == 0.5 / 999_999_999_999_999.0
+}
+
+test "any quotient gives the model's double" (seed: u64) {
+  var rng = random.new(seed)
+  for _ in 0..30 {
+    exponent = if rng.chance(0.5) { rng.below(647) - 323 } else { rng.below(60) - 30 }
+    a = term(any_digits(edit rng), exponent)
+    b = term(any_digits(edit rng), max(exponent - rng.below(1 << rng.below(10)), -323))
+    divisor = samples.whole(edit rng)
+    sum = model.decimal(a.digits, a.exponent).add(model.decimal(b.digits, b.exponent))
+    expected = model.quotient(sum, divisor).bits()
+    expect of_quotient(a, b, divisor).bits() == expected
+    expect exactly(a, b, divisor).bits() == expected
+  }
+}
+
+test "a quotient that's at or near the middle of two doubles gives the model's double" (seed: u64) {
+  var rng = random.new(seed)
+  divisor = samples.whole(edit rng)
+  middle = term((i128((1 << 53) + 2 * rng.below(1 << 52) + 1) << rng.below(8)) * divisor, 0)
+  for miss in -1..=1 {
+    exponent = -rng.below(30)
+    sum = model.decimal(middle.digits, 0).add(model.decimal(miss, exponent))
+    expect of_quotient(middle, term(miss, exponent), divisor) == model.quotient(sum, divisor)
   }
 }

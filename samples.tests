@@ -70,6 +70,16 @@ pub fn number_and_step(edit rng: Rng) -> (F64, F64) {
   }
 }
 
+// A numerator's size, or a denominator.
+pub fn whole(edit rng: Rng) -> Int {
+  match rng.below(5) {
+    0 => [1, 3, 7, 24, 96, 1440, 86_400][rng.below(7)]
+    1 => 1 + rng.below(60)
+    2 => 999_999_999_999_999 - rng.below(1 << rng.below(50))
+    else => 1 + rng.below(Int(10).pow(1 + rng.below(15)) - 1)
+  }
+}
+
 // The numbers at which the code changes its method, or has no answer, with both signs.
 pub fn extremes() -> List<F64> {
   sizes = [
