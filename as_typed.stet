@@ -7,6 +7,7 @@ must not panic
 
 import ./binary
 import ./exact
+import ./fractions
 import ./meaning {
   follows_ieee, is_nearest, largest, left_over, passes_for, rounded, size_of, ten, typed,
   whole_steps,
@@ -24,7 +25,18 @@ pub type Reading = readings.Reading
 // function's comment has its formula.
 pub data Answer<T> { value: T, binary_disagrees: Bool }
 
-pub type Problem = not_finite | zero_step | too_large | too_many_steps
+// An exact step or divisor, such as Fraction(15, 1440) for a quarter of an hour. A call refuses one
+// that has over fifteen digits on either side, or a denominator below 1.
+pub data Fraction { numerator: Int, denominator: Int }
+
+pub fn Fraction.new(numerator: Int, denominator: Int) -> Fraction {
+  Fraction { numerator, denominator }
+}
+
+// The step in the binary formulas.
+fn Fraction.in_binary(self) -> F64 { F64(@numerator) / F64(@denominator) }
+
+pub type Problem = not_finite | zero_step | too_large | too_many_steps | invalid_fraction
 
 Problem is Shown {
   fn text(self) -> Text {
@@ -33,6 +45,8 @@ Problem is Shown {
       :zero_step => "the step or divisor is zero"
       :too_large => "the answer is too large for a double"
       :too_many_steps => "the series has more items than max_size, or than an Int can count"
+      :invalid_fraction =>
+        "the fraction has a part with over fifteen digits, or a denominator below 1"
     }
   }
 }
@@ -195,6 +209,26 @@ pub inline fn is_multiple(x: F64, step: F64) -> Answer<Bool> fails Problem {
   Answer { value, binary_disagrees: value != (binary.remainder(x, step) == 0.0) }
 }
 
+// Rounds x to a multiple of a fraction, whose sign makes no difference. x is *on* a value if that
+// value's nearest double reads as x does. If it's on a multiple, every mode returns that, and if
+// it's only on the point halfway between two, it's a tie. The binary formula is
+// round_to_multiple's.
+pub fn round_to_fraction(x: F64, step: Fraction, mode: Round = :half_up) -> Answer<F64>
+    fails Problem {
+  value = fractions.round(reading(x), fraction_step(step), mode)
+  answer(value, binary.round_to_multiple(x, step.in_binary(), mode))
+}
+
+// The multiple of a fraction that x is on, or else the greatest below x.
+pub fn floor_to_fraction(x: F64, step: Fraction) -> Answer<F64> fails Problem {
+  round_to_fraction(x, step, :floor)
+}
+
+// The multiple of a fraction that x is on, or else the least above x.
+pub fn ceiling_to_fraction(x: F64, step: Fraction) -> Answer<F64> fails Problem {
+  round_to_fraction(x, step, :ceiling)
+}
+
 // A stepped series. Its items are worked out when they're asked for, so a long one takes no memory.
 pub type Series { steps: Steps, start: F64, step: F64 }
   claim every i in 0..@steps.extent.size { size_of(@steps.decimal(i)) <= largest() }
@@ -307,6 +341,13 @@ inline fn step_reading(step: F64) -> Reading fails Problem {
   found = reading(step)
   if found.digits == 0 { fail :zero_step }
   found
+}
+
+fn fraction_step(step: Fraction) -> fractions.Step fails Problem {
+  denominator = nearest.Divisor.of(step.denominator) else fail :invalid_fraction
+  if not -readings.digits_limit < step.numerator < readings.digits_limit { fail :invalid_fraction }
+  if step.numerator == 0 { fail :zero_step }
+  fractions.Step { numerator: step.numerator, denominator }
 }
 
 inline fn answer(value: F64, in_binary: F64) -> Answer<F64> fails Problem {

@@ -221,7 +221,7 @@ fn is_honest(x: F64, step: F64, call: fn() -> Answer<F64> fails Problem) -> Bool
       :not_finite => not is_finite
       :zero_step => step.abs() <= 5e-324
       :too_large => is_finite and x.abs() + step.abs() > 1e308
-      :too_many_steps => false
+      :too_many_steps | :invalid_fraction => false
     }
   }
 
@@ -260,5 +260,6 @@ test "each problem says why there's no answer" {
     "the step or divisor is zero",
     "the answer is too large for a double",
     "the series has more items than max_size, or than an Int can count",
+    "the fraction has a part with over fifteen digits, or a denominator below 1",
   ]
 }

@@ -100,3 +100,36 @@ pub fn binary_extent(start: F64, end: F64, step: F64) -> (Int?, Bool) {
   if count < 0.0 { return (0, false) }
   (count.to_int().map(n => n + 1), start + count * step == end)
 }
+
+// With a fraction, each exact value is kept multiplied by the denominator.
+pub fn is_on(x: F64, value: Integer, denominator: Int) -> Bool {
+  nearest = quotient(value, denominator)
+  nearest.is_finite() and reading(nearest) == reading(x)
+}
+
+// Tries the five nearest multiples, from the furthest from zero, and keeps the first of the best.
+fn multiple_on(x: F64, numerator: Int, denominator: Int) -> Integer? {
+  number = reading(x).mul_int(denominator)
+  unit = decimal(numerator.abs(), 0)
+  count = divide(number, unit, :half_even)
+  var best: Integer? = none
+  for away in [2, 1, 0, -1, -2] {
+    multiple = count.add_int(if number.negative { -away } else { away }).mul(unit)
+    if best is some(other) and other.sub(number).abs().compare(multiple.sub(number).abs()) <= 0 {
+      continue
+    }
+
+    if is_on(x, multiple, denominator) { best = multiple }
+  }
+
+  best
+}
+
+pub fn round_to_fraction(x: F64, numerator: Int, denominator: Int, mode: Round) -> F64 {
+  number = reading(x).mul_int(denominator)
+  unit = decimal(numerator.abs(), 0)
+  halfway = divide(number, unit, :floor).mul(unit).add(unit.shr(1))
+  taken = multiple_on(x, numerator, denominator)
+    else if is_on(x, halfway, denominator) { halfway } else { number }
+  quotient(divide(taken, unit, mode).mul(unit), denominator)
+}

@@ -80,6 +80,23 @@ pub fn whole(edit rng: Rng) -> Int {
   }
 }
 
+// A number, a numerator that isn't zero and a denominator. Many of the numbers are at or near a
+// whole count of half steps, and many have a last digit that's about the size of a step.
+pub fn number_and_fraction(edit rng: Rng) -> (F64, Int, Int) {
+  numerator = whole(edit rng) * if rng.chance(0.3) { -1 } else { 1 }
+  denominator = whole(edit rng)
+  step = F64(numerator) / F64(denominator)
+  x = match rng.below(6) {
+    0 => double(edit rng)
+    1 => step * rng.float() * F64(10).powi(13 + rng.below(4))
+    2 => F64(10).pow(step.abs().log10().round() + F64(13 + rng.below(3)))
+    else => step * F64(rng.below(1 << rng.below(52))) / 2.0
+  }
+
+  near = if rng.chance(0.4) { nudged(edit rng, x) } else { x }
+  (signed(edit rng, near), numerator, denominator)
+}
+
 // The numbers at which the code changes its method, or has no answer, with both signs.
 pub fn extremes() -> List<F64> {
   sizes = [

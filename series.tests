@@ -154,7 +154,7 @@ test "every series of extreme numbers stays between its ends, or fails for a tru
             :not_finite => not (start.is_finite() and end.is_finite() and step.is_finite())
             :zero_step => step.abs() <= 5e-324
             :too_many_steps => model.extent(start, end, step).0.to_int() is none
-            :too_large => false
+            :too_large | :invalid_fraction => false
           }
 
           continue

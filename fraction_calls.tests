@@ -1,0 +1,127 @@
+import random
+import ./as_typed { Answer, Fraction, ceiling_to_fraction, floor_to_fraction, round_to_fraction }
+import ./model
+import ./samples
+
+const hour = Fraction(1, 24)
+const quarter_hour = Fraction(15, 1440)
+
+test "a time that's on the hour stays there, in every mode" {
+  expect floor_to_fraction(0.5, hour) == Answer { value: 0.5, binary_disagrees: false }
+  for mode in Round.all {
+    expect round_to_fraction(0.333333333333333, hour, mode)
+      == Answer { value: 1.0 / 3.0, binary_disagrees: mode is :floor | :down }
+  }
+
+  expect floor_to_fraction(0.333333333333332, hour).value == 7.0 / 24.0
+}
+
+test "none of the day's quarter hours loses a step, with a date or without" {
+  day = each(0, 46_000)
+  for quarter in 0..96 {
+    time = F64(96 * day + quarter) / 96.0
+    for x in [time, model.double(model.reading(time))] {
+      expect Round.all.all(mode => round_to_fraction(x, Fraction(1, 96), mode).value == time)
+    }
+  }
+}
+
+test "a time with a date goes up to the quarter hour" {
+  expect ceiling_to_fraction(46000.6666666667, quarter_hour)
+    == Answer { value: 138_002.0 / 3.0, binary_disagrees: true }
+  expect ceiling_to_fraction(46000.67, quarter_hour).value == (46_000.0 * 96.0 + 65.0) / 96.0
+}
+
+test "half past midnight is a tie, whatever the step's sign" {
+  step = each(hour, Fraction(-1, 24))
+  sign = each(1.0, -1.0)
+  x = sign * 0.0208333333333333
+  expect round_to_fraction(x, step).value == sign / 24.0
+  expect round_to_fraction(x, step, :half_up).value == sign / 24.0
+  expect round_to_fraction(x, step, :half_down).value.bits() == 0
+  expect round_to_fraction(x, step, :half_even).value.bits() == 0
+}
+
+test "of two equally near multiples that a number is on, it's the one further from zero" {
+  sign = each(1.0, -1.0)
+  expect round_to_fraction(sign * 100_000_000_000_001.0, Fraction(2, 7), each(Round.all)).value
+    == sign * 700_000_000_000_008.0 / 7.0
+}
+
+// Readings are ten times closer below 1e15, so the multiple that's 1 below isn't one that it's on.
+test "a number can be on the further of its two multiples alone" {
+  expect round_to_fraction(1e15, Fraction(3, 1), each(Round.all)).value == 1e15 + 2.0
+}
+
+// This is the example in NOTES.md's open question.
+test "rounding again can pick another multiple with the same reading" {
+  once = ceiling_to_fraction(1e14, Fraction(3, 4)).value
+  twice = ceiling_to_fraction(once, Fraction(3, 4)).value
+  expect (once, twice) == (1e14 + 0.5, 1e14 + 1.25)
+  expect as_typed.reading(once) == as_typed.reading(twice)
+}
+
+fn expect_refusal(x: F64, step: Fraction, reason: as_typed.Problem) {
+  expect round_to_fraction(x, step) fails problem and problem == reason
+  expect floor_to_fraction(x, step) fails problem and problem == reason
+  expect ceiling_to_fraction(x, step) fails problem and problem == reason
+}
+
+test "a fraction has up to fifteen digits on each side, and a denominator of 1 or more" {
+  too_long = 1_000_000_000_000_000
+  expect floor_to_fraction(1.0, Fraction(1, too_long - 1)).value == 1.0
+  expect ceiling_to_fraction(1.0, Fraction(1 - too_long, 1)).value == 999_999_999_999_999.0
+  for denominator in [0, -24, too_long, Int.min_value(), Int.max_value()] {
+    expect_refusal(1.0, Fraction(1, denominator), :invalid_fraction)
+    expect_refusal(1.0, Fraction(0, denominator), :invalid_fraction)
+  }
+
+  for numerator in [too_long, -too_long, Int.min_value(), Int.max_value()] {
+    expect_refusal(1.0, Fraction(numerator, 3), :invalid_fraction)
+  }
+}
+
+test "a zero numerator is a zero step" { expect_refusal(1.0, Fraction(0, 24), :zero_step) }
+
+test "a number that isn't finite is refused, whatever the fraction" {
+  x = each(F64.nan(), F64.infinity(), -F64.infinity())
+  expect_refusal(x, each(hour, Fraction(0, 24), Fraction(1, 0)), :not_finite)
+}
+
+fn expect_as_model(x: F64, step: Fraction, mode: Round) {
+  in_doubles = F64(step.numerator) / F64(step.denominator)
+  for (found, used) in [
+    (round_to_fraction(x, step, mode), mode),
+    (floor_to_fraction(x, step), Round.floor),
+    (ceiling_to_fraction(x, step), Round.ceiling),
+  ] {
+    value = model.round_to_fraction(x, step.numerator, step.denominator, used)
+    expect found.value.bits() == value.bits()
+    expect found.binary_disagrees == (value != model.binary_round_to_multiple(x, in_doubles, used))
+  }
+}
+
+test "calls with a fraction agree with the model" (seed: u64) {
+  var rng = random.new(seed)
+  for _ in 0..10 {
+    (x, numerator, denominator) = samples.number_and_fraction(edit rng)
+    expect_as_model(x, Fraction(numerator, denominator), samples.mode(edit rng))
+  }
+}
+
+test "extreme numbers and fractions agree with the model" {
+  step = Fraction(each(1, -7, 999_999_999_999_999), each(1, 24, 999_999_999_999_999))
+  for x in samples.extremes().filter(x => x.is_finite()) { expect_as_model(x, step, :half_even) }
+}
+
+test "what's rounded to a fraction shows as a multiple of it" (seed: u64) {
+  var rng = random.new(seed)
+  for _ in 0..50 {
+    (x, numerator, denominator) = samples.number_and_fraction(edit rng)
+    step = Fraction(numerator, denominator)
+    once = round_to_fraction(x, step, samples.mode(edit rng)).value
+    shown = samples.twin(edit rng, once)
+    again = round_to_fraction(shown, step, samples.mode(edit rng)).value
+    expect as_typed.reading(again) == as_typed.reading(once)
+  }
+}

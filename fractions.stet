@@ -1,0 +1,106 @@
+// Steps that are fractions. Every value here is multiplied by the step's denominator, so that the
+// step and its multiples are whole numbers, and only an answer is divided by it again.
+
+import big { Integer }
+import ./exact
+import ./nearest { Divisor, Term }
+import ./powers
+import ./readings { Reading, digits_limit, with_sign_of }
+
+// A fraction that's fit to be a step.
+pub data Step { numerator: Int, denominator: Divisor }
+  where -digits_limit < numerator < digits_limit, numerator != 0
+
+// How far a number is past a multiple. 0 is on it and 2 is halfway to the next, while 1 and 3 stand
+// for anything between, which every mode treats alike.
+type Quarters = Int where 0 <= it <= 3
+
+// Where a reading lies among a step's multiples. They can have over 300 digits, so each is given as
+// an offset from `whole`, which is the number without its places after the point.
+type Position {
+  seen: Reading,
+  step: Step,
+  whole: Term,
+
+  // The next multiple toward zero is this far from `whole`, and may be an odd count of steps.
+  rest: Int,
+  is_odd: Bool,
+  quarters: Quarters,
+} where 0 <= rest < digits_limit
+
+pub fn round(x: Reading, step: Step, mode: Round) -> F64 {
+  position = Position.of(x, step)
+  position.double(position.multiple_on() else {
+    position.multiple(mode, if position.is_on(position.halfway()) { 2 } else { position.quarters })
+  })
+}
+
+fn Position.of(seen: Reading, step: Step) -> Position {
+  unit = step.numerator.abs()
+  (whole, part_quarters) = truncate(scaled(seen, step.denominator))
+
+  // The remainder by two steps says whether the count of them is odd.
+  rest_of_two = size_mod(whole, 2 * unit)
+  is_odd = rest_of_two >= unit
+  rest = if is_odd { rest_of_two - unit } else { rest_of_two }
+  quarters = quarters_of(4 * rest + part_quarters, 4 * unit)
+  Position { seen, step, whole, rest, is_odd, quarters }
+}
+
+// The offset of the multiple that the number is on, or of the nearest if there are several. Only
+// its two neighbors have to be tried, since it's on every multiple between itself and one it's on.
+fn Position.multiple_on(self) -> Term? {
+  (below, above) = (@multiple(:floor, @quarters), @multiple(:ceiling, @quarters))
+  match (@is_on(below), @is_on(above)) {
+    (true, true) => @multiple(:half_up, @quarters)
+    (true, false) => below
+    (false, true) => above
+    (false, false) => none
+  }
+}
+
+// The offset of the multiple that the mode picks, if the number is this many quarters past one.
+fn Position.multiple(self, mode: Round, quarters: Quarters) -> Term {
+  is_away = exact.goes_away(mode, @seen.digits < 0, @is_odd, quarters, 4)
+  outward = @step.numerator.abs() * Int(is_away) - @rest
+  Term { digits: with_sign_of(@seen.digits, outward), exponent: 0 }
+}
+
+// The offset of the point that's halfway between the multiples on either side.
+fn Position.halfway(self) -> Term {
+  outward_tenths = 5 * @step.numerator.abs() - 10 * @rest
+  Term { digits: with_sign_of(@seen.digits, outward_tenths), exponent: -1 }
+}
+
+fn Position.is_on(self, offset: Term) -> Bool { readings.of(@double(offset)) == @seen }
+
+fn Position.double(self, offset: Term) -> F64 {
+  nearest.of_quotient(@whole, offset, @step.denominator)
+}
+
+fn scaled(x: Reading, denominator: Divisor) -> Term {
+  Term { digits: i128(x.digits) * denominator, exponent: x.exponent }
+}
+
+// Drops a number's places after the point, and says how many quarters of one they came to.
+fn truncate(number: Term) -> (Term, Quarters) {
+  if number.exponent >= 0 { return (number, 0) }
+
+  // A term's digits are under half of 10^37, so any larger power would give the same.
+  one = powers.wide[min(-number.exponent, 37)]
+  (Term { digits: number.digits / one, exponent: 0 }, quarters_of(number.digits.abs() % one, one))
+}
+
+fn quarters_of(rest: i128, unit: i128) -> Quarters {
+  require 0 <= rest < unit
+
+  Int(rest > 0) + Int(rest >= unit - rest) + Int(rest > unit - rest)
+}
+
+fn size_mod(whole: Term, modulus: Int) -> Int {
+  require whole.exponent >= 0, modulus > 0
+
+  if whole.exponent == 0 { return Int(whole.digits.abs() % modulus) }
+  division = whole.count_of(0).abs().div_rem_floor(Integer.from_int(modulus)) else never
+  division.remainder.to_int() else never
+}
