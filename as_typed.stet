@@ -229,6 +229,19 @@ pub fn ceiling_to_fraction(x: F64, step: Fraction) -> Answer<F64> fails Problem 
   round_to_fraction(x, step, :ceiling)
 }
 
+// It's 0 if x is on a multiple of the fraction, and otherwise what's left of x's reading, with the
+// fraction's sign. The binary formula is remainder's.
+pub fn remainder_by_fraction(x: F64, divisor: Fraction) -> Answer<F64> fails Problem {
+  value = fractions.remainder(reading(x), fraction_step(divisor))
+  answer(value, binary.remainder(x, divisor.in_binary()))
+}
+
+// Whether x is on a multiple of the fraction. The binary formula is is_multiple's.
+pub fn is_multiple_of_fraction(x: F64, step: Fraction) -> Answer<Bool> fails Problem {
+  value = fractions.is_multiple(reading(x), fraction_step(step))
+  Answer { value, binary_disagrees: value != (binary.remainder(x, step.in_binary()) == 0.0) }
+}
+
 // A stepped series. Its items are worked out when they're asked for, so a long one takes no memory.
 pub type Series { steps: Steps, start: F64, step: F64 }
   claim every i in 0..@steps.extent.size { size_of(@steps.decimal(i)) <= largest() }

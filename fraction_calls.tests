@@ -1,5 +1,8 @@
 import random
-import ./as_typed { Answer, Fraction, ceiling_to_fraction, floor_to_fraction, round_to_fraction }
+import ./as_typed {
+  Answer, Fraction, ceiling_to_fraction, floor_to_fraction, is_multiple_of_fraction,
+  remainder_by_fraction, round_to_fraction,
+}
 import ./model
 import ./samples
 
@@ -61,10 +64,29 @@ test "rounding again can pick another multiple with the same reading" {
   expect as_typed.reading(once) == as_typed.reading(twice)
 }
 
+test "a time that's on the hour is a multiple of it, and leaves no remainder" {
+  expect is_multiple_of_fraction(0.333333333333333, hour).value
+  expect remainder_by_fraction(0.333333333333333, each(hour, Fraction(-1, 24))).value.bits() == 0
+  expect not is_multiple_of_fraction(0.333333333333332, hour).value
+}
+
+test "a remainder takes the fraction's sign" {
+  expect remainder_by_fraction(0.5, Fraction(1, 3)).value == 1.0 / 6.0
+  expect remainder_by_fraction(0.5, Fraction(-1, 3)).value == -1.0 / 6.0
+  expect remainder_by_fraction(-0.25, Fraction(1, 3)).value == 1.0 / 12.0
+  expect remainder_by_fraction(-1e-30, Fraction(1, 3)).value == 1.0 / 3.0
+}
+
+test "a number that rounds as a tie leaves the remainder of its reading" {
+  expect remainder_by_fraction(0.0208333333333333, hour).value == 0.0208333333333333
+}
+
 fn expect_refusal(x: F64, step: Fraction, reason: as_typed.Problem) {
   expect round_to_fraction(x, step) fails problem and problem == reason
   expect floor_to_fraction(x, step) fails problem and problem == reason
   expect ceiling_to_fraction(x, step) fails problem and problem == reason
+  expect remainder_by_fraction(x, step) fails problem and problem == reason
+  expect is_multiple_of_fraction(x, step) fails problem and problem == reason
 }
 
 test "a fraction has up to fifteen digits on each side, and a denominator of 1 or more" {
@@ -99,6 +121,15 @@ fn expect_as_model(x: F64, step: Fraction, mode: Round) {
     expect found.value.bits() == value.bits()
     expect found.binary_disagrees == (value != model.binary_round_to_multiple(x, in_doubles, used))
   }
+
+  left = model.remainder_by_fraction(x, step.numerator, step.denominator)
+  binary_left = model.binary_remainder(x, in_doubles)
+  expect remainder_by_fraction(x, step).value.bits() == left.bits()
+  expect remainder_by_fraction(x, step).binary_disagrees == (left != binary_left)
+
+  is_on = model.multiple_on(x, step.numerator, step.denominator) is not none
+  expect is_multiple_of_fraction(x, step)
+    == Answer { value: is_on, binary_disagrees: is_on != (binary_left == 0.0) }
 }
 
 test "calls with a fraction agree with the model" (seed: u64) {
@@ -123,5 +154,7 @@ test "what's rounded to a fraction shows as a multiple of it" (seed: u64) {
     shown = samples.twin(edit rng, once)
     again = round_to_fraction(shown, step, samples.mode(edit rng)).value
     expect as_typed.reading(again) == as_typed.reading(once)
+    expect is_multiple_of_fraction(shown, step).value
+    expect remainder_by_fraction(shown, step).value.bits() == 0
   }
 }

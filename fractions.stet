@@ -16,11 +16,12 @@ pub data Step { numerator: Int, denominator: Divisor }
 type Quarters = Int where 0 <= it <= 3
 
 // Where a reading lies among a step's multiples. They can have over 300 digits, so each is given as
-// an offset from `whole`, which is the number without its places after the point.
+// an offset from `whole`, which is the number without its `part` after the point.
 type Position {
   seen: Reading,
   step: Step,
   whole: Term,
+  part: Term,
 
   // The next multiple toward zero is this far from `whole`, and may be an odd count of steps.
   rest: Int,
@@ -35,16 +36,28 @@ pub fn round(x: Reading, step: Step, mode: Round) -> F64 {
   })
 }
 
+pub fn remainder(x: Reading, divisor: Step) -> F64 {
+  position = Position.of(x, divisor)
+  if position.multiple_on() is not none { return 0.0 }
+  taken =
+    position.multiple(if divisor.numerator > 0 { :floor } else { :ceiling }, position.quarters)
+  nearest.of_quotient(position.part, Term { ..taken, digits: -taken.digits }, divisor.denominator)
+}
+
+pub fn is_multiple(x: Reading, step: Step) -> Bool {
+  Position.of(x, step).multiple_on() is not none
+}
+
 fn Position.of(seen: Reading, step: Step) -> Position {
   unit = step.numerator.abs()
-  (whole, part_quarters) = truncate(scaled(seen, step.denominator))
+  (whole, part, part_quarters) = split(scaled(seen, step.denominator))
 
   // The remainder by two steps says whether the count of them is odd.
   rest_of_two = size_mod(whole, 2 * unit)
   is_odd = rest_of_two >= unit
   rest = if is_odd { rest_of_two - unit } else { rest_of_two }
   quarters = quarters_of(4 * rest + part_quarters, 4 * unit)
-  Position { seen, step, whole, rest, is_odd, quarters }
+  Position { seen, step, whole, part, rest, is_odd, quarters }
 }
 
 // The offset of the multiple that the number is on, or of the nearest if there are several. Only
@@ -82,13 +95,15 @@ fn scaled(x: Reading, denominator: Divisor) -> Term {
   Term { digits: i128(x.digits) * denominator, exponent: x.exponent }
 }
 
-// Drops a number's places after the point, and says how many quarters of one they came to.
-fn truncate(number: Term) -> (Term, Quarters) {
-  if number.exponent >= 0 { return (number, 0) }
+// Splits a number at its point, and says how many quarters of one come after it.
+fn split(number: Term) -> (Term, Term, Quarters) {
+  if number.exponent >= 0 { return (number, nearest.zero, 0) }
 
   // A term's digits are under half of 10^37, so any larger power would give the same.
   one = powers.wide[min(-number.exponent, 37)]
-  (Term { digits: number.digits / one, exponent: 0 }, quarters_of(number.digits.abs() % one, one))
+  whole = Term { digits: number.digits / one, exponent: 0 }
+  part = Term { digits: number.digits % one, exponent: number.exponent }
+  (whole, part, quarters_of(part.digits.abs(), one))
 }
 
 fn quarters_of(rest: i128, unit: i128) -> Quarters {

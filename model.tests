@@ -108,7 +108,7 @@ pub fn is_on(x: F64, value: Integer, denominator: Int) -> Bool {
 }
 
 // Tries the five nearest multiples, from the furthest from zero, and keeps the first of the best.
-fn multiple_on(x: F64, numerator: Int, denominator: Int) -> Integer? {
+pub fn multiple_on(x: F64, numerator: Int, denominator: Int) -> Integer? {
   number = reading(x).mul_int(denominator)
   unit = decimal(numerator.abs(), 0)
   count = divide(number, unit, :half_even)
@@ -132,4 +132,10 @@ pub fn round_to_fraction(x: F64, numerator: Int, denominator: Int, mode: Round) 
   taken = multiple_on(x, numerator, denominator)
     else if is_on(x, halfway, denominator) { halfway } else { number }
   quotient(divide(taken, unit, mode).mul(unit), denominator)
+}
+
+pub fn remainder_by_fraction(x: F64, numerator: Int, denominator: Int) -> F64 {
+  taken = multiple_on(x, numerator, denominator) else reading(x).mul_int(denominator)
+  divisor = decimal(numerator, 0)
+  quotient(taken.sub(divide(taken, divisor, :floor).mul(divisor)), denominator)
 }
