@@ -297,6 +297,17 @@ pub fn series(start: F64, end: F64, step: F64) -> Answer<Series> fails Problem {
   Answer { value: Series { steps, start, step }, binary_disagrees: differs }
 }
 
+// A series whose step is a fraction. Its start and its end are each taken as a multiple of
+// 1/denominator if they're on one. The fraction isn't reduced, so 50/1440 keeps to whole minutes.
+// The other rules and the binary formula are those of `series`.
+pub fn series_by_fraction(start: F64, end: F64, step: Fraction) -> Answer<Series> fails Problem {
+  steps =
+    Steps.by_fraction(reading(start), reading(end), fraction_step(step)) else fail :too_many_steps
+  in_binary = step.in_binary()
+  differs = not binary.has_extent(start, end, in_binary, steps.extent.size, steps.extent.lands)
+  Answer { value: Series { steps, start, step: in_binary }, binary_disagrees: differs }
+}
+
 pub fn Series.size(self) -> Int { @steps.extent.size }
 
 // Whether the decimal steps land on the end, which is then the last item.

@@ -1,7 +1,7 @@
 import random
 import ./as_typed {
   Answer, Fraction, ceiling_to_fraction, floor_to_fraction, is_multiple_of_fraction,
-  remainder_by_fraction, round_to_fraction,
+  remainder_by_fraction, round_to_fraction, series_by_fraction,
 }
 import ./model
 import ./samples
@@ -87,6 +87,8 @@ fn expect_refusal(x: F64, step: Fraction, reason: as_typed.Problem) {
   expect ceiling_to_fraction(x, step) fails problem and problem == reason
   expect remainder_by_fraction(x, step) fails problem and problem == reason
   expect is_multiple_of_fraction(x, step) fails problem and problem == reason
+  expect series_by_fraction(x, 2.0, step) fails problem and problem == reason
+  expect series_by_fraction(0.0, x, step) fails problem and problem == reason
 }
 
 test "a fraction has up to fifteen digits on each side, and a denominator of 1 or more" {

@@ -48,6 +48,16 @@ pub fn is_multiple(x: Reading, step: Step) -> Bool {
   Position.of(x, step).multiple_on() is not none
 }
 
+// What a series takes its start or its end to be: the multiple of 1/denominator that x is on, or
+// else its reading.
+pub fn endpoint(x: Reading, denominator: Divisor) -> Term {
+  number = scaled(x, denominator)
+  if x.exponent >= 0 { return number }  // A whole number is such a multiple itself.
+  position = Position.of(x, Step { numerator: 1, denominator })
+  offset = position.multiple_on() else return number
+  Term { digits: position.whole.digits + offset.digits, exponent: 0 }
+}
+
 fn Position.of(seen: Reading, step: Step) -> Position {
   unit = step.numerator.abs()
   (whole, part, part_quarters) = split(scaled(seen, step.denominator))

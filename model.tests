@@ -89,9 +89,13 @@ pub fn item(start: F64, step: F64, index: Int) -> F64 {
 
 // How many of the exact steps don't pass the end, and whether the last of them is on it.
 pub fn extent(start: F64, end: F64, step: F64) -> (Integer, Bool) {
-  count = divide(reading(end).sub(reading(start)), reading(step), :floor)
+  exact_extent(reading(start), reading(end), reading(step))
+}
+
+pub fn exact_extent(start: Integer, end: Integer, step: Integer) -> (Integer, Bool) {
+  count = divide(end.sub(start), step, :floor)
   if count.negative { return (Integer.from_int(0), false) }
-  (count.add_int(1), reading(start).add(reading(step).mul(count)) == reading(end))
+  (count.add_int(1), start.add(step.mul(count)) == end)
 }
 
 // The same two facts in binary. The size is none if it's NaN or doesn't fit in an Int.
@@ -138,4 +142,8 @@ pub fn remainder_by_fraction(x: F64, numerator: Int, denominator: Int) -> F64 {
   taken = multiple_on(x, numerator, denominator) else reading(x).mul_int(denominator)
   divisor = decimal(numerator, 0)
   quotient(taken.sub(divide(taken, divisor, :floor).mul(divisor)), denominator)
+}
+
+pub fn endpoint(x: F64, denominator: Int) -> Integer {
+  multiple_on(x, 1, denominator) else reading(x).mul_int(denominator)
 }

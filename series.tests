@@ -1,5 +1,5 @@
 import random { Rng }
-import ./as_typed { Answer, series }
+import ./as_typed { Answer, Fraction, series, series_by_fraction }
 import ./model
 import ./samples
 
@@ -167,5 +167,96 @@ test "every series of extreme numbers stays between its ends, or fails for a tru
         expect (last.value == limit) == found.includes_end()
       }
     }
+  }
+}
+
+// The items, and whether they include the end.
+fn by_fraction(start: F64, end: F64, numerator: Int, denominator: Int) -> (List<F64>, Bool) {
+  found = series_by_fraction(start, end, Fraction(numerator, denominator)).value
+  (found.values().value, found.includes_end())
+}
+
+test "a series of times lands on its end" {
+  expect by_fraction(0.0, 1.0, 1, 24) == (List.filled_by(25, hour => F64(hour) / 24.0), true)
+  expect by_fraction(0.333333333333333, 0.75, 50, 1440)
+    == (List.filled_by(13, lesson => F64(480 + 50 * lesson) / 1440.0), true)
+}
+
+test "a series by a fraction takes other ends as they read" {
+  expect by_fraction(0.1, 1.1, 1, 3) == ([0.1, 13.0 / 30.0, 23.0 / 30.0, 1.1], true)
+  expect by_fraction(1.0, 0.1, -1, 3) == ([1.0, 2.0 / 3.0, 1.0 / 3.0], false)
+  expect by_fraction(0.0, 1.0, -1, 3) == ([], false)
+}
+
+test "a series doesn't reduce its fraction" {
+  minute = 0.000694444444444444
+  expect by_fraction(minute, 0.04, 50, 1440).0 == [1.0 / 1440.0, 51.0 / 1440.0]
+  expect by_fraction(minute, 0.04, 5, 144).0[0] == minute
+}
+
+test "a fraction's steps that miss the end, but read as it, are left out" {
+  expect by_fraction(-1e-16, 1.0, 1, 3).0.size == 3
+  expect by_fraction(1e15, 1e15 + 10.0, 7, 3).0.size == 3
+
+  // These land, so all of them stay.
+  expect by_fraction(1e15, 1e15 + 10.0, 1, 3).0.size == 31
+}
+
+test "a series by a fraction has the same limits on its length" {
+  long = series_by_fraction(0.0, 3e18, Fraction(1, 3)).value
+  expect long.size() == 9_000_000_000_000_000_001 and long.get(long.size() - 1)?.value == 3e18
+  expect series_by_fraction(0.0, each(4e18, 1e300), Fraction(1, 3)) fails :too_many_steps
+
+  column = series_by_fraction(0.0, 1.0, Fraction(1, 1_048_576)).value
+  expect column.values() fails :too_many_steps
+}
+
+fn expect_fraction_as_model(start: F64, end: F64, step: Fraction) {
+  first = model.endpoint(start, step.denominator)
+  stride = model.decimal(step.numerator, 0)
+  (exact_size, lands) = model.exact_extent(first, model.endpoint(end, step.denominator), stride)
+  size = exact_size.to_int() else {
+    expect series_by_fraction(start, end, step) fails :too_many_steps
+    return
+  }
+
+  answer = series_by_fraction(start, end, step)
+  kept = answer.value.size()
+  in_doubles = F64(step.numerator) / F64(step.denominator)
+  expect answer.value.includes_end() == lands and kept <= size
+  expect answer.binary_disagrees == (model.binary_extent(start, end, in_doubles) != (kept, lands))
+
+  for index in [0, kept / 2, kept - 1, kept].filter(index => 0 <= index < size) {
+    exact = first.add(stride.mul_int(index))
+    expect (index < kept) == (lands or not model.is_on(end, exact, step.denominator))
+    if index == kept { continue }
+    item = answer.value.get(index) else panic("the index is inside the series")
+    expect item.value.bits() == model.quotient(exact, step.denominator).bits()
+    expect item.binary_disagrees == (item.value != start + F64(index) * in_doubles)
+  }
+}
+
+test "a series by a fraction agrees with the model" (seed: u64) {
+  var rng = random.new(seed)
+  for _ in 0..10 {
+    (start, numerator, denominator) = samples.number_and_fraction(edit rng)
+    count = rng.below(1 << rng.below(if rng.chance(0.7) { 6 } else { 63 }))
+    last = model.endpoint(start, denominator).add(model.decimal(numerator, 0).mul_int(count))
+    landing = model.quotient(last, denominator).clamp(F64.min_value(), F64.max_value())
+    end = match rng.below(8) {
+      0 => samples.double(edit rng)
+      1 | 2 => samples.nudged(edit rng, landing)
+      else => landing
+    }
+
+    expect_fraction_as_model(start, end, Fraction(numerator, denominator))
+  }
+}
+
+test "series of extreme numbers and fractions agree with the model" {
+  step = Fraction(each(1, -7, 999_999_999_999_999), each(1, 24, 999_999_999_999_999))
+  numbers = samples.extremes().filter(x => x.is_finite())
+  for start in numbers {
+    for end in numbers { expect_fraction_as_model(start, end, step) }
   }
 }

@@ -1,7 +1,10 @@
 // The exact side of a stepped series: how many steps there are, and where each one falls.
 
-import ./meaning { follows_ieee, is_nearest, largest, passes_for, size_of, ten, whole_steps }
-import ./nearest { Term }
+import ./fractions
+import ./meaning {
+  follows_ieee, is_nearest, largest, passes_for, quotient, size_of, ten, whole_steps,
+}
+import ./nearest { Divisor, Term }
 import ./powers
 import ./readings { Reading, digits_limit }
 import ./shortcut { WholeSteps }
@@ -12,18 +15,22 @@ pub data Extent { size: Int, lands: Bool } where size >= 0
 // A term that has no more digits than a reading.
 type Short = Term where -digits_limit < it.digits < digits_limit
 
-// The items start + i * step, for each i in 0..size.
+// The items (start + i * step) / denominator, for each i in 0..size. The denominator is 1 unless
+// the step is a fraction.
 pub type Steps {
-  pub readonly start: Short,
+  pub readonly start: Term,
   pub readonly step: Short,
+  pub readonly denominator: Divisor,
   pub readonly extent: Extent,
   wholes: WholeSteps?,
 }
   claim if @wholes is some(wholes) {
-    wholes.is_from(@start, @step) and wholes.size >= @extent.size
+    @denominator == 1 and wholes.is_from(@start, @step) and wholes.size >= @extent.size
   }
 
-pub spec fn Steps.decimal(self, index: Int) -> Int { @start.value() + index * @step.value() }
+pub spec fn Steps.numerator(self, index: Int) -> Int { @start.value() + index * @step.value() }
+
+pub spec fn Steps.decimal(self, index: Int) -> Int { quotient(@numerator(index), @denominator) }
 
 // Returns none if there would be more items than an Int can count.
 pub fn Steps.of(start: Reading, end: Reading, step: Reading) -> Steps? {
@@ -51,8 +58,20 @@ pub fn Steps.of(start: Reading, end: Reading, step: Reading) -> Steps? {
   last = shortened(end, stride.exponent)
   extent = try measure(first, last, stride)
   wholes = WholeSteps.of(first, stride, extent.size)
-  var steps = Steps { start: first, step: stride, extent, wholes }
-  if not extent.lands { steps.extent.size = steps.size_short_of(end) }
+  var steps = Steps { start: first, step: stride, denominator: 1, extent, wholes }
+  if not extent.lands { steps.extent.size = steps.size_short_of(last, end) }
+  steps
+}
+
+// The same, for a step that's a fraction.
+pub fn Steps.by_fraction(start: Reading, end: Reading, step: fractions.Step) -> Steps? {
+  denominator = step.denominator
+  stride = Term { digits: step.numerator, exponent: 0 }
+  first = fractions.endpoint(start, denominator)
+  last = fractions.endpoint(end, denominator)
+  extent = try wide_measure(first, last, stride)
+  var steps = Steps { start: first, step: stride, denominator, extent, wholes: none }
+  if not extent.lands { steps.extent.size = steps.size_short_of(last, end) }
   steps
 }
 
@@ -67,13 +86,15 @@ pub inline fn Steps.item(self, index: Int) -> F64 {
 fn Steps.wide_item(self, index: Int) -> F64 {
   claim if follows_ieee() { is_nearest(result, @decimal(index)) }
 
-  nearest.of_sum(@start, Term { digits: @step.digits * index, exponent: @step.exponent })
+  distance = Term { digits: @step.digits * index, exponent: @step.exponent }
+  if @denominator == 1 { return nearest.of_sum(@start, distance) }
+  nearest.of_quotient(@start, distance, @denominator)
 }
 
 // The size without the items that miss the end but read as it, since a caller would take them for
-// the end itself.
-fn Steps.size_short_of(self, end: Reading) -> Int {
-  spec count = whole_steps(end.value() - @start.value(), @step.value())
+// the end itself. `last` is the end's exact value, times the denominator.
+fn Steps.size_short_of(self, last: Term, end: Reading) -> Int {
+  spec count = whole_steps(last.value() - @start.value(), @step.value())
   proved require @step.value() != 0, @extent.size == max(count + 1, 0)
   proved require size_of(end.value()) <= largest()
   claim 0 <= result <= @extent.size
@@ -87,7 +108,7 @@ fn Steps.size_short_of(self, end: Reading) -> Int {
   } by {
     // The items only move toward the end, so once one reads as the end, all the later ones do.
     (earlier, later) = if i < size { (i, size - 1) } else { (size, i) }
-    meaning.steps_are_in_order(end.value() - @start.value(), @step.value(), earlier, later)
+    meaning.steps_are_in_order(last.value() - @start.value(), @step.value(), earlier, later)
     meaning.passes_between(@decimal(earlier), @decimal(later), end.digits, end.exponent)
   }
 
@@ -151,14 +172,18 @@ fn shortened(x: Reading, exponent_of_zero: powers.Power) -> Short {
   Term { digits, exponent }
 }
 
+// Whether this is the extent of the steps across a span, or none if an Int can't count them.
+spec fn is_extent(found: Extent?, span: Int, step: Int) -> Bool {
+  require step != 0
+
+  steps = whole_steps(span, step)
+  extent = found else return steps >= Int.max_value()
+  extent.size == max(steps + 1, 0) and extent.lands == (steps >= 0 and steps * step == span)
+}
+
 fn measure(start: Short, end: Short, step: Short) -> Extent? {
   require step.digits != 0
-  spec steps = whole_steps(end.value() - start.value(), step.value())
-  claim (result is none) == (steps >= Int.max_value())
-  claim if result is some(extent) {
-    extent.size == max(steps + 1, 0)
-      and extent.lands == (steps >= 0 and steps * step.value() == end.value() - start.value())
-  }
+  claim is_extent(result, end.value() - start.value(), step.value())
 
   place = min(min(start.exponent, end.exponent), step.exponent)
 
@@ -172,6 +197,15 @@ fn measure(start: Short, end: Short, step: Short) -> Extent? {
     return Extent { size: try Int.of(count + 1), lands: count * stride == span }
   }
 
+  wide_measure(start, end, step)
+}
+
+fn wide_measure(start: Term, end: Term, step: Term) -> Extent? {
+  require step.digits != 0
+  claim is_extent(result, end.value() - start.value(), step.value())
+
+  spec steps = whole_steps(end.value() - start.value(), step.value())
+  place = min(min(start.exponent, end.exponent), step.exponent)
   span = end.count_of(place).sub(start.count_of(place))
   stride = step.count_of(place)
   division = span.div_rem_floor(stride) else never
