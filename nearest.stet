@@ -239,7 +239,8 @@ fn mantissa_at(size: Integer, place: Power, divisor: Divisor, field: Int) -> Int
   claim meaning.is_rounding(value, result, two(field - 1075), :half_even)
 
   numerator = size.shl(max(1075 - field, 0))
-  var denominator = Integer.from_int(10).pow(-place).mul_int(divisor)
+  var denominator = Integer.from_int(10).pow(-place)
+  if divisor > 1 { denominator = denominator.mul_int(divisor) }
   if field > 1075 { denominator = denominator.shl(field - 1075) }
   proof meaning.big_powers(-place)
   count = numerator.div_rounded(denominator, :half_even) else never

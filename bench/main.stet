@@ -17,6 +17,8 @@ fn main() {
   any_size = numbers((edit rng) => (1.0 + rng.float()).ldexp(rng.below(2000) - 1000))
   subnormal = numbers((edit rng) => F64.from_bits(rng.next() >> 20))
   past_53_bits = numbers((edit rng) => 1e16 + 8e15 * rng.float())
+  times = numbers((edit rng) => 46_000.0 + F64(rng.below(500_000)) / 1440.0)
+  quarter_hour = as_typed.Fraction(15, 1440)
 
   report = timing.run((edit bench) => {
     bench.time("binary round, for scale", computed, x => (x * 100.0).round() / 100.0)
@@ -34,6 +36,21 @@ fn main() {
       as_typed.series(x, x + 49.96, 0.05).value.values()
     })
 
+    bench.time("round_to_fraction", times, x => as_typed.round_to_fraction(x, quarter_hour))
+    bench.time("remainder_by_fraction", times, x => as_typed.remainder_by_fraction(x, quarter_hour))
+    bench.time("series_by_fraction", times, x => {
+      as_typed.series_by_fraction(x, 47_000.0, quarter_hour).value.size()
+    })
+
+    bench.time("1,000 quarter hours", times, x => {
+      as_typed.series_by_fraction(x, x + 10.41, quarter_hour).value.values()
+    })
+
+    bench.time(
+      "slow: fraction, any size",
+      any_size,
+      x => as_typed.round_to_fraction(x, quarter_hour),
+    )
     bench.time("slow: 1,000 long steps", computed, x => {
       as_typed.series(x, x + 333.1, 1.0 / 3.0).value.values()
     })
