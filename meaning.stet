@@ -3,7 +3,7 @@
 // A claim's numbers are whole, and may be of any size. So every value is a count of grains, where a
 // grain is 10^-323 * 2^-1200. That's fine enough for every double and every decimal to be whole.
 
-part proofs/meaning, proofs/doubles, proofs/typed
+part proofs/meaning, proofs/doubles, proofs/typed, proofs/quotients
 
 import big
 
@@ -95,6 +95,7 @@ pub spec fn quotient(number: Int, divisor: Int) -> Int {
   require divisor > 0
   claim (result - 1) * divisor < number < (result + 1) * divisor
   claim result * divisor == number or result % 2 != 0
+  claim if divisor == 1 { result == number }
 
   inner = number / divisor
   if inner * divisor == number or inner % 2 != 0 { inner } else { inner + signed(number, 1) }

@@ -71,15 +71,25 @@ pub fn of_quotient(a: Term, b: Term, divisor: Divisor) -> F64 {
 // Divides to over twenty digits. If the decimals on either side of the quotient have the same
 // nearest double, so does the quotient.
 inline fn by_neighbors(a: Term, b: Term, divisor: Divisor) -> F64? {
+  claim if result is some(x) { is_nearest(x, quotient(a.value() + b.value(), divisor)) }
+
   place = min(a.exponent, b.exponent)
   sum = try a.short_count_of(place) + try b.short_count_of(place)
+  prove sum * ten(place) == a.value() + b.value()
+  proof zero_quotient(divisor)
   if sum == 0 { return 0.0 }
   zeros = powers.decimal_exponent(126 - bit_width(sum.abs()))
   exponent = try Power.of(place - zeros)
+  proof zeros_fit(sum.abs(), bit_width(sum.abs()), zeros)
   digits = sum.abs() * powers.wide[zeros] / divisor
   bits = try by_product(digits, exponent)
   if by_product(digits + 1, exponent) != bits { return none }
-  with_sign(bits, sum < 0)
+  proof {
+    is_between_neighbors(sum.abs(), place, divisor, zeros, digits)
+    signed_quotient(bits, sum < 0, sum, place, divisor)
+  }
+
+  with_sign(bits, sum < 0 and bits != 0)
 }
 
 // Both operands are exact here, so the processor's one rounding is the right one.
@@ -202,9 +212,11 @@ fn exactly(a: Term, b: Term, divisor: Divisor) -> F64 {
 
   place = min(min(a.exponent, b.exponent), 0)
   sum = a.count_of(place).add(b.count_of(place))
-  proof meaning.zero_is_nearest()
+  prove sum.value() * ten(place) == a.value() + b.value()
+  proof zero_quotient(divisor)
   if sum.is_zero() { return 0.0 }
   bits = by_division(sum.abs(), place, divisor)
+  proof signed_quotient(bits, sum.negative, sum.value(), place, divisor)
   with_sign(bits, sum.negative and bits != 0)
 }
 
@@ -215,10 +227,17 @@ fn by_division(size: Integer, place: Power, divisor: Divisor) -> u64 {
   claim result <= meaning.infinity_bits, goes_to(value, Int(result))
 
   // This is the exponent field, or up to two less.
-  width = size.magnitude.bit_length() - bit_width(divisor - 1)
-  var field = max(width + powers.binary_exponent(place) + 1022, 1)
+  (width, divisor_width) = (size.magnitude.bit_length(), bit_width(divisor - 1))
+  var field = max(width - divisor_width + powers.binary_exponent(place) + 1022, 1)
+  proof width_gives_field(size.value(), width, place, divisor, divisor_width, field)
   var mantissa = mantissa_at(size, place, divisor, field)
-  while mantissa > 1 << 53 {
+  for tried in 0..2 {
+    invariant 1 <= field <= (1 << 54) + 2000 + tried
+    invariant meaning.is_rounding(value, mantissa, two(field - 1075), :half_even)
+    invariant fits_field(value, field, 2 - tried)
+
+    if mantissa <= 1 << 53 { break }
+    proof meaning.two_scales(field - 1075, field - 1074)
     field += 1
     mantissa = mantissa_at(size, place, divisor, field)
   }
@@ -226,7 +245,11 @@ fn by_division(size: Integer, place: Power, divisor: Divisor) -> u64 {
   proof meaning.mantissa_encodes(value, field, mantissa)
   bits = (i128(field - 1) << 52) + mantissa
   if bits < F64.infinity().bits() { return u64(bits) }
-  limit = largest_reading.count_of(place).mul_int(divisor)
+  largest = largest_reading.count_of(place)
+  prove largest.value() * ten(place) == meaning.largest()
+  limit = largest.mul_int(divisor)
+  prove limit.value() * ten(place) == meaning.largest() * divisor
+  proof meaning.quotient_compares(size.value() * ten(place), divisor, meaning.largest())
   if size.compare(limit) <= 0 { F64.max_value().bits() } else { F64.infinity().bits() }
 }
 
@@ -242,8 +265,15 @@ fn mantissa_at(size: Integer, place: Power, divisor: Divisor, field: Int) -> Int
   var denominator = Integer.from_int(10).pow(-place)
   if divisor > 1 { denominator = denominator.mul_int(divisor) }
   if field > 1075 { denominator = denominator.shl(field - 1075) }
-  proof meaning.big_powers(-place)
+  proof {
+    meaning.big_powers(-place)
+    meaning.big_powers(max(field - 1075, 0))
+    meaning.big_powers(max(1075 - field, 0))
+  }
+
+  prove denominator.value() == pow10(-place) * divisor * pow2(max(field - 1075, 0))
   count = numerator.div_rounded(denominator, :half_even) else never
+  proof quotient_rounds(size.value(), place, divisor, field - 1075, count.value())
   count.to_int() else never
 }
 
@@ -262,6 +292,14 @@ pub fn Term.count_of(self, place: Int) -> Integer {
 
 // The same, or none if it has more digits than a Term can.
 inline fn Term.short_count_of(self, place: Power) -> i128? {
+  claim if result is some(count) { -digits_limit < count < digits_limit }
+  claim if result is some(count) { count * ten(place) == @value() }
+
   count = try @digits.checked_mul(try powers.wide.get(@exponent - place))
+  proof {
+    powers.wide_is_power(@exponent - place)
+    meaning.ten_scales(place, @exponent)
+  }
+
   if -digits_limit < count < digits_limit { count } else { none }
 }

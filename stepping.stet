@@ -35,11 +35,12 @@ pub spec fn Steps.decimal(self, index: Int) -> Int { quotient(@numerator(index),
 // Returns none if there would be more items than an Int can count.
 pub fn Steps.of(start: Reading, end: Reading, step: Reading) -> Steps? {
   require step.digits != 0
-  proved require size_of(end.value()) <= largest()
+  proved require passes_for(end.value(), end.value())
   spec count = whole_steps(end.value() - start.value(), step.value())
   claim (result is none) == (count >= Int.max_value())
   claim if result is some(steps) {
-    steps.start.value() == start.value()
+    steps.denominator == 1
+      and steps.start.value() == start.value()
       and steps.step.value() == step.value()
       and steps.extent.lands == (count >= 0 and steps.decimal(count) == end.value())
       and steps.extent.size <= max(count + 1, 0)
@@ -96,7 +97,7 @@ fn Steps.wide_item(self, index: Int) -> F64 {
 fn Steps.size_short_of(self, last: Term, end: Reading) -> Int {
   spec count = whole_steps(last.value() - @start.value(), @step.value())
   proved require @step.value() != 0, @extent.size == max(count + 1, 0)
-  proved require size_of(end.value()) <= largest()
+  proved require passes_for(quotient(last.value(), @denominator), end.value())
   claim 0 <= result <= @extent.size
   claim every i in 0..=count {
     if follows_ieee() { (i < result) == not passes_for(@decimal(i), end.value()) }
@@ -109,7 +110,13 @@ fn Steps.size_short_of(self, last: Term, end: Reading) -> Int {
     // The items only move toward the end, so once one reads as the end, all the later ones do.
     (earlier, later) = if i < size { (i, size - 1) } else { (size, i) }
     meaning.steps_are_in_order(last.value() - @start.value(), @step.value(), earlier, later)
-    meaning.passes_between(@decimal(earlier), @decimal(later), end.digits, end.exponent)
+    meaning.quotient_passes_between(
+      @numerator(earlier),
+      @numerator(later),
+      last.value(),
+      @denominator,
+      end.value(),
+    )
   }
 
   size

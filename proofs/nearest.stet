@@ -10,6 +10,52 @@ proof fn signed_term(bits: u64, is_negative: Bool, digits: Int, exponent: Int) {
   meaning.size_scales(digits, ten(exponent))
 }
 
+proof fn zero_quotient(divisor: Int) {
+  require divisor > 0
+  claim is_nearest(0.0, quotient(0, divisor))
+
+  meaning.zero_is_nearest()
+  meaning.quotient_compares(0, divisor, 0)
+}
+
+proof fn signed_quotient(bits: u64, is_negative: Bool, count: Int, place: Int, divisor: Int) {
+  require bits <= meaning.infinity_bits, is_negative == (count < 0), divisor > 0
+  require goes_to(quotient(size_of(count) * ten(place), divisor), Int(bits))
+
+  spec value = quotient(count * ten(place), divisor)
+  claim is_nearest(with_sign(bits, is_negative and bits != 0), value)
+
+  meaning.size_scales(count, ten(place))
+  meaning.quotient_compares(count * ten(place), divisor, 0)
+  meaning.quotient_flips(count * ten(place), divisor)
+  meaning.bits_go_to_nearest(with_sign(bits, is_negative and bits != 0), value)
+}
+
+proof fn zeros_fit(size: Int, width: Int, zeros: Int) {
+  require 1 <= width <= 127, 1 << (width - 1) <= size < 1 << width, size < 2 * digits_limit
+  require zeros == powers.decimal_exponent(126 - width)
+  claim 0 <= zeros < 38, 1 << 121 <= size * powers.wide[zeros] < 1 << 126
+
+  if width > 114 { shift_of_sum(114, width - 115) }
+  fills_bits(size, width, zeros)
+  powers.wide_is_power(zeros)
+}
+
+proof fn is_between_neighbors(size: Int, place: Int, divisor: Int, zeros: Int, digits: Int) {
+  require size >= 0, divisor > 0, 0 <= zeros < 38, place - zeros >= -323
+  require digits == size * powers.wide[zeros] / divisor
+
+  spec unit = ten(place - zeros)
+  claim digits * unit <= quotient(size * ten(place), divisor) <= (digits + 1) * unit
+
+  powers.wide_is_power(zeros)
+  meaning.ten_scales(place - zeros, place)
+  meaning.product_grows(digits * divisor, size * pow10(zeros), unit)
+  meaning.product_grows(size * pow10(zeros), (digits + 1) * divisor, unit)
+  meaning.quotient_compares(size * ten(place), divisor, digits * unit)
+  meaning.quotient_compares(size * ten(place), divisor, (digits + 1) * unit)
+}
+
 // The digits that `of_sum` works out are exact, or else have over 121 bits and are off by under
 // one.
 proof fn sum_is_close(coarse: Term, fine: Term, width: Int, moved: Int, rest: Int) {
@@ -47,7 +93,7 @@ proof fn sum_is_close(coarse: Term, fine: Term, width: Int, moved: Int, rest: In
 }
 
 proof fn fills_bits(size: Int, width: Int, moved: Int) {
-  require 1 <= width <= 113, 1 << (width - 1) <= size < 1 << width
+  require 1 <= width <= 114, 1 << (width - 1) <= size < 1 << width
   require 0 <= moved <= powers.decimal_exponent(126 - width)
   claim size * pow10(moved) < 1 << 126
   claim if moved == powers.decimal_exponent(126 - width) { 10 * size * pow10(moved) >= 1 << 125 }
@@ -197,30 +243,55 @@ proof fn stays_between_ties(
     4 * truth >= ((1 << 54) - 1) * last_bit
 }
 
-proof fn width_gives_field(size: Int, width: Int, place: Power, field: Int) {
-  require width >= 1, big.power(2, width - 1) <= size < big.power(2, width)
-  require field == max(width + powers.binary_exponent(place) + 1022, 1)
-  claim 0 <= size * ten(place) <= (1 << 54) * two(field - 1075)
-  claim field == 1 or size * ten(place) >= (1 << 52) * two(field - 1075)
+// Whether `size` is in this field's binade, or up to `spare` binades above it.
+spec fn fits_field(size: Int, field: Int, spare: Int) -> Bool {
+  top = if spare == 2 { 1 << 55 } else if spare == 1 { 1 << 54 } else { 1 << 53 }
+  0 <= size <= top * two(field - 1075) and (field == 1 or size >= (1 << 52) * two(field - 1075))
+}
 
-  twos = powers.binary_exponent(place)
+proof fn width_gives_field(
+  size: Int,
+  width: Int,
+  place: Power,
+  divisor: Divisor,
+  divisor_width: Int,
+  field: Int,
+) {
+  require width >= 1, big.power(2, width - 1) <= size < big.power(2, width)
+  require 0 <= divisor_width <= 127, divisor <= 1 << divisor_width <= 2 * divisor
+  require field == max(width - divisor_width + powers.binary_exponent(place) + 1022, 1)
+  claim fits_field(quotient(size * ten(place), divisor), field, 2)
+
+  (number, twos) = (size * ten(place), powers.binary_exponent(place))
   powers.binary_exponent_is_floor(place)
   meaning.big_powers(width - 1)
   pow2_is_shift(width - 1)
   meaning.two_scales(twos, twos + width - 1)
+  prove two(twos + width - 1) <= number <= 4 * two(twos + width - 1)
+
+  low = twos + width - 1 - divisor_width
+  meaning.two_scales(low, twos + width - 1)
+  meaning.product_grows(divisor, 1 << divisor_width, two(low))
+  meaning.product_grows(1 << divisor_width, 2 * divisor, two(low))
+  meaning.quotient_compares(number, divisor, two(low))
+  meaning.quotient_compares(number, divisor, 8 * two(low))
+  prove two(low) <= quotient(number, divisor) <= 8 * two(low)
   meaning.two_scales(field - 1075, field - 1023)
-  meaning.two_grows(twos + width - 1, field - 1023)
+  meaning.two_grows(low, field - 1023)
 }
 
 // Rounding the fraction that `mantissa_at` builds is rounding the number itself.
-proof fn quotient_rounds(size: Int, place: Int, twos: Int, count: Int) {
-  require -323 <= place <= 0, twos >= -1074, 0 <= size * ten(place) <= (1 << 54) * two(twos)
+proof fn quotient_rounds(size: Int, place: Int, divisor: Int, twos: Int, count: Int) {
+  require -323 <= place <= 0, divisor > 0, twos >= -1074
 
+  spec value = quotient(size * ten(place), divisor)
   spec (up, down) = (max(-twos, 0), max(twos, 0))
+  spec denominator = pow10(-place) * divisor * pow2(down)
 
-  require meaning.is_rounding(size * pow2(up), count, pow10(-place) * pow2(down), :half_even)
+  require 0 <= value <= (1 << 55) * two(twos)
+  require meaning.is_rounding(size * pow2(up), count, denominator, :half_even)
 
-  claim meaning.is_rounding(size * ten(place), count, two(twos), :half_even), 0 <= count <= 1 << 54
+  claim meaning.is_rounding(value, count, two(twos), :half_even), 0 <= count <= 1 << 55
 
   scale = pow10(place + 323) * pow2(1200 - up)
   pow2_of_sum(up, 1200 - up)
@@ -228,6 +299,8 @@ proof fn quotient_rounds(size: Int, place: Int, twos: Int, count: Int) {
   pow10_of_sum(-place, place + 323)
   prove ten(place) == pow2(up) * scale
   prove two(twos) == pow10(-place) * pow2(down) * scale
-  meaning.rounding_scales(size * pow2(up), count, pow10(-place) * pow2(down), :half_even, scale)
-  if count > 1 << 54 { meaning.product_grows((1 << 54) + 1, count, two(twos)) }
+  meaning.rounding_scales(size * pow2(up), count, denominator, :half_even, scale)
+  prove denominator * scale == two(twos) * divisor
+  meaning.quotient_rounds_alike(size * ten(place), divisor, count, twos)
+  if count > 1 << 55 { meaning.product_grows((1 << 55) + 1, count, two(twos)) }
 }

@@ -279,26 +279,21 @@ pub proof fn passes_by_double(x: F64, value: Int, seen: Int) {
   }
 }
 
-// If a value passes for a reading, so does any that's between the two.
-pub proof fn passes_between(value: Int, between: Int, digits: Int, place: Int) {
-  spec seen = digits * ten(place)
+// If two values pass for a reading, so does any that's between them.
+proof fn passes_between(low: Int, between: Int, high: Int, seen: Int) {
+  require low <= between <= high
+  claim if passes_for(low, seen) and passes_for(high, seen) { passes_for(between, seen) }
 
-  require size_of(digits) <= 1_000_000_000_000_000, place >= -323, size_of(seen) <= largest()
-  require value <= between <= seen or seen <= between <= value
-
-  claim if passes_for(value, seen) { passes_for(between, seen) }
-
-  (x, y, z) = (double_of(value), double_of(between), double_of(seen))
-  passes_by_double(x, value, seen)
-  if x.is_finite() {
-    nearest_reads_back(z, digits, place)
-    if value <= seen {
-      readings_keep_order(x, value, y, between)
-      readings_keep_order(y, between, z, seen)
-    } else {
-      readings_keep_order(y, between, x, value)
-      readings_keep_order(z, seen, y, between)
-    }
+  (x, y, z) = (double_of(low), double_of(between), double_of(high))
+  passes_by_double(x, low, seen)
+  passes_by_double(y, between, seen)
+  passes_by_double(z, high, seen)
+  nearest_is_finite(x, low)
+  nearest_is_finite(y, between)
+  nearest_is_finite(z, high)
+  if x.is_finite() and z.is_finite() {
+    readings_keep_order(x, low, y, between)
+    readings_keep_order(y, between, z, high)
   }
 }
 
