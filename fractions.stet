@@ -1,8 +1,13 @@
 // Steps that are fractions. Every value here is multiplied by the step's denominator, so that the
 // step and its multiples are whole numbers, and only an answer is divided by it again.
 
+part proofs/fractions
+
 import big { Integer }
 import ./exact
+import ./meaning {
+  is_nearest, left_over, quotient, rounded, rounded_to_fraction, signed, size_of, taken_as, ten,
+}
 import ./nearest { Divisor, Term }
 import ./powers
 import ./readings { Reading, digits_limit, with_sign_of }
@@ -10,6 +15,14 @@ import ./readings { Reading, digits_limit, with_sign_of }
 // A fraction that's fit to be a step.
 pub data Step { numerator: Int, denominator: Divisor }
   where -digits_limit < numerator < digits_limit, numerator != 0
+
+pub spec fn Step.value(self) -> Int { @numerator * ten(0) }
+
+pub spec fn Step.unit(self) -> Int {
+  claim result > 0, result % 2 == 0, result == size_of(@value())
+
+  size_of(@numerator) * ten(0)
+}
 
 // How far a number is past a multiple. 0 is on it and 2 is halfway to the next, while 1 and 3 stand
 // for anything between, which every mode treats alike.
@@ -28,8 +41,27 @@ type Position {
   is_odd: Bool,
   quarters: Quarters,
 } where 0 <= rest < digits_limit
+  claim is_split(@seen.value() * @step.denominator, @whole.value(), @part.value())
+  claim is_placed(
+    size_of(@seen.value() * @step.denominator),
+    @step.unit(),
+    size_of(@whole.value()) - @rest * ten(0),
+    @is_odd,
+    @quarters,
+  )
+
+spec fn Position.number(self) -> Int {
+  claim (result < 0) == (@seen.digits < 0)
+
+  @seen.value() * @step.denominator
+}
+
+spec fn Position.at(self, offset: Term) -> Int { @whole.value() + offset.value() }
 
 pub fn round(x: Reading, step: Step, mode: Round) -> F64 {
+  spec multiple = rounded_to_fraction(x.value(), step.unit(), step.denominator, mode)
+  claim is_nearest(result, quotient(multiple, step.denominator))
+
   position = Position.of(x, step)
   position.double(position.multiple_on() else {
     position.multiple(mode, if position.is_on(position.halfway()) { 2 } else { position.quarters })
@@ -37,7 +69,15 @@ pub fn round(x: Reading, step: Step, mode: Round) -> F64 {
 }
 
 pub fn remainder(x: Reading, divisor: Step) -> F64 {
+  spec left = left_over(taken_as(x.value(), divisor.unit(), divisor.denominator), divisor.value())
+  claim is_nearest(result, quotient(left, divisor.denominator))
+
   position = Position.of(x, divisor)
+  proof {
+    meaning.multiple_on_is_on(x.value(), divisor.unit(), divisor.denominator)
+    meaning.zero_quotient(divisor.denominator)
+  }
+
   if position.multiple_on() is not none { return 0.0 }
   taken =
     position.multiple(if divisor.numerator > 0 { :floor } else { :ceiling }, position.quarters)
@@ -45,13 +85,18 @@ pub fn remainder(x: Reading, divisor: Step) -> F64 {
 }
 
 pub fn is_multiple(x: Reading, step: Step) -> Bool {
+  claim result == (meaning.multiple_on(x.value(), step.unit(), step.denominator) is not none)
+
   Position.of(x, step).multiple_on() is not none
 }
 
 // What a series takes its start or its end to be: the multiple of 1/denominator that x is on, or
 // else its reading.
 pub fn endpoint(x: Reading, denominator: Divisor) -> Term {
+  claim result.value() == taken_as(x.value(), ten(0), denominator)
+
   number = scaled(x, denominator)
+  proof if x.exponent >= 0 { whole_is_taken_as_read(x, denominator) }
   if x.exponent >= 0 { return number }  // A whole number is such a multiple itself.
   position = Position.of(x, Step { numerator: 1, denominator })
   offset = position.multiple_on() else return number
@@ -59,6 +104,10 @@ pub fn endpoint(x: Reading, denominator: Divisor) -> Term {
 }
 
 fn Position.of(seen: Reading, step: Step) -> Position {
+  claim result.seen == seen, result.step == step
+  claim if seen.exponent < 0 { result.whole.exponent == 0 }
+  claim size_of(result.whole.digits) <= digits_limit * digits_limit
+
   unit = step.numerator.abs()
   (whole, part, part_quarters) = split(scaled(seen, step.denominator))
 
@@ -67,12 +116,23 @@ fn Position.of(seen: Reading, step: Step) -> Position {
   is_odd = rest_of_two >= unit
   rest = if is_odd { rest_of_two - unit } else { rest_of_two }
   quarters = quarters_of(4 * rest + part_quarters, 4 * unit)
+  proof {
+    counts_ones(whole)
+    exact.double_modulus(ones(whole), unit)
+    prove rest == ones(whole) % unit, is_odd == (ones(whole) / unit % 2 == 1)
+    quarters_add(rest, unit, size_of(part.value()), ten(0), part_quarters, quarters)
+    places_by_rest(ones(whole), size_of(part.value()), unit, quarters)
+  }
+
   Position { seen, step, whole, part, rest, is_odd, quarters }
 }
 
 // The offset of the multiple that the number is on, or of the nearest if there are several. Only
 // its two neighbors have to be tried, since it's on every multiple between itself and one it's on.
 fn Position.multiple_on(self) -> Term? {
+  spec found = meaning.multiple_on(@seen.value(), @step.unit(), @step.denominator)
+  claim if result is some(offset) { found == @at(offset) } else { found is none }
+
   (below, above) = (@multiple(:floor, @quarters), @multiple(:ceiling, @quarters))
   match (@is_on(below), @is_on(above)) {
     (true, true) => @multiple(:half_up, @quarters)
@@ -84,48 +144,104 @@ fn Position.multiple_on(self) -> Term? {
 
 // The offset of the multiple that the mode picks, if the number is this many quarters past one.
 fn Position.multiple(self, mode: Round, quarters: Quarters) -> Term {
+  claim result.exponent == 0, size_of(result.digits) < digits_limit
+  claim if quarters == @quarters { @at(result) == rounded(@number(), @step.unit(), mode) }
+  claim if quarters == 2 {
+    @at(result) == rounded(meaning.halfway(@number(), @step.unit()), @step.unit(), mode)
+  }
+
   is_away = exact.goes_away(mode, @seen.digits < 0, @is_odd, quarters, 4)
   outward = @step.numerator.abs() * Int(is_away) - @rest
+  proof rounds_from_place(
+    @number(),
+    @step.unit(),
+    size_of(@whole.value()) - @rest * ten(0),
+    @is_odd,
+    @quarters,
+    mode,
+  )
   Term { digits: with_sign_of(@seen.digits, outward), exponent: 0 }
 }
 
 // The offset of the point that's halfway between the multiples on either side.
 fn Position.halfway(self) -> Term {
+  claim @at(result) == meaning.halfway(@number(), @step.unit())
+
   outward_tenths = 5 * @step.numerator.abs() - 10 * @rest
+  proof {
+    meaning.ten_steps(-1)
+    rounds_from_place(
+      @number(),
+      @step.unit(),
+      size_of(@whole.value()) - @rest * ten(0),
+      @is_odd,
+      @quarters,
+      :down,
+    )
+  }
+
   Term { digits: with_sign_of(@seen.digits, outward_tenths), exponent: -1 }
 }
 
-fn Position.is_on(self, offset: Term) -> Bool { readings.of(@double(offset)) == @seen }
+fn Position.is_on(self, offset: Term) -> Bool {
+  claim result == meaning.is_on(@seen.value(), @at(offset), @step.denominator)
+
+  double = @double(offset)
+  proof meaning.passes_by_double(double, quotient(@at(offset), @step.denominator), @seen.value())
+  shown = readings.of(double)
+  proof if shown is some(found) { readings.value_has_one_reading(found, @seen) }
+  shown == @seen
+}
 
 fn Position.double(self, offset: Term) -> F64 {
+  claim is_nearest(result, quotient(@at(offset), @step.denominator))
+
   nearest.of_quotient(@whole, offset, @step.denominator)
 }
 
 fn scaled(x: Reading, denominator: Divisor) -> Term {
+  claim result.value() == x.value() * denominator, result.exponent == x.exponent
+  claim size_of(result.digits) <= digits_limit * digits_limit
+
   Term { digits: i128(x.digits) * denominator, exponent: x.exponent }
 }
 
 // Splits a number at its point, and says how many quarters of one come after it.
 fn split(number: Term) -> (Term, Term, Quarters) {
+  claim is_split(number.value(), result.0.value(), result.1.value())
+  claim result.0.exponent == max(number.exponent, 0),
+    size_of(result.0.digits) <= size_of(number.digits)
+  claim is_quarters(result.2, size_of(result.1.value()), ten(0))
+
   if number.exponent >= 0 { return (number, nearest.zero, 0) }
 
   // A term's digits are under half of 10^37, so any larger power would give the same.
   one = powers.wide[min(-number.exponent, 37)]
   whole = Term { digits: number.digits / one, exponent: 0 }
   part = Term { digits: number.digits % one, exponent: number.exponent }
-  (whole, part, quarters_of(part.digits.abs(), one))
+  quarters = quarters_of(part.digits.abs(), one)
+  proof splits_at_point(number, one, quarters)
+  (whole, part, quarters)
 }
 
 fn quarters_of(rest: i128, unit: i128) -> Quarters {
   require 0 <= rest < unit
+  claim is_quarters(result, rest, unit)
 
   Int(rest > 0) + Int(rest >= unit - rest) + Int(rest > unit - rest)
 }
 
 fn size_mod(whole: Term, modulus: Int) -> Int {
   require whole.exponent >= 0, modulus > 0
+  claim 0 <= result < modulus, result == ones(whole) % modulus
 
   if whole.exponent == 0 { return Int(whole.digits.abs() % modulus) }
-  division = whole.count_of(0).abs().div_rem_floor(Integer.from_int(modulus)) else never
+  count = whole.count_of(0)
+  prove size_of(count.value()) == ones(whole) by {
+    counts_ones(whole)
+    meaning.size_scales(count.value(), ten(0))
+  }
+
+  division = count.abs().div_rem_floor(Integer.from_int(modulus)) else never
   division.remainder.to_int() else never
 }

@@ -170,6 +170,52 @@ pub spec fn passes_for(value: Int, seen: Int) -> Bool {
   any x: F64 { x.is_finite() and is_nearest(x, value) and typed(x) == seen }
 }
 
+// Whether a number that reads as `seen` is on `value` / `denominator`. Here and in the terms that
+// follow, the exact values are all multiplied by a fraction's denominator, which makes them whole.
+pub spec fn is_on(seen: Int, value: Int, denominator: Int) -> Bool {
+  denominator > 0 and passes_for(quotient(value, denominator), seen)
+}
+
+// The multiple of `unit` that a number is on, out of the two on either side of it.
+pub spec fn multiple_on(seen: Int, unit: Int, denominator: Int) -> Int? {
+  opaque
+
+  require unit > 0
+
+  number = seen * denominator
+  (below, above) = (rounded(number, unit, :floor), rounded(number, unit, :ceiling))
+  if is_on(seen, below, denominator) {
+    if is_on(seen, above, denominator) { rounded(number, unit, :half_up) } else { below }
+  } else {
+    if is_on(seen, above, denominator) { above } else { none }
+  }
+}
+
+// A number is taken as the multiple that it's on, or else as its reading.
+pub spec fn taken_as(seen: Int, unit: Int, denominator: Int) -> Int {
+  require unit > 0
+
+  multiple_on(seen, unit, denominator) else (seen * denominator)
+}
+
+// The point that's halfway between the multiples of `unit` on either side of `number`.
+pub spec fn halfway(number: Int, unit: Int) -> Int {
+  require unit > 0
+
+  rounded(number, unit, :down) + signed(number, unit / 2)
+}
+
+// The multiple that the mode takes a number to, when the step is `unit` / `denominator`.
+pub spec fn rounded_to_fraction(seen: Int, unit: Int, denominator: Int, mode: Round) -> Int {
+  opaque
+
+  require unit > 0
+
+  tie = halfway(seen * denominator, unit)
+  multiple_on(seen, unit, denominator)
+    else rounded(if is_on(seen, tie, denominator) { tie } else { seen * denominator }, unit, mode)
+}
+
 // The one thing that the claims assume. A whole number of up to 53 bits converts exactly, and its
 // product or quotient with an exact power of ten is the nearest double. IEEE 754 and Stet both
 // promise that, but the prover only knows a bound on the error.

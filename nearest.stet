@@ -76,7 +76,7 @@ inline fn by_neighbors(a: Term, b: Term, divisor: Divisor) -> F64? {
   place = min(a.exponent, b.exponent)
   sum = try a.short_count_of(place) + try b.short_count_of(place)
   prove sum * ten(place) == a.value() + b.value()
-  proof zero_quotient(divisor)
+  proof meaning.zero_quotient(divisor)
   if sum == 0 { return 0.0 }
   zeros = powers.decimal_exponent(126 - bit_width(sum.abs()))
   exponent = try Power.of(place - zeros)
@@ -213,7 +213,7 @@ fn exactly(a: Term, b: Term, divisor: Divisor) -> F64 {
   place = min(min(a.exponent, b.exponent), 0)
   sum = a.count_of(place).add(b.count_of(place))
   prove sum.value() * ten(place) == a.value() + b.value()
-  proof zero_quotient(divisor)
+  proof meaning.zero_quotient(divisor)
   if sum.is_zero() { return 0.0 }
   bits = by_division(sum.abs(), place, divisor)
   proof signed_quotient(bits, sum.negative, sum.value(), place, divisor)

@@ -48,7 +48,7 @@ proof fn zeros_move(rest: Int, zeros: Int, taken: Int, modulus: Int) {
 }
 
 // The remainder by two units says what's left by one, and whether the quotient is odd.
-proof fn double_modulus(size: Int, unit: Int) {
+pub proof fn double_modulus(size: Int, unit: Int) {
   require size >= 0, unit > 0
   claim size % (2 * unit) == size / unit % 2 * unit + size % unit
 }

@@ -10,14 +10,6 @@ proof fn signed_term(bits: u64, is_negative: Bool, digits: Int, exponent: Int) {
   meaning.size_scales(digits, ten(exponent))
 }
 
-proof fn zero_quotient(divisor: Int) {
-  require divisor > 0
-  claim is_nearest(0.0, quotient(0, divisor))
-
-  meaning.zero_is_nearest()
-  meaning.quotient_compares(0, divisor, 0)
-}
-
 proof fn signed_quotient(bits: u64, is_negative: Bool, count: Int, place: Int, divisor: Int) {
   require bits <= meaning.infinity_bits, is_negative == (count < 0), divisor > 0
   require goes_to(quotient(size_of(count) * ten(place), divisor), Int(bits))

@@ -59,3 +59,28 @@ pub proof fn quotient_passes_between(first: Int, between: Int, last: Int, diviso
   quotient_grows(between, high, divisor)
   passes_between(quotient(low, divisor), quotient(between, divisor), quotient(high, divisor), seen)
 }
+
+pub proof fn zero_quotient(divisor: Int) {
+  require divisor > 0
+  claim is_nearest(0.0, quotient(0, divisor))
+
+  zero_is_nearest()
+  quotient_compares(0, divisor, 0)
+}
+
+// What `multiple_on` finds is a multiple, and the number is on it.
+pub proof fn multiple_on_is_on(seen: Int, unit: Int, denominator: Int) {
+  require unit > 0
+  claim if multiple_on(seen, unit, denominator) is some(found) {
+    is_on(seen, found, denominator) and left_over(found, unit) == 0 and left_over(found, -unit) == 0
+  }
+
+  number = seen * denominator
+  (below, above) = (rounded_count(number, unit, :floor), rounded_count(number, unit, :ceiling))
+  nearer = rounded_count(number, unit, :half_up)
+  prove nearer == below or nearer == above
+  multiple_stays(below, unit, :floor)
+  multiple_stays(below, unit, :ceiling)
+  multiple_stays(above, unit, :floor)
+  multiple_stays(above, unit, :ceiling)
+}
