@@ -9,8 +9,8 @@ import ./binary
 import ./exact
 import ./fractions
 import ./meaning {
-  follows_ieee, is_nearest, largest, left_over, passes_for, rounded, size_of, ten, typed,
-  whole_steps,
+  follows_ieee, is_nearest, is_on, largest, left_over, passes_for, quotient, rounded, size_of,
+  taken_as, ten, typed, whole_steps,
 }
 import ./nearest
 import ./readings
@@ -31,6 +31,25 @@ pub data Fraction { numerator: Int, denominator: Int }
 
 pub fn Fraction.new(numerator: Int, denominator: Int) -> Fraction {
   Fraction { numerator, denominator }
+}
+
+// The fraction's exact value and its size, each multiplied by the denominator.
+pub spec fn Fraction.value(self) -> Int { @numerator * ten(0) }
+
+pub spec fn Fraction.unit(self) -> Int { size_of(@numerator) * ten(0) }
+
+// The exact multiple that the mode takes x to.
+pub spec fn Fraction.rounded(self, x: F64, mode: Round) -> Int {
+  require @numerator != 0, @denominator > 0
+
+  quotient(meaning.rounded_to_fraction(typed(x), @unit(), @denominator, mode), @denominator)
+}
+
+// The exact remainder of x.
+pub spec fn Fraction.left_over(self, x: F64) -> Int {
+  require @numerator != 0, @denominator > 0
+
+  quotient(left_over(taken_as(typed(x), @unit(), @denominator), @value()), @denominator)
 }
 
 // The step in the binary formulas.
@@ -56,6 +75,20 @@ pub spec fn refusal(x: F64, step: F64) -> Problem? {
   if not (x.is_finite() and step.is_finite()) {
     :not_finite
   } else if typed(step) == 0 {
+    :zero_step
+  } else {
+    none
+  }
+}
+
+// The same, for a step that's a fraction.
+pub spec fn fraction_refusal(x: F64, step: Fraction) -> Problem? {
+  if not x.is_finite() {
+    :not_finite
+  } else if step.denominator < 1
+      or max(size_of(step.numerator), step.denominator) > 999_999_999_999_999 {
+    :invalid_fraction
+  } else if step.numerator == 0 {
     :zero_step
   } else {
     none
@@ -215,29 +248,71 @@ pub inline fn is_multiple(x: F64, step: F64) -> Answer<Bool> fails Problem {
 // round_to_multiple's.
 pub fn round_to_fraction(x: F64, step: Fraction, mode: Round = :half_up) -> Answer<F64>
     fails Problem {
+  claim if fraction_refusal(x, step) is some(reason) {
+    fails problem and problem == reason
+  } else {
+    succeeds and result.value.is_finite() and is_nearest(result.value, step.rounded(x, mode))
+  }
+
   value = fractions.round(reading(x), fraction_step(step), mode)
+  proof {
+    meaning.fraction_rounds_within_range(x, step.unit(), step.denominator, mode)
+    meaning.nearest_is_finite(value, step.rounded(x, mode))
+  }
+
   answer(value, binary.round_to_multiple(x, step.in_binary(), mode))
 }
 
 // The multiple of a fraction that x is on, or else the greatest below x.
 pub fn floor_to_fraction(x: F64, step: Fraction) -> Answer<F64> fails Problem {
+  claim if fraction_refusal(x, step) is some(reason) {
+    fails problem and problem == reason
+  } else {
+    succeeds and result.value.is_finite() and is_nearest(result.value, step.rounded(x, :floor))
+  }
+
   round_to_fraction(x, step, :floor)
 }
 
 // The multiple of a fraction that x is on, or else the least above x.
 pub fn ceiling_to_fraction(x: F64, step: Fraction) -> Answer<F64> fails Problem {
+  claim if fraction_refusal(x, step) is some(reason) {
+    fails problem and problem == reason
+  } else {
+    succeeds and result.value.is_finite() and is_nearest(result.value, step.rounded(x, :ceiling))
+  }
+
   round_to_fraction(x, step, :ceiling)
 }
 
 // It's 0 if x is on a multiple of the fraction, and otherwise what's left of x's reading, with the
 // fraction's sign. The binary formula is remainder's.
 pub fn remainder_by_fraction(x: F64, divisor: Fraction) -> Answer<F64> fails Problem {
+  claim if fraction_refusal(x, divisor) is some(reason) {
+    fails problem and problem == reason
+  } else {
+    succeeds and result.value.is_finite() and is_nearest(result.value, divisor.left_over(x))
+  }
+
   value = fractions.remainder(reading(x), fraction_step(divisor))
+  proof {
+    spec taken = taken_as(typed(x), divisor.unit(), divisor.denominator)
+    meaning.stays_near(left_over(taken, divisor.value()), 0, divisor.denominator)
+    meaning.nearest_is_finite(value, divisor.left_over(x))
+  }
+
   answer(value, binary.remainder(x, divisor.in_binary()))
 }
 
 // Whether x is on a multiple of the fraction. The binary formula is is_multiple's.
 pub fn is_multiple_of_fraction(x: F64, step: Fraction) -> Answer<Bool> fails Problem {
+  claim if fraction_refusal(x, step) is some(reason) {
+    fails problem and problem == reason
+  } else {
+    succeeds
+      and result.value == (meaning.multiple_on(typed(x), step.unit(), step.denominator) is not none)
+  }
+
   value = fractions.is_multiple(reading(x), fraction_step(step))
   Answer { value, binary_disagrees: value != (binary.remainder(x, step.in_binary()) == 0.0) }
 }
@@ -305,6 +380,43 @@ pub fn series(start: F64, end: F64, step: F64) -> Answer<Series> fails Problem {
 // 1/denominator if they're on one. The fraction isn't reduced, so 50/1440 keeps to whole minutes.
 // The other rules and the binary formula are those of `series`.
 pub fn series_by_fraction(start: F64, end: F64, step: Fraction) -> Answer<Series> fails Problem {
+  spec first = taken_as(typed(start), ten(0), step.denominator)
+  spec last = taken_as(typed(end), ten(0), step.denominator)
+  spec count = whole_steps(last - first, step.value())
+  claim if not end.is_finite() {
+    fails :not_finite
+  } else if fraction_refusal(start, step) is some(reason) {
+    fails problem and problem == reason
+  } else if count >= Int.max_value() {
+    fails :too_many_steps
+  } else {
+    succeeds
+  }
+
+  claim if succeeds {
+    every i: Int {
+      result.value.decimal(i) == quotient(first + i * step.value(), step.denominator)
+    }
+  }
+
+  // It includes its end exactly when a step lands on it, and then it has every step up to there.
+  claim if succeeds {
+    result.value.includes_end() == (count >= 0 and first + count * step.value() == last)
+  }
+
+  claim if succeeds and result.value.includes_end() { result.value.size() == count + 1 }
+
+  // Otherwise it has each step before the end, except for those that would pass for the end.
+  claim if succeeds { result.value.size() <= max(count + 1, 0) }
+  claim if follows_ieee() and succeeds and not result.value.includes_end() {
+    every i in 0..=count {
+      (i < result.value.size()) == not is_on(typed(end), first + i * step.value(), step.denominator)
+    }
+  }
+
+  proof if start.is_finite() { meaning.reading_passes_for_itself(start, typed(start)) }
+  proof if end.is_finite() { meaning.reading_passes_for_itself(end, typed(end)) }
+
   steps =
     Steps.by_fraction(reading(start), reading(end), fraction_step(step)) else fail :too_many_steps
   in_binary = step.in_binary()

@@ -2,7 +2,7 @@
 
 import ./fractions
 import ./meaning {
-  follows_ieee, is_nearest, largest, passes_for, quotient, size_of, ten, whole_steps,
+  follows_ieee, is_nearest, largest, passes_for, quotient, size_of, taken_as, ten, whole_steps,
 }
 import ./nearest { Divisor, Term }
 import ./powers
@@ -66,10 +66,47 @@ pub fn Steps.of(start: Reading, end: Reading, step: Reading) -> Steps? {
 
 // The same, for a step that's a fraction.
 pub fn Steps.by_fraction(start: Reading, end: Reading, step: fractions.Step) -> Steps? {
+  proved require passes_for(start.value(), start.value()), passes_for(end.value(), end.value())
+  spec from = taken_as(start.value(), ten(0), step.denominator)
+  spec to = taken_as(end.value(), ten(0), step.denominator)
+  spec count = whole_steps(to - from, step.value())
+  claim (result is none) == (count >= Int.max_value())
+  claim if result is some(steps) {
+    steps.denominator == step.denominator
+      and steps.start.value() == from
+      and steps.step.value() == step.value()
+      and steps.extent.lands == (count >= 0 and steps.numerator(count) == to)
+      and steps.extent.size <= max(count + 1, 0)
+      and (not steps.extent.lands or steps.extent.size == count + 1)
+  }
+
+  claim if result is some(steps) {
+    every i in 0..steps.extent.size { size_of(steps.decimal(i)) <= largest() }
+  }
+
+  claim if follows_ieee() and result is some(steps) and not steps.extent.lands {
+    every i in 0..=count {
+      (i < steps.extent.size) == not passes_for(steps.decimal(i), end.value())
+    }
+  }
+
   denominator = step.denominator
   stride = Term { digits: step.numerator, exponent: 0 }
   first = fractions.endpoint(start, denominator)
   last = fractions.endpoint(end, denominator)
+  proof {
+    meaning.taken_is_on(start.value(), ten(0), denominator)
+    meaning.taken_is_on(end.value(), ten(0), denominator)
+  }
+
+  prove every i in 0..=count {
+    size_of(quotient(from + i * step.value(), denominator)) <= largest()
+  } by {
+    meaning.steps_are_in_order(to - from, step.value(), i, i)
+    meaning.quotient_grows(min(from, to), from + i * step.value(), denominator)
+    meaning.quotient_grows(from + i * step.value(), max(from, to), denominator)
+  }
+
   extent = try wide_measure(first, last, stride)
   var steps = Steps { start: first, step: stride, denominator, extent, wholes: none }
   if not extent.lands { steps.extent.size = steps.size_short_of(last, end) }

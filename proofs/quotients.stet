@@ -84,3 +84,79 @@ pub proof fn multiple_on_is_on(seen: Int, unit: Int, denominator: Int) {
   multiple_stays(above, unit, :floor)
   multiple_stays(above, unit, :ceiling)
 }
+
+// A number is on whatever it's taken as, so that's within the doubles' range.
+pub proof fn taken_is_on(seen: Int, unit: Int, denominator: Int) {
+  require unit > 0, denominator > 0, passes_for(seen, seen)
+
+  spec taken = taken_as(seen, unit, denominator)
+  claim is_on(seen, taken, denominator), size_of(quotient(taken, denominator)) <= largest()
+
+  multiple_on_is_on(seen, unit, denominator)
+  quotient_compares(seen * denominator, denominator, seen)
+  value = quotient(taken, denominator)
+  passes_by_double(double_of(value), value, seen)
+  nearest_is_finite(double_of(value), value)
+}
+
+// No step is as large as the gap between the largest double and its reading.
+pub proof fn stays_near(value: Int, seen: Int, denominator: Int) {
+  require denominator > 0, size_of(value - seen * denominator) <= 2_000_000_000_000_000 * ten(0)
+  claim size_of(quotient(value, denominator) - seen) <= largest() - two(1024)
+
+  gap = 2_000_000_000_000_000 * ten(0)
+  prove gap <= largest() - two(1024)
+  product_grows(1, denominator, gap)
+  quotient_compares(value, denominator, seen - gap)
+  quotient_compares(value, denominator, seen + gap)
+}
+
+proof fn passes_for_largest(value: Int) {
+  require two(1024) <= size_of(value) <= largest()
+  claim passes_for(value, signed(value, largest()))
+
+  x = if value < 0 { F64.min_value() } else { F64.max_value() }
+  largest_is_past_doubles()
+  two_scales(971, 1024)
+  bits_go_to_nearest(x, value)
+  largest_double_reads(x)
+  passes_by_double(x, value, signed(value, largest()))
+}
+
+// The largest reading is always on a multiple, and any other is too far below it to be rounded
+// past.
+pub proof fn fraction_rounds_within_range(x: F64, unit: Int, denominator: Int, mode: Round) {
+  require x.is_finite(), 0 < unit < 1_000_000_000_000_000 * ten(0), denominator > 0
+
+  spec multiple = rounded_to_fraction(typed(x), unit, denominator, mode)
+  claim size_of(quotient(multiple, denominator)) <= largest()
+
+  (seen, number) = (typed(x), typed(x) * denominator)
+  unfold rounded_to_fraction(seen, unit, denominator, mode)
+  if multiple_on(seen, unit, denominator) is not none {
+    reading_passes_for_itself(x, seen)
+    taken_is_on(seen, unit, denominator)
+  } else {
+    inner = rounded(number, unit, if seen < 0 { :ceiling } else { :floor })
+    prove not is_on(seen, inner, denominator) by { unfold multiple_on(seen, unit, denominator) }
+    stays_near(inner, seen, denominator)
+    if size_of(seen) == largest() {
+      quotient_compares(inner, denominator, seen)
+      passes_for_largest(quotient(inner, denominator))
+    }
+
+    only_largest_reads_past_doubles(x)
+    stays_near(multiple, seen, denominator)
+  }
+}
+
+proof fn only_largest_reads_past_doubles(x: F64) {
+  require x.is_finite()
+  claim size_of(typed(x)) == largest() or size_of(typed(x)) <= two(1024)
+
+  typed_by_parts(x)
+  typed_is_at_most_largest(x)
+  largest_is_past_doubles()
+  two_scales(971, 1024)
+  if size_of(typed(x)) > two(1024) { only_largest_is_past_doubles(digits_of(x), place_of(x)) }
+}
