@@ -4,8 +4,13 @@
 // This covers every call of the package. In as_typed.stet, it would make `stet add` report guards.
 must terminate
 
-import ./as_typed { is_multiple, reading, remainder, round, round_to_multiple, series }
-import ./meaning { follows_ieee, is_nearest, rounded, size_of, stored, ten, typed }
+import ./as_typed {
+  Fraction, fraction_refusal, is_multiple, is_multiple_of_fraction, reading, remainder,
+  remainder_by_fraction, round, round_to_fraction, round_to_multiple, series, series_by_fraction,
+}
+import ./meaning {
+  follows_ieee, is_nearest, is_on, quotient, rounded, size_of, stored, taken_as, ten, typed,
+}
 import ./readings
 
 // Any decimal of up to fifteen digits is read as it was typed.
@@ -191,6 +196,89 @@ pub proof fn numbers_alone_cannot_fill_memory(found: as_typed.Series) {
   claim if found.values() fails _ { found.size() > 1 << 20 }
 }
 
+// A number is a multiple of a fraction exactly when it's on one, however large the count. Every
+// mode then returns the nearest that it's on, and of two equally near, the one further from zero.
+pub proof fn a_number_is_the_multiple_it_is_on(x: F64, step: Fraction, count: Int, mode: Round) {
+  require fraction_refusal(x, step) is none
+
+  spec (number, multiple) = (typed(x) * step.denominator, count * step.unit())
+  spec taken = taken_as(typed(x), step.unit(), step.denominator)
+  claim if is_on(typed(x), multiple, step.denominator) {
+    is_multiple_of_fraction(x, step).value and meaning.is_preferred(taken, multiple, number)
+  }
+
+  claim if is_multiple_of_fraction(x, step).value {
+    meaning.left_over(taken, step.unit()) == 0
+      and is_on(typed(x), taken, step.denominator)
+      and is_nearest(round_to_fraction(x, step, mode).value, quotient(taken, step.denominator))
+  }
+
+  meaning.reading_passes_for_itself(x, typed(x))
+  meaning.multiple_on_is_nearest(typed(x), step.unit(), step.denominator, count)
+  meaning.multiple_on_is_on(typed(x), step.unit(), step.denominator)
+  unfold meaning.rounded_to_fraction(typed(x), step.unit(), step.denominator, mode)
+}
+
+// No rounding to a fraction changes how a multiple of it reads, and it leaves no remainder.
+pub proof fn a_multiple_of_a_fraction_stays(x: F64, step: Fraction, mode: Round) {
+  require is_multiple_of_fraction(x, step) returns found and found.value
+  claim read_alike(round_to_fraction(x, step, mode).value, x)
+  claim identical(remainder_by_fraction(x, step).value, 0.0)
+
+  meaning.multiple_on_is_on(typed(x), step.unit(), step.denominator)
+  unfold meaning.rounded_to_fraction(typed(x), step.unit(), step.denominator, mode)
+  meaning.passes_by_double(round_to_fraction(x, step, mode).value, step.rounded(x, mode), typed(x))
+  meaning.zero_quotient(step.denominator)
+  zero = quotient(0, step.denominator)
+  meaning.nearest_is_unique(remainder_by_fraction(x, step).value, zero, 0.0, zero)
+}
+
+// Whatever is rounded to a fraction comes back as a multiple of it, so the law above applies to it.
+pub proof fn rounding_to_a_fraction_gives_a_multiple(x: F64, step: Fraction, mode: Round) {
+  require round_to_fraction(x, step, mode) succeeds
+
+  spec once = round_to_fraction(x, step, mode).value
+  claim is_multiple_of_fraction(once, step).value
+
+  multiple = meaning.rounded_to_fraction(typed(x), step.unit(), step.denominator, mode)
+  meaning.fraction_rounds_to_multiple(typed(x), step.unit(), step.denominator, mode)
+  meaning.passes_by_double(once, step.rounded(x, mode), typed(once))
+  a_number_is_the_multiple_it_is_on(
+    once,
+    step,
+    meaning.rounded_count(multiple, step.unit(), :floor),
+    mode,
+  )
+}
+
+// A timesheet's floor never shows more time than was worked, or its ceiling less.
+pub proof fn floors_and_ceilings_keep_their_sides(x: F64, step: Fraction) {
+  require fraction_refusal(x, step) is none
+
+  spec below = as_typed.floor_to_fraction(x, step).value
+  spec above = as_typed.ceiling_to_fraction(x, step).value
+  claim typed(below) <= typed(x) <= typed(above)
+
+  meaning.fraction_rounds_to_side(x, step.unit(), step.denominator, :floor, below)
+  meaning.fraction_rounds_to_side(x, step.unit(), step.denominator, :ceiling, above)
+}
+
+// Values with the same reading get the same answers with a fraction.
+pub proof fn same_reading_same_fraction_answers(x: F64, y: F64, step: Fraction, mode: Round) {
+  require read_alike(x, y), fraction_refusal(x, step) is none
+  claim identical(round_to_fraction(x, step, mode).value, round_to_fraction(y, step, mode).value)
+  claim identical(remainder_by_fraction(x, step).value, remainder_by_fraction(y, step).value)
+  claim is_multiple_of_fraction(x, step).value == is_multiple_of_fraction(y, step).value
+
+  if round_to_fraction(x, step, mode) returns a and round_to_fraction(y, step, mode) returns b {
+    meaning.nearest_is_unique(a.value, step.rounded(x, mode), b.value, step.rounded(x, mode))
+  }
+
+  if remainder_by_fraction(x, step) returns a and remainder_by_fraction(y, step) returns b {
+    meaning.nearest_is_unique(a.value, step.left_over(x), b.value, step.left_over(x))
+  }
+}
+
 // The terms mean what they should on numbers that can be checked by hand. If the assumption were
 // worded so that it's false, every claim that rests on it would be empty, so it's tried here too.
 pub proof fn the_terms_fit_examples() {
@@ -203,6 +291,9 @@ pub proof fn the_terms_fit_examples() {
     not is_nearest(0.1 + 0.2, 3 * ten(-1)),
     not is_nearest(-0.0, 0)
   claim is_nearest(1e23, ten(23)), is_nearest(F64.max_value(), meaning.largest())
+  claim is_nearest(1.0 / 24.0, quotient(ten(0), 24)),
+    not is_nearest(0.0416666666666667, quotient(ten(0), 24)),
+    is_nearest(-13.0 / 30.0, quotient(-13 * ten(0), 30))
   claim every n in -20..21 {
     meaning.scales_to_nearest(n, 10.0, 1)
       and meaning.scales_to_nearest(n * 450_359_962_737_049, 1e22, 22)

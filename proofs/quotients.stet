@@ -160,3 +160,92 @@ proof fn only_largest_reads_past_doubles(x: F64) {
   two_scales(971, 1024)
   if size_of(typed(x)) > two(1024) { only_largest_is_past_doubles(digits_of(x), place_of(x)) }
 }
+
+// Whether `chosen` is nearer to `number` than `other` is, or as near and no closer to zero.
+pub spec fn is_preferred(chosen: Int, other: Int, number: Int) -> Bool {
+  (miss, other_miss) = (size_of(chosen - number), size_of(other - number))
+  miss < other_miss or (miss == other_miss and size_of(chosen) >= size_of(other))
+}
+
+// `multiple_on` only looks at two multiples, but there's never a better one beyond them.
+pub proof fn multiple_on_is_nearest(seen: Int, unit: Int, denominator: Int, count: Int) {
+  require unit > 0, denominator > 0, passes_for(seen, seen)
+
+  spec number = seen * denominator
+  claim if is_on(seen, count * unit, denominator) {
+    multiple_on(seen, unit, denominator) is some(found)
+      and is_preferred(found, count * unit, number)
+  }
+
+  unfold multiple_on(seen, unit, denominator)
+  quotient_compares(number, denominator, seen)
+  neighbors_are_nearest(number, unit, count)
+  neighbor = rounded(number, unit, if count * unit <= number { :floor } else { :ceiling })
+  quotient_passes_between(count * unit, neighbor, number, denominator, seen)
+}
+
+proof fn neighbors_are_nearest(number: Int, unit: Int, count: Int) {
+  require unit > 0
+
+  spec (below, above) = (rounded(number, unit, :floor), rounded(number, unit, :ceiling))
+  claim count * unit <= below <= number or number <= above <= count * unit
+  claim if count * unit == number { below == number }
+  claim is_preferred(rounded(number, unit, :half_up), count * unit, number)
+
+  multiples_are_apart(count, rounded_count(number, unit, :floor), unit)
+  multiples_are_apart(count, rounded_count(number, unit, :ceiling), unit)
+  multiples_are_apart(count, rounded_count(number, unit, :half_up), unit)
+}
+
+proof fn multiples_are_apart(count: Int, other: Int, unit: Int) {
+  require unit > 0
+  claim count * unit == other * unit or size_of(count * unit - other * unit) >= unit
+}
+
+pub proof fn fraction_rounds_to_multiple(seen: Int, unit: Int, denominator: Int, mode: Round) {
+  require unit > 0
+  claim left_over(rounded_to_fraction(seen, unit, denominator, mode), unit) == 0
+
+  unfold rounded_to_fraction(seen, unit, denominator, mode)
+  multiple_on_is_on(seen, unit, denominator)
+  multiple_stays(rounded_count(seen * denominator, unit, mode), unit, :floor)
+  multiple_stays(rounded_count(halfway(seen * denominator, unit), unit, mode), unit, :floor)
+}
+
+pub proof fn fraction_rounds_to_side(x: F64, unit: Int, denominator: Int, mode: Round, y: F64) {
+  require x.is_finite(), y.is_finite(), unit > 1, denominator > 0, mode is :floor | :ceiling
+
+  spec multiple = rounded_to_fraction(typed(x), unit, denominator, mode)
+
+  require is_nearest(y, quotient(multiple, denominator))
+
+  claim if mode == :floor { typed(y) <= typed(x) } else { typed(y) >= typed(x) }
+
+  (seen, number, value) = (typed(x), typed(x) * denominator, quotient(multiple, denominator))
+  unfold rounded_to_fraction(seen, unit, denominator, mode)
+  multiple_on_is_on(seen, unit, denominator)
+  passes_by_double(y, value, seen)
+  if multiple_on(seen, unit, denominator) is none {
+    reading_passes_for_itself(x, seen)
+    quotient_compares(number, denominator, seen)
+    prove rounded(number, unit, :floor) != number by { unfold multiple_on(seen, unit, denominator) }
+    halfway_has_same_neighbors(number, unit, mode)
+    quotient_compares(multiple, denominator, seen)
+    passes_by_double(double_of(seen), seen, seen)
+    if mode == :floor {
+      readings_keep_order(y, value, double_of(seen), seen)
+    } else {
+      readings_keep_order(double_of(seen), seen, y, value)
+    }
+  }
+}
+
+proof fn halfway_has_same_neighbors(number: Int, unit: Int, mode: Round) {
+  require unit > 1, rounded(number, unit, :floor) != number, mode is :floor | :ceiling
+  claim rounded(halfway(number, unit), unit, mode) == rounded(number, unit, mode)
+
+  below = rounded_count(number, unit, :floor)
+  rounding_is_unique(number, below + Int(number < 0), unit, :down)
+  rounding_is_unique(number, below + Int(mode == :ceiling), unit, mode)
+  rounding_is_unique(halfway(number, unit), below + Int(mode == :ceiling), unit, mode)
+}
