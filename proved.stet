@@ -279,6 +279,105 @@ pub proof fn same_reading_same_fraction_answers(x: F64, y: F64, step: Fraction, 
   }
 }
 
+// What a series by this fraction takes its start or its end to be.
+spec fn endpoint(x: F64, step: Fraction) -> Int { taken_as(typed(x), ten(0), step.denominator) }
+
+// The laws of a series hold for a fraction too. It includes its end exactly when steps land on it.
+pub proof fn includes_end_when_fractions_land(start: F64, end: F64, step: Fraction, count: Int) {
+  require series_by_fraction(start, end, step) succeeds
+
+  spec found = series_by_fraction(start, end, step).value
+  spec span = endpoint(end, step) - endpoint(start, step)
+  claim if count >= 0 and count * step.value() == span { found.includes_end() }
+  claim if found.includes_end() {
+    found.size() > 0 and (found.size() - 1) * step.value() == span
+  }
+
+  if count * step.value() == span { meaning.steps_scale(span, step.value(), count, 1) }
+}
+
+// If it says so, its last item reads as the end. If it doesn't, no item does.
+pub proof fn fractions_show_end_only_if_included(start: F64, end: F64, step: Fraction, index: Int) {
+  require follows_ieee(), series_by_fraction(start, end, step) succeeds
+
+  spec found = series_by_fraction(start, end, step).value
+  claim if found.includes_end() and index == found.size() - 1 {
+    found.get(index) is some(last) and read_alike(last.value, end)
+  }
+
+  claim if not found.includes_end() and found.get(index) is some(item) {
+    not read_alike(item.value, end)
+  }
+
+  meaning.reading_passes_for_itself(end, typed(end))
+  meaning.taken_is_on(typed(end), ten(0), step.denominator)
+  if found.get(index) is some(item) {
+    meaning.passes_by_double(item.value, found.decimal(index), typed(end))
+  }
+}
+
+// Its first item reads as its start, unless the step leads away from the end as that reads.
+pub proof fn fractions_keep_their_start(start: F64, end: F64, step: Fraction) {
+  require follows_ieee(), series_by_fraction(start, end, step) succeeds
+
+  spec found = series_by_fraction(start, end, step).value
+  spec leads_away = if step.numerator > 0 {
+    typed(end) < typed(start)
+  } else {
+    typed(end) > typed(start)
+  }
+
+  claim (found.size() == 0) == leads_away
+  claim if found.get(0) is some(first) { read_alike(first.value, start) }
+
+  meaning.taken_keeps_order(start, end, ten(0), step.denominator)
+  meaning.taken_keeps_order(end, start, ten(0), step.denominator)
+  meaning.size_scales(step.numerator, ten(0))
+  includes_end_when_fractions_land(start, end, step, 0)
+  count = meaning.whole_steps(endpoint(end, step) - endpoint(start, step), step.value())
+  prove (count < 0) == leads_away
+  if found.get(0) is some(first) {
+    meaning.reading_passes_for_itself(start, typed(start))
+    meaning.taken_is_on(typed(start), ten(0), step.denominator)
+    meaning.passes_by_double(first.value, found.decimal(0), typed(start))
+  }
+}
+
+// Ends with the same readings give the same size, end and items.
+pub proof fn same_reading_same_fraction_series(
+  x: (F64, F64),
+  y: (F64, F64),
+  step: Fraction,
+  index: Int,
+) {
+  require follows_ieee(), read_alike(x.0, y.0), read_alike(x.1, y.1)
+  claim if series_by_fraction(x.0, x.1, step) fails a {
+    series_by_fraction(y.0, y.1, step) fails b and a == b
+  }
+
+  claim if series_by_fraction(x.0, x.1, step) returns a
+      and series_by_fraction(y.0, y.1, step) returns b {
+    a.value.size() == b.value.size()
+      and a.value.includes_end() == b.value.includes_end()
+      and identical(a.value.get(index)?.value, b.value.get(index)?.value)
+  }
+
+  if series_by_fraction(x.0, x.1, step) returns a and series_by_fraction(y.0, y.1, step) returns b {
+    prove a.value.includes_end() == b.value.includes_end()
+    if not a.value.includes_end() {
+      count = meaning.whole_steps(endpoint(x.1, step) - endpoint(x.0, step), step.value())
+      prove every i in 0..=count { (i < a.value.size()) == (i < b.value.size()) }
+      shorter = min(a.value.size(), b.value.size())
+      prove (shorter < a.value.size()) == (shorter < b.value.size())
+    }
+
+    if a.value.get(index) is some(item) and b.value.get(index) is some(other) {
+      exact = quotient(endpoint(x.0, step) + index * step.value(), step.denominator)
+      meaning.nearest_is_unique(item.value, exact, other.value, exact)
+    }
+  }
+}
+
 // The terms mean what they should on numbers that can be checked by hand. If the assumption were
 // worded so that it's false, every claim that rests on it would be empty, so it's tried here too.
 pub proof fn the_terms_fit_examples() {

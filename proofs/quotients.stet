@@ -249,3 +249,26 @@ proof fn halfway_has_same_neighbors(number: Int, unit: Int, mode: Round) {
   rounding_is_unique(number, below + Int(mode == :ceiling), unit, mode)
   rounding_is_unique(halfway(number, unit), below + Int(mode == :ceiling), unit, mode)
 }
+
+// Numbers that read differently are never taken as the same value, or in the opposite order.
+pub proof fn taken_keeps_order(x: F64, y: F64, unit: Int, denominator: Int) {
+  require x.is_finite(), y.is_finite(), unit > 0, denominator > 0
+
+  spec taken = taken_as(typed(x), unit, denominator)
+  spec other = taken_as(typed(y), unit, denominator)
+  claim if taken <= other { typed(x) <= typed(y) }
+  claim is_on(typed(y), taken, denominator) == (typed(x) == typed(y))
+
+  (low, high) = (quotient(taken, denominator), quotient(other, denominator))
+  reading_passes_for_itself(x, typed(x))
+  reading_passes_for_itself(y, typed(y))
+  taken_is_on(typed(x), unit, denominator)
+  taken_is_on(typed(y), unit, denominator)
+  passes_by_double(double_of(low), low, typed(x))
+  passes_by_double(double_of(low), low, typed(y))
+  passes_by_double(double_of(high), high, typed(y))
+  if taken <= other {
+    quotient_grows(taken, other, denominator)
+    readings_keep_order(double_of(low), low, double_of(high), high)
+  }
+}
