@@ -1,5 +1,5 @@
 # as_typed
-Spreadsheet rounding, remainders, multiples and series for Stet. Each double is treated as its fifteen-digit decimal, so 1.005 rounds to 1.01 and 0.3 is a multiple of 0.1. Each call works exactly on those decimals, returns the nearest double, and says whether plain binary arithmetic would have disagreed.
+Spreadsheet rounding, remainders, multiples and series for Stet. Each double is treated as its fifteen-digit decimal, so 1.005 rounds to 1.01 and 0.3 is a multiple of 0.1. Each call works exactly on those decimals, returns the nearest double, and says whether plain binary arithmetic would have disagreed. A step can also be an exact fraction, such as 15/1440 for a quarter of an hour.
 
 Add it to a project with `stet add PATH_TO_THIS_FOLDER local/as_typed`.
 
@@ -36,35 +36,82 @@ Each of these returns an `Answer { value, binary_disagrees }`. The flag is true 
 
 - `mode` is any of Stet's seven `Round` modes. `:half_up` takes ties away from zero.
 - Rounding to a multiple ignores the step's sign.
-- A step is read as fifteen digits too, so 1/24 is 0.0416666666666667, and 0.5 isn't a multiple of it. For such fractions, scale your numbers so that the step is whole.
-- A series also has `size()` and `includes_end()`. It's empty if the step leads away from the end. A step that misses the end but would read as it is left out, so 0 to 1 by 1/12 stops at eleven twelfths.
+- A step is read as fifteen digits too, so 1/24 is 0.0416666666666667, and 0.5 isn't a multiple of it. A double is never guessed to be a fraction, so for times of day, use [steps that are fractions](#steps-that-are-fractions).
+- Multiples and remainders aren't cut to fifteen digits, which brings two limits:
+  - A remainder can come back equal to its divisor. That of 0.3 - (0.1 + 0.2) by 1 is 1, and the same can happen with a fraction.
+  - Flooring twice to a double step with many digits can lose a step. With the step `1.0 / 3.0`, 1.5 floors to 1.333333333333332, and that floors to 0.999999999999999. With `Fraction(1, 3)` it stays at 4/3.
+- A series also has `size()` and `includes_end()`. It's empty if the step leads away from the end. A step that misses the end but would read as it is left out, so 0 to 1 by the double `1.0 / 12.0` stops at eleven twelfths.
 - A series stores no items, but `values()` takes eight bytes for each. So it lists at most 1,048,576, which is a spreadsheet's rows, unless you call `values(max_size: n)`.
 - `reading(x)` returns the fifteen `digits` and the `exponent` that x is taken to be. A number below 1e-309 has fewer digits, as NOTES.md explains.
 - A call fails with `:not_finite` for an infinity or a NaN, `:zero_step` for a step or divisor that reads as zero (where some spreadsheet functions give 0), `:too_large` for an answer beyond the doubles, and `:too_many_steps` for a series with more steps than an Int can count, or more items than `values` may list.
 
+## Steps that are fractions
+Spreadsheets keep a time as a fraction of a day, so an hour is `Fraction(1, 24)`. This timesheet floors a shift to the quarter hour:
+
+```stet
+import local/as_typed { Fraction }
+
+fn main() {
+  clock_in = 46000.3541666667  // 8:30, with its date
+  clock_out = 46000.7083333333  // 17:00 that day
+  second = Fraction(1, 86_400)
+  quarter_hour = Fraction(15, 1440)
+
+  worked = as_typed.round_to_fraction(clock_out - clock_in, second).value
+  paid = as_typed.floor_to_fraction(worked, quarter_hour).value
+  Console.print("{as_typed.round(paid * 24.0, 2).value} hours")  // 8.5 hours
+}
+```
+
+Round the difference to the second first, because subtraction leaves fewer than fifteen good digits. The date takes five of each time's digits, so this difference reads as 0.354166666598758, where 8:30 is 0.354166666666667. Floored as it is, it would pay 8.25 hours.
+
+| With a double | With a `Fraction(numerator, denominator)` |
+|-|-|
+| `round_to_multiple` | `round_to_fraction(x, step, mode = :half_up)` |
+| `floor_to_multiple` | `floor_to_fraction(x, step)` |
+| `ceiling_to_multiple` | `ceiling_to_fraction(x, step)` |
+| `remainder` | `remainder_by_fraction(x, divisor)` |
+| `is_multiple` | `is_multiple_of_fraction(x, step)` |
+| `series` | `series_by_fraction(start, end, step)` |
+
+Each returns what its counterpart does. It has the same binary formula, whose step is the numerator divided by the denominator, in doubles.
+
+- A number is *on* an exact value if that value's nearest double reads as the number does. So 0.333333333333333 is on 8/24.
+- A number that's on a multiple of the fraction is taken as that multiple: every mode returns it, and the remainder is 0. If it's on several, it's the one nearest its reading, and of two equally near, the one further from zero.
+- In rounding, a number that's only on the point halfway between two multiples is a tie. Any other number is taken as its reading.
+- Rounding ignores the fraction's sign, and a remainder takes it.
+- A series takes its start and its end each as a multiple of 1/denominator if it's on one, and includes its end if exact steps from that start land on that end. The fraction isn't reduced, so 50/1440 keeps to whole minutes.
+- A call fails with `:invalid_fraction` if the numerator or the denominator has over fifteen digits, or the denominator is below 1. Otherwise a zero numerator is a `:zero_step`. `:not_finite` comes before both.
+
 ## Speed
 bench/main.stet times each call. On one core of a server, rounding a price takes about 12 ns, a multiple or a remainder 20 ns, and starting a series 100 ns. A list of 100 million items takes 0.3 s. Numbers of unusual sizes, and steps with many digits, take 30 to 250 ns. A subnormal answer, or a wide one at the very middle of two doubles, takes up to about 1 µs and allocates.
 
+With a fraction, a rounding or a remainder takes about 200 ns, starting a series 400 ns, and each item 40 ns. Starting a series allocates. So do numbers of unusual sizes, which can take a few µs.
+
 ## What's proved and what's tested
-The claims are on the functions that you call, in as_typed.stet, and cover the shortcuts as well as the general code. proved.stet has those that compare calls. meaning.stet defines their terms in exact whole numbers, such as what a double reads as and which double is nearest, and calls none of the package's code.
+The claims are on the functions that you call, in as_typed.stet, and cover the shortcuts as well as the general code. proved.stet has those that compare calls. meaning.stet defines their terms in exact whole numbers, such as what a double reads as and which double is nearest, and calls none of the package's code. Its `rounded_to_fraction` and `taken_as` give the exact answers for a fraction.
 
 **Proved, for every input:**
 - Every finite double is read as its exact value rounded to fifteen digits, or to the 323rd place. So if a decimal is within the doubles' range and has up to fifteen digits, none of them beyond that place, its nearest double reads as that decimal.
 - Two doubles have equal `Reading`s exactly when they read as the same decimal.
 - `is_multiple` is true exactly when the one reading is a whole count of the other.
-- A series' `includes_end()` is true exactly when the decimal steps land on the end, and it then has every step up to there.
-- A call fails with `:not_finite`, `:zero_step` or `:too_many_steps` exactly when the list above says. A rounding, a multiple or a remainder is never an infinity or a NaN.
+- A series' `includes_end()` is true exactly when the exact steps, decimal or fraction, land on the end, and it then has every step up to there.
+- A call fails with `:not_finite`, `:zero_step`, `:invalid_fraction` or `:too_many_steps` exactly when the lists above say. A rounding, a multiple or a remainder is never an infinity or a NaN.
+- With a fraction, a rounding or a remainder is the double nearest to the exact answer, with no negative zero. It fails exactly when that section says, and is never too large.
+- `is_multiple_of_fraction` is true exactly when the number is on some multiple. Every mode then returns the one that the rules pick, which reads as the number does, and the remainder is 0.
+- Whatever is rounded to a fraction is such a number, so rounding it again keeps its reading. It may not keep the very same double if it's on several multiples (see NOTES.md).
+- A floor to a fraction never reads as more than the number, or a ceiling as less.
 - Every call ends.
 - No call panics, so a program that says `must not panic` can use the package. That doesn't cover running out of memory, but `values()` never lists more than 1,048,576 items unless you raise `max_size`.
 
 **Proved, assuming that the processor follows IEEE 754:**
-- A rounding, a multiple, a remainder or a series' item is the double nearest to the exact decimal answer, with ties going to even and no negative zero. A call fails with `:too_large` exactly when that answer is beyond the largest reading, which a remainder or an item never is.
+- A rounding, a multiple, a remainder or a series' item is the double nearest to the exact answer, with ties going to even and no negative zero. A call fails with `:too_large` exactly when that answer is beyond the largest reading, which a remainder or an item never is.
 - Rounding an already rounded value to the same places changes nothing, in any mode.
 - Values with the same reading give the same values, and the same series.
 - A series is empty only if its step leads away from the end, and otherwise begins with its start.
 - If a series includes its end, that's its last item. If it doesn't, no item reads as the end, and it has every other step before the end.
 
-The assumption is `follows_ieee` in meaning.stet: multiplying or dividing a whole double of up to 53 bits by a power of ten up to 10^22 gives the nearest double. Stet promises that, but its prover can't show it, so it's tested. The proofs also take the claims of Stet's library and its `big` package as given.
+What those say of a series holds for both kinds of step. The assumption is `follows_ieee` in meaning.stet: multiplying or dividing a whole double of up to 53 bits by a power of ten up to 10^22 gives the nearest double. Stet promises that, but its prover can't show it, so it's tested. The proofs also take the claims of Stet's library and its `big` package as given.
 
 **Only tested:**
 - `binary_disagrees`. Every call's flag and value are compared with a slow model in big integers, on random numbers that favor ties and the ends of the range.

@@ -426,7 +426,7 @@ pub fn series_by_fraction(start: F64, end: F64, step: Fraction) -> Answer<Series
 
 pub fn Series.size(self) -> Int { @steps.extent.size }
 
-// Whether the decimal steps land on the end, which is then the last item.
+// Whether the exact steps land on the end, which is then the last item.
 pub fn Series.includes_end(self) -> Bool { @steps.extent.lands }
 
 // Returns none if the index is outside the series.

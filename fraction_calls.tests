@@ -81,6 +81,16 @@ test "a number that rounds as a tie leaves the remainder of its reading" {
   expect remainder_by_fraction(0.0208333333333333, hour).value == 0.0208333333333333
 }
 
+// This is the timesheet in README.md.
+test "a difference of dated times needs rounding to the second before it's floored" {
+  difference = 46000.7083333333 - 46000.3541666667
+  expect as_typed.reading(difference) == as_typed.reading(0.354166666598758)
+  expect floor_to_fraction(difference, quarter_hour).value == 8.25 / 24.0
+
+  worked = round_to_fraction(difference, Fraction(1, 86_400)).value
+  expect floor_to_fraction(worked, quarter_hour).value == 8.5 / 24.0
+}
+
 fn expect_refusal(x: F64, step: Fraction, reason: as_typed.Problem) {
   expect round_to_fraction(x, step) fails problem and problem == reason
   expect floor_to_fraction(x, step) fails problem and problem == reason

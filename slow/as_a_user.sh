@@ -1,6 +1,7 @@
 #!/bin/sh
 # Adds the package to a new program that must not panic, and proves that program. A user's project
 # searches for the package's proofs again, without proofs/found/, which takes about a minute.
+# Then it runs the examples in README.md there.
 set -eu
 
 package=$(cd "$(dirname "$0")/.." && pwd)
@@ -33,6 +34,22 @@ fn call_everything(x: F64) {
   found = as_typed.series(0.0, x, 0.1).value
   _ = found.get(3)
   _ = found.values(max_size: 10)
+
+  step = as_typed.Fraction(x.to_int() else 15, 1440)
+  _ = as_typed.floor_to_fraction(x, step)
+  _ = as_typed.remainder_by_fraction(x, step)
+  _ = as_typed.is_multiple_of_fraction(x, step)
+  _ = as_typed.series_by_fraction(0.0, x, step).value.get(3)
 }
 END
 stet prove --fresh
+
+# Each example has to print what the comments on its Console.print lines say.
+awk '/^```/ { file = /stet/ ? "example" ++n ".txt" : ""; next } file { print > file }' \
+  "$package/README.md"
+for example in example*.txt; do
+  cp "$example" src/main.stet
+  sed -n 's|.*Console.print.*  // ||p' "$example" > expected.txt
+  stet run src/main.stet > printed.txt
+  diff expected.txt printed.txt
+done
