@@ -191,6 +191,12 @@ pub spec fn multiple_on(seen: Int, unit: Int, denominator: Int) -> Int? {
   }
 }
 
+// Whether `chosen` is nearer to `number` than `other` is, or as near and no closer to zero.
+pub spec fn is_preferred(chosen: Int, other: Int, number: Int) -> Bool {
+  (miss, other_miss) = (size_of(chosen - number), size_of(other - number))
+  miss < other_miss or (miss == other_miss and size_of(chosen) >= size_of(other))
+}
+
 // A number is taken as the multiple that it's on, or else as its reading.
 pub spec fn taken_as(seen: Int, unit: Int, denominator: Int) -> Int {
   require unit > 0

@@ -212,7 +212,6 @@ fn exactly(a: Term, b: Term, divisor: Divisor) -> F64 {
 
   place = min(min(a.exponent, b.exponent), 0)
   sum = a.count_of(place).add(b.count_of(place))
-  prove sum.value() * ten(place) == a.value() + b.value()
   proof meaning.zero_quotient(divisor)
   if sum.is_zero() { return 0.0 }
   bits = by_division(sum.abs(), place, divisor)
@@ -232,7 +231,6 @@ fn by_division(size: Integer, place: Power, divisor: Divisor) -> u64 {
   proof width_gives_field(size.value(), width, place, divisor, divisor_width, field)
   var mantissa = mantissa_at(size, place, divisor, field)
   for tried in 0..2 {
-    invariant 1 <= field <= (1 << 54) + 2000 + tried
     invariant meaning.is_rounding(value, mantissa, two(field - 1075), :half_even)
     invariant fits_field(value, field, 2 - tried)
 
@@ -265,12 +263,8 @@ fn mantissa_at(size: Integer, place: Power, divisor: Divisor, field: Int) -> Int
   var denominator = Integer.from_int(10).pow(-place)
   if divisor > 1 { denominator = denominator.mul_int(divisor) }
   if field > 1075 { denominator = denominator.shl(field - 1075) }
-  proof {
-    meaning.big_powers(-place)
-    meaning.big_powers(max(field - 1075, 0))
-    meaning.big_powers(max(1075 - field, 0))
-  }
-
+  proof meaning.big_powers(-place)
+  proof meaning.big_powers(max(1075 - field, 0))
   prove denominator.value() == pow10(-place) * divisor * pow2(max(field - 1075, 0))
   count = numerator.div_rounded(denominator, :half_even) else never
   proof quotient_rounds(size.value(), place, divisor, field - 1075, count.value())

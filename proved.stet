@@ -228,7 +228,6 @@ pub proof fn a_multiple_of_a_fraction_stays(x: F64, step: Fraction, mode: Round)
   meaning.multiple_on_is_on(typed(x), step.unit(), step.denominator)
   unfold meaning.rounded_to_fraction(typed(x), step.unit(), step.denominator, mode)
   meaning.passes_by_double(round_to_fraction(x, step, mode).value, step.rounded(x, mode), typed(x))
-  meaning.zero_quotient(step.denominator)
   zero = quotient(0, step.denominator)
   meaning.nearest_is_unique(remainder_by_fraction(x, step).value, zero, 0.0, zero)
 }
@@ -332,7 +331,6 @@ pub proof fn fractions_keep_their_start(start: F64, end: F64, step: Fraction) {
 
   meaning.taken_keeps_order(start, end, ten(0), step.denominator)
   meaning.taken_keeps_order(end, start, ten(0), step.denominator)
-  meaning.size_scales(step.numerator, ten(0))
   includes_end_when_fractions_land(start, end, step, 0)
   count = meaning.whole_steps(endpoint(end, step) - endpoint(start, step), step.value())
   prove (count < 0) == leads_away

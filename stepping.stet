@@ -102,6 +102,7 @@ pub fn Steps.by_fraction(start: Reading, end: Reading, step: fractions.Step) -> 
   prove every i in 0..=count {
     size_of(quotient(from + i * step.value(), denominator)) <= largest()
   } by {
+    // Each step is between the two ends, which are both in range.
     meaning.steps_are_in_order(to - from, step.value(), i, i)
     meaning.quotient_grows(min(from, to), from + i * step.value(), denominator)
     meaning.quotient_grows(from + i * step.value(), max(from, to), denominator)

@@ -26,11 +26,6 @@ spec fn is_split(number: Int, whole: Int, part: Int) -> Bool {
   whole + part == number and size_of(whole) + size_of(part) == size_of(number)
 }
 
-proof fn quarters_scale(quarters: Int, rest: Int, unit: Int, scale: Int) {
-  require scale > 0, is_quarters(quarters, rest, unit)
-  claim is_quarters(quarters, rest * scale, unit * scale)
-}
-
 proof fn splits_at_point(number: Term, one: Int, quarters: Int) {
   require number.exponent < 0, one == powers.wide[min(-number.exponent, 37)], one > 0
   require is_quarters(quarters, size_of(number.digits % one), one)
@@ -40,19 +35,12 @@ proof fn splits_at_point(number: Term, one: Int, quarters: Int) {
   claim is_quarters(quarters, size_of(part), ten(0))
 
   (places, unit) = (-number.exponent, ten(number.exponent))
-  (ones, rest) = (number.digits / one, number.digits % one)
+  rest = number.digits % one
   powers.wide_is_power(min(places, 37))
-  if places > 37 {
-    pow10_grows(37, places)
-    prove ones == 0 and rest == number.digits
-  }
+  if places > 37 { pow10_grows(37, places) }
 
-  prove is_split(number.digits, ones * pow10(places), rest)
   meaning.ten_scales(number.exponent, 0)
-  meaning.size_scales(number.digits, unit)
-  meaning.size_scales(ones * pow10(places), unit)
   meaning.size_scales(rest, unit)
-  quarters_scale(quarters, size_of(rest), pow10(places), unit)
 }
 
 // A term with no places after the point, as a count of ones.
@@ -63,7 +51,6 @@ proof fn counts_ones(whole: Term) {
   claim ones(whole) >= 0, size_of(whole.value()) == ones(whole) * ten(0)
 
   meaning.ten_scales(0, whole.exponent)
-  meaning.size_scales(whole.digits, ten(whole.exponent))
 }
 
 proof fn quarters_add(
@@ -77,11 +64,6 @@ proof fn quarters_add(
   require one > 0, 0 <= rest < unit, is_quarters(part_quarters, part, one)
   require is_quarters(quarters, 4 * rest + part_quarters, 4 * unit)
   claim is_quarters(quarters, rest * one + part, unit * one)
-
-  meaning.product_grows(rest + 1, unit, one)
-  if rest > 0 { meaning.product_grows(1, rest, one) }
-  if 2 * rest + 2 <= unit { meaning.product_grows(2 * rest + 2, unit, one) }
-  if 2 * rest > unit { meaning.product_grows(unit + 1, 2 * rest, one) }
 }
 
 proof fn places_by_rest(count: Int, part: Int, unit: Int, quarters: Int) {
@@ -89,9 +71,6 @@ proof fn places_by_rest(count: Int, part: Int, unit: Int, quarters: Int) {
 
   spec (size, inner) = (count * ten(0) + part, count * ten(0) - count % unit * ten(0))
   claim is_placed(size, unit * ten(0), inner, count / unit % 2 == 1, quarters)
-
-  prove inner == count / unit * (unit * ten(0))
-  prove size / (unit * ten(0)) == count / unit
 }
 
 proof fn rounds_by_quarters(number: Int, unit: Int, count: Int, quarters: Quarters, mode: Round) {
@@ -99,11 +78,6 @@ proof fn rounds_by_quarters(number: Int, unit: Int, count: Int, quarters: Quarte
 
   spec is_away = exact.goes_away(mode, number < 0, count % 2 == 1, quarters, 4)
   claim rounded(number, unit, mode) == signed(number, count * unit + if is_away { unit } else { 0 })
-
-  chosen = signed(number, count + Int(is_away))
-  prove chosen * unit == signed(number, count * unit + if is_away { unit } else { 0 })
-  prove meaning.is_rounding(number, chosen, unit, mode) by { cases mode }
-  meaning.rounding_is_unique(number, chosen, unit, mode)
 }
 
 // Both the number and the halfway point beside it round as their quarters say.
@@ -124,8 +98,6 @@ proof fn rounds_from_place(
     == signed(number, if is_tie_away { inner + unit } else { inner })
 
   count = size_of(number) / unit
-  rounds_by_quarters(number, unit, count, quarters, mode)
-  rounds_by_quarters(number, unit, count, quarters, :down)
   rounds_by_quarters(meaning.halfway(number, unit), unit, count, 2, mode)
 }
 
@@ -135,7 +107,6 @@ proof fn whole_is_taken_as_read(x: Reading, denominator: Int) {
 
   count = x.digits * pow10(x.exponent) * denominator
   meaning.ten_scales(0, x.exponent)
-  prove x.value() * denominator == count * ten(0)
   meaning.multiple_stays(count, ten(0), :floor)
   meaning.multiple_stays(count, ten(0), :ceiling)
   meaning.multiple_stays(count, ten(0), :half_up)

@@ -17,10 +17,7 @@ proof fn signed_quotient(bits: u64, is_negative: Bool, count: Int, place: Int, d
   spec value = quotient(count * ten(place), divisor)
   claim is_nearest(with_sign(bits, is_negative and bits != 0), value)
 
-  meaning.size_scales(count, ten(place))
-  meaning.quotient_compares(count * ten(place), divisor, 0)
   meaning.quotient_flips(count * ten(place), divisor)
-  meaning.bits_go_to_nearest(with_sign(bits, is_negative and bits != 0), value)
 }
 
 proof fn zeros_fit(size: Int, width: Int, zeros: Int) {
@@ -44,8 +41,6 @@ proof fn is_between_neighbors(size: Int, place: Int, divisor: Int, zeros: Int, d
   meaning.ten_scales(place - zeros, place)
   meaning.product_grows(digits * divisor, size * pow10(zeros), unit)
   meaning.product_grows(size * pow10(zeros), (digits + 1) * divisor, unit)
-  meaning.quotient_compares(size * ten(place), divisor, digits * unit)
-  meaning.quotient_compares(size * ten(place), divisor, (digits + 1) * unit)
 }
 
 // The digits that `of_sum` works out are exact, or else have over 121 bits and are off by under
@@ -266,8 +261,6 @@ proof fn width_gives_field(
   meaning.product_grows(divisor, 1 << divisor_width, two(low))
   meaning.product_grows(1 << divisor_width, 2 * divisor, two(low))
   meaning.quotient_compares(number, divisor, two(low))
-  meaning.quotient_compares(number, divisor, 8 * two(low))
-  prove two(low) <= quotient(number, divisor) <= 8 * two(low)
   meaning.two_scales(field - 1075, field - 1023)
   meaning.two_grows(low, field - 1023)
 }
@@ -292,7 +285,6 @@ proof fn quotient_rounds(size: Int, place: Int, divisor: Int, twos: Int, count: 
   prove ten(place) == pow2(up) * scale
   prove two(twos) == pow10(-place) * pow2(down) * scale
   meaning.rounding_scales(size * pow2(up), count, denominator, :half_even, scale)
-  prove denominator * scale == two(twos) * divisor
   meaning.quotient_rounds_alike(size * ten(place), divisor, count, twos)
   if count > 1 << 55 { meaning.product_grows((1 << 55) + 1, count, two(twos)) }
 }

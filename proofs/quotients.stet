@@ -11,29 +11,16 @@ pub proof fn quotient_compares(number: Int, divisor: Int, count: Int) {
   claim if count * divisor <= number { count <= found }
   claim if number <= count * divisor { found <= count }
   claim if count % 2 == 0 and found == count { number == count * divisor }
-
-  if found < count { product_grows(found + 1, count, divisor) }
-  if found > count { product_grows(count, found - 1, divisor) }
 }
 
 pub proof fn quotient_flips(number: Int, divisor: Int) {
   require divisor > 0
   claim quotient(-number, divisor) == -quotient(number, divisor)
-
-  found = quotient(number, divisor)
-  quotient_compares(-number, divisor, -found - 1)
-  quotient_compares(-number, divisor, -found)
-  quotient_compares(-number, divisor, -found + 1)
 }
 
 pub proof fn quotient_grows(low: Int, high: Int, divisor: Int) {
   require low <= high, divisor > 0
   claim quotient(low, divisor) <= quotient(high, divisor)
-
-  (first, second) = (quotient(low, divisor), quotient(high, divisor))
-  quotient_compares(high, divisor, first)
-  quotient_compares(high, divisor, first - 1)
-  quotient_compares(low, divisor, second)
 }
 
 // So a quotient rounds to a double's last bit just as the fraction does.
@@ -43,7 +30,6 @@ pub proof fn quotient_rounds_alike(number: Int, divisor: Int, count: Int, twos: 
 
   two_scales(twos - 2, twos)
   quotient_compares(number, divisor, 2 * ((2 * count - 1) * two(twos - 2)))
-  quotient_compares(number, divisor, 2 * ((2 * count + 1) * two(twos - 2)))
 }
 
 // If two fractions pass for a reading, so does any that's between them.
@@ -55,17 +41,12 @@ pub proof fn quotient_passes_between(first: Int, between: Int, last: Int, diviso
   }
 
   (low, high) = (min(first, last), max(first, last))
-  quotient_grows(low, between, divisor)
-  quotient_grows(between, high, divisor)
   passes_between(quotient(low, divisor), quotient(between, divisor), quotient(high, divisor), seen)
 }
 
 pub proof fn zero_quotient(divisor: Int) {
   require divisor > 0
   claim is_nearest(0.0, quotient(0, divisor))
-
-  zero_is_nearest()
-  quotient_compares(0, divisor, 0)
 }
 
 // What `multiple_on` finds is a multiple, and the number is on it.
@@ -77,12 +58,8 @@ pub proof fn multiple_on_is_on(seen: Int, unit: Int, denominator: Int) {
 
   number = seen * denominator
   (below, above) = (rounded_count(number, unit, :floor), rounded_count(number, unit, :ceiling))
-  nearer = rounded_count(number, unit, :half_up)
-  prove nearer == below or nearer == above
   multiple_stays(below, unit, :floor)
-  multiple_stays(below, unit, :ceiling)
   multiple_stays(above, unit, :floor)
-  multiple_stays(above, unit, :ceiling)
 }
 
 // A number is on whatever it's taken as, so that's within the doubles' range.
@@ -93,7 +70,6 @@ pub proof fn taken_is_on(seen: Int, unit: Int, denominator: Int) {
   claim is_on(seen, taken, denominator), size_of(quotient(taken, denominator)) <= largest()
 
   multiple_on_is_on(seen, unit, denominator)
-  quotient_compares(seen * denominator, denominator, seen)
   value = quotient(taken, denominator)
   passes_by_double(double_of(value), value, seen)
   nearest_is_finite(double_of(value), value)
@@ -106,9 +82,6 @@ pub proof fn stays_near(value: Int, seen: Int, denominator: Int) {
 
   gap = 2_000_000_000_000_000 * ten(0)
   prove gap <= largest() - two(1024)
-  product_grows(1, denominator, gap)
-  quotient_compares(value, denominator, seen - gap)
-  quotient_compares(value, denominator, seen + gap)
 }
 
 proof fn passes_for_largest(value: Int) {
@@ -116,11 +89,9 @@ proof fn passes_for_largest(value: Int) {
   claim passes_for(value, signed(value, largest()))
 
   x = if value < 0 { F64.min_value() } else { F64.max_value() }
-  largest_is_past_doubles()
   two_scales(971, 1024)
   bits_go_to_nearest(x, value)
   largest_double_reads(x)
-  passes_by_double(x, value, signed(value, largest()))
 }
 
 // The largest reading is always on a multiple, and any other is too far below it to be rounded
@@ -132,13 +103,11 @@ pub proof fn fraction_rounds_within_range(x: F64, unit: Int, denominator: Int, m
   claim size_of(quotient(multiple, denominator)) <= largest()
 
   (seen, number) = (typed(x), typed(x) * denominator)
-  unfold rounded_to_fraction(seen, unit, denominator, mode)
   if multiple_on(seen, unit, denominator) is not none {
     reading_passes_for_itself(x, seen)
     taken_is_on(seen, unit, denominator)
   } else {
     inner = rounded(number, unit, if seen < 0 { :ceiling } else { :floor })
-    prove not is_on(seen, inner, denominator) by { unfold multiple_on(seen, unit, denominator) }
     stays_near(inner, seen, denominator)
     if size_of(seen) == largest() {
       quotient_compares(inner, denominator, seen)
@@ -161,12 +130,6 @@ proof fn only_largest_reads_past_doubles(x: F64) {
   if size_of(typed(x)) > two(1024) { only_largest_is_past_doubles(digits_of(x), place_of(x)) }
 }
 
-// Whether `chosen` is nearer to `number` than `other` is, or as near and no closer to zero.
-pub spec fn is_preferred(chosen: Int, other: Int, number: Int) -> Bool {
-  (miss, other_miss) = (size_of(chosen - number), size_of(other - number))
-  miss < other_miss or (miss == other_miss and size_of(chosen) >= size_of(other))
-}
-
 // `multiple_on` only looks at two multiples, but there's never a better one beyond them.
 pub proof fn multiple_on_is_nearest(seen: Int, unit: Int, denominator: Int, count: Int) {
   require unit > 0, denominator > 0, passes_for(seen, seen)
@@ -179,27 +142,8 @@ pub proof fn multiple_on_is_nearest(seen: Int, unit: Int, denominator: Int, coun
 
   unfold multiple_on(seen, unit, denominator)
   quotient_compares(number, denominator, seen)
-  neighbors_are_nearest(number, unit, count)
   neighbor = rounded(number, unit, if count * unit <= number { :floor } else { :ceiling })
   quotient_passes_between(count * unit, neighbor, number, denominator, seen)
-}
-
-proof fn neighbors_are_nearest(number: Int, unit: Int, count: Int) {
-  require unit > 0
-
-  spec (below, above) = (rounded(number, unit, :floor), rounded(number, unit, :ceiling))
-  claim count * unit <= below <= number or number <= above <= count * unit
-  claim if count * unit == number { below == number }
-  claim is_preferred(rounded(number, unit, :half_up), count * unit, number)
-
-  multiples_are_apart(count, rounded_count(number, unit, :floor), unit)
-  multiples_are_apart(count, rounded_count(number, unit, :ceiling), unit)
-  multiples_are_apart(count, rounded_count(number, unit, :half_up), unit)
-}
-
-proof fn multiples_are_apart(count: Int, other: Int, unit: Int) {
-  require unit > 0
-  claim count * unit == other * unit or size_of(count * unit - other * unit) >= unit
 }
 
 pub proof fn fraction_rounds_to_multiple(seen: Int, unit: Int, denominator: Int, mode: Round) {
@@ -208,8 +152,6 @@ pub proof fn fraction_rounds_to_multiple(seen: Int, unit: Int, denominator: Int,
 
   unfold rounded_to_fraction(seen, unit, denominator, mode)
   multiple_on_is_on(seen, unit, denominator)
-  multiple_stays(rounded_count(seen * denominator, unit, mode), unit, :floor)
-  multiple_stays(rounded_count(halfway(seen * denominator, unit), unit, mode), unit, :floor)
 }
 
 pub proof fn fraction_rounds_to_side(x: F64, unit: Int, denominator: Int, mode: Round, y: F64) {
@@ -222,15 +164,12 @@ pub proof fn fraction_rounds_to_side(x: F64, unit: Int, denominator: Int, mode: 
   claim if mode == :floor { typed(y) <= typed(x) } else { typed(y) >= typed(x) }
 
   (seen, number, value) = (typed(x), typed(x) * denominator, quotient(multiple, denominator))
-  unfold rounded_to_fraction(seen, unit, denominator, mode)
   multiple_on_is_on(seen, unit, denominator)
   passes_by_double(y, value, seen)
   if multiple_on(seen, unit, denominator) is none {
     reading_passes_for_itself(x, seen)
     quotient_compares(number, denominator, seen)
-    prove rounded(number, unit, :floor) != number by { unfold multiple_on(seen, unit, denominator) }
     halfway_has_same_neighbors(number, unit, mode)
-    quotient_compares(multiple, denominator, seen)
     passes_by_double(double_of(seen), seen, seen)
     if mode == :floor {
       readings_keep_order(y, value, double_of(seen), seen)
@@ -243,11 +182,6 @@ pub proof fn fraction_rounds_to_side(x: F64, unit: Int, denominator: Int, mode: 
 proof fn halfway_has_same_neighbors(number: Int, unit: Int, mode: Round) {
   require unit > 1, rounded(number, unit, :floor) != number, mode is :floor | :ceiling
   claim rounded(halfway(number, unit), unit, mode) == rounded(number, unit, mode)
-
-  below = rounded_count(number, unit, :floor)
-  rounding_is_unique(number, below + Int(number < 0), unit, :down)
-  rounding_is_unique(number, below + Int(mode == :ceiling), unit, mode)
-  rounding_is_unique(halfway(number, unit), below + Int(mode == :ceiling), unit, mode)
 }
 
 // Numbers that read differently are never taken as the same value, or in the opposite order.
@@ -261,14 +195,11 @@ pub proof fn taken_keeps_order(x: F64, y: F64, unit: Int, denominator: Int) {
 
   (low, high) = (quotient(taken, denominator), quotient(other, denominator))
   reading_passes_for_itself(x, typed(x))
-  reading_passes_for_itself(y, typed(y))
   taken_is_on(typed(x), unit, denominator)
   taken_is_on(typed(y), unit, denominator)
   passes_by_double(double_of(low), low, typed(x))
   passes_by_double(double_of(low), low, typed(y))
-  passes_by_double(double_of(high), high, typed(y))
   if taken <= other {
-    quotient_grows(taken, other, denominator)
     readings_keep_order(double_of(low), low, double_of(high), high)
   }
 }
