@@ -19,7 +19,10 @@ pub data Step { numerator: Int, denominator: Divisor }
 pub spec fn Step.value(self) -> Int { @numerator * ten(0) }
 
 pub spec fn Step.unit(self) -> Int {
-  claim result > 0, result % 2 == 0, result == size_of(@value())
+  claim result > 0, result == size_of(@value())
+
+  // So a halfway point is whole too. The proof needs this step in a user's project.
+  claim result % 2 == 0 by { meaning.ten_steps(-1) }
 
   size_of(@numerator) * ten(0)
 }
@@ -99,6 +102,9 @@ pub fn endpoint(x: Reading, denominator: Divisor) -> Term {
   proof if x.exponent >= 0 { whole_is_taken_as_read(x, denominator) }
   if x.exponent >= 0 { return number }  // A whole number is such a multiple itself.
   position = Position.of(x, Step { numerator: 1, denominator })
+
+  // This keeps the search short in a user's project.
+  prove position.step.unit() == ten(0)
   offset = position.multiple_on() else return number
   Term { digits: position.whole.digits + offset.digits, exponent: 0 }
 }
