@@ -360,11 +360,7 @@ pub fn series(start: F64, end: F64, step: F64) -> Answer<Series> fails Problem {
     }
   }
 
-  proof if end.is_finite() {
-    meaning.typed_is_at_most_largest(end)
-    meaning.reading_passes_for_itself(end, typed(end))
-  }
-
+  proof if end.is_finite() { meaning.typed_is_at_most_largest(end) }
   steps = Steps.of(reading(start), reading(end), step_reading(step)) else fail :too_many_steps
   proof meaning.typed_is_at_most_largest(start)
 

@@ -35,7 +35,7 @@ pub spec fn Steps.decimal(self, index: Int) -> Int { quotient(@numerator(index),
 // Returns none if there would be more items than an Int can count.
 pub fn Steps.of(start: Reading, end: Reading, step: Reading) -> Steps? {
   require step.digits != 0
-  proved require passes_for(end.value(), end.value())
+  proved require size_of(end.value()) <= largest()
   spec count = whole_steps(end.value() - start.value(), step.value())
   claim (result is none) == (count >= Int.max_value())
   claim if result is some(steps) {
@@ -60,6 +60,7 @@ pub fn Steps.of(start: Reading, end: Reading, step: Reading) -> Steps? {
   extent = try measure(first, last, stride)
   wholes = WholeSteps.of(first, stride, extent.size)
   var steps = Steps { start: first, step: stride, denominator: 1, extent, wholes }
+  proof meaning.decimal_passes_for_itself(end.digits, end.exponent)
   if not extent.lands { steps.extent.size = steps.size_short_of(last, end) }
   steps
 }
