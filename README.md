@@ -63,7 +63,7 @@ fn main() {
 }
 ```
 
-Round the difference to the second first, because subtraction leaves fewer than fifteen good digits. The date takes five of each time's digits, so this difference reads as 0.354166666598758, where 8:30 is 0.354166666666667. Floored as it is, it would pay 8.25 hours.
+Round the difference to the second first, because subtraction leaves fewer than fifteen good digits. The date takes five of each time's digits, so this difference reads as 0.354166666598758, where eight and a half hours is 0.354166666666667. Floored as it is, it would pay 8.25 hours.
 
 | With a double | With a `Fraction(numerator, denominator)` |
 |-|-|
