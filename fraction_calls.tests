@@ -56,7 +56,7 @@ test "a number can be on the further of its two multiples alone" {
   expect round_to_fraction(1e15, Fraction(3, 1), each(Round.all)).value == 1e15 + 2.0
 }
 
-// This is the example in NOTES.md's open question.
+// This is the example in NOTES.md's rule on rounding to a fraction twice.
 test "rounding again can pick another multiple with the same reading" {
   once = ceiling_to_fraction(1e14, Fraction(3, 4)).value
   twice = ceiling_to_fraction(once, Fraction(3, 4)).value
