@@ -1,4 +1,4 @@
-// Spreadsheet rounding, remainders, multiples and series. Each double is treated as its
+// Spreadsheet rounding, remainders, multiples, totals and series. Each double is treated as its
 // fifteen-digit decimal, so 1.005 rounds to 1.01 and 0.3 is a multiple of 0.1.
 
 pub module
@@ -10,12 +10,13 @@ import ./exact
 import ./fractions
 import ./meaning {
   follows_ieee, is_nearest, is_on, largest, left_over, passes_for, quotient, rounded, size_of,
-  taken_as, ten, typed, whole_steps,
+  taken_as, ten, typed, typed_sum, whole_steps,
 }
 import ./nearest
 import ./readings
 import ./shortcut { Wholes }
 import ./stepping { Steps }
+import ./totals { Total }
 
 // The number `digits` * 10^`exponent`, where `digits` has a sign and fifteen digits. Only a number
 // below 1e-309 has fewer, since the exponent is never less than -323.
@@ -240,6 +241,28 @@ pub inline fn is_multiple(x: F64, step: F64) -> Answer<Bool> fails Problem {
   }
 
   Answer { value, binary_disagrees: value != (binary.remainder(x, step) == 0.0) }
+}
+
+// Adds up the numbers, as SUM does. To subtract one, negate it. Only the whole total can be too
+// large. The binary formula starts from 0, and adds them from first to last.
+pub fn sum(numbers: [F64]) -> Answer<F64> fails Problem {
+  spec decimal = typed_sum(numbers)
+  spec all_finite = every x in numbers { x.is_finite() }
+  claim (fails :not_finite) == not all_finite, succeeds or fails :not_finite or fails :too_large
+  claim if succeeds { result.value.is_finite() }
+  claim if follows_ieee() and all_finite { succeeds == (size_of(decimal) <= largest()) }
+  claim if follows_ieee() and succeeds { is_nearest(result.value, decimal) }
+
+  var total = Total()
+  for index, x in numbers {
+    invariant total.value() == typed_sum(numbers[..index])
+
+    total.add(reading(x))
+  }
+
+  value = total.nearest_double()
+  proof if follows_ieee() { meaning.nearest_is_finite(value, decimal) }
+  answer(value, binary.sum(numbers))
 }
 
 // Rounds x to a multiple of a fraction, whose sign makes no difference. x is *on* a value if that

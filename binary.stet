@@ -13,6 +13,12 @@ pub inline fn round_to_multiple(x: F64, step: F64, mode: Round) -> F64 {
 
 pub inline fn remainder(x: F64, divisor: F64) -> F64 { x - divisor * (x / divisor).floor() }
 
+pub fn sum(numbers: [F64]) -> F64 {
+  var total = 0.0
+  for x in numbers { total += x }
+  total
+}
+
 pub inline fn item(start: F64, step: F64, index: F64) -> F64 { start + index * step }
 
 // Whether binary arithmetic finds this many items in a series, and the same answer to whether the

@@ -135,6 +135,9 @@ pub spec fn typed(x: F64) -> Int {
   rounded(stored(x), ten(last_place(size_of(stored(x)), -323)), :half_up)
 }
 
+// What the decimals that a user sees add up to.
+pub spec fn typed_sum(numbers: [F64]) -> Int { numbers.sum(x => typed(x)) }
+
 pub const infinity_bits = 0x7ff0_0000_0000_0000
 
 // What the largest doubles read as. It's a little more than any of them.

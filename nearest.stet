@@ -211,12 +211,20 @@ fn exactly(a: Term, b: Term, divisor: Divisor) -> F64 {
   claim is_nearest(result, quotient(a.value() + b.value(), divisor))
 
   place = min(min(a.exponent, b.exponent), 0)
-  sum = a.count_of(place).add(b.count_of(place))
+  of_count(a.count_of(place).add(b.count_of(place)), place, divisor)
+}
+
+// The double that's nearest to count * 10^place / divisor, or an infinity if that's beyond the
+// largest reading.
+pub fn of_count(count: Integer, place: Power, divisor: Divisor = 1) -> F64 {
+  require place <= 0
+  claim is_nearest(result, quotient(count.value() * ten(place), divisor))
+
   proof meaning.zero_quotient(divisor)
-  if sum.is_zero() { return 0.0 }
-  bits = by_division(sum.abs(), place, divisor)
-  proof signed_quotient(bits, sum.negative, sum.value(), place, divisor)
-  with_sign(bits, sum.negative and bits != 0)
+  if count.is_zero() { return 0.0 }
+  bits = by_division(count.abs(), place, divisor)
+  proof signed_quotient(bits, count.negative, count.value(), place, divisor)
+  with_sign(bits, count.negative and bits != 0)
 }
 
 // Returns the bits of the double that's nearest to size * 10^place / divisor.
@@ -269,6 +277,18 @@ fn mantissa_at(size: Integer, place: Power, divisor: Divisor, field: Int) -> Int
   count = numerator.div_rounded(denominator, :half_even) else never
   proof quotient_rounds(size.value(), place, divisor, field - 1075, count.value())
   count.to_int() else never
+}
+
+// The exact sum, or none if a Term hasn't the digits to work it out.
+pub inline fn Term.checked_add(self, other: Term) -> Term? {
+  claim if result is some(sum) { sum.value() == @value() + other.value() }
+
+  // Zero reads at the finest place, where hardly any other number would fit.
+  if other.digits == 0 { return self }
+  if @digits == 0 { return other }
+  exponent = min(@exponent, other.exponent)
+  digits = try @short_count_of(exponent) + try other.short_count_of(exponent)
+  if -digits_limit < digits < digits_limit { Term { digits, exponent } } else { none }
 }
 
 // The term as a whole count of 10^place.
