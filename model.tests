@@ -83,6 +83,17 @@ pub fn binary_remainder(x: F64, divisor: F64) -> F64 {
   x - divisor * binary_whole(x / divisor, :floor)
 }
 
+pub fn sum(numbers: [F64]) -> F64 {
+  var total = Integer.from_int(0)
+  for x in numbers { total = total.add(reading(x)) }
+  double(total)
+}
+
+pub fn binary_sum(numbers: [F64]) -> F64 {
+  last = numbers.last() else return 0.0
+  binary_sum(numbers[..numbers.size - 1]) + last
+}
+
 pub fn item(start: F64, step: F64, index: Int) -> F64 {
   double(reading(start).add(reading(step).mul_int(index)))
 }

@@ -70,6 +70,29 @@ pub fn number_and_step(edit rng: Rng) -> (F64, F64) {
   }
 }
 
+// A list of finite numbers. Many have last digits at about the same place, or are so far apart that
+// they only just fit in one Term, and some cancel an earlier one.
+pub fn column(edit rng: Rng) -> List<F64> {
+  place = if rng.chance(0.7) { rng.below(8) - 6 } else { rng.below(595) - 324 }
+  spread = 1 + rng.below(24)
+  chance_of_any = [0.0, 0.1, 1.0][rng.below(3)]
+  var numbers = List<F64>()
+  for index in 0..rng.below(12) {
+    x = if index > 0 and rng.chance(0.3) {
+      -numbers[rng.below(index)]
+    } else if rng.chance(chance_of_any) {
+      double(edit rng)
+    } else {
+      exponent = place + rng.below(spread)
+      typed(edit rng, exponent)
+    }
+
+    numbers.push(x)
+  }
+
+  numbers
+}
+
 // A numerator's size, or a denominator.
 pub fn whole(edit rng: Rng) -> Int {
   match rng.below(5) {

@@ -1,4 +1,7 @@
+import random
 import ./as_typed { Answer, Fraction, sum }
+import ./model
+import ./samples
 
 fn agreed(value: F64) -> Answer<F64> { Answer { value, binary_disagrees: false } }
 fn disputed(value: F64) -> Answer<F64> { Answer { value, binary_disagrees: true } }
@@ -78,5 +81,45 @@ test "prices and zeros add up without big integers" {
   for x in [0.0, 0.01, 0.0, 9_999_999_999_999.99, -19.99] {
     total.add(as_typed.reading(x))
     expect total.earlier.is_zero()
+  }
+}
+
+test "numbers that each fit in a Term can add up to more than it holds" {
+  sign = each(1.0, -1.0)
+  column = [1.0, 9e19, 9e19, -9e19, -9e19].map(x => sign * x)
+  expect sum(column) == disputed(sign)
+}
+
+test "totals agree with the model, in any order and for any doubles that read alike" (seed: u64) {
+  var rng = random.new(seed)
+  for _ in 0..20 {
+    column = samples.column(edit rng)
+    value = model.sum(column)
+    var twins = column.map(x => samples.twin(edit rng, x))
+    rng.shuffle(edit twins)
+    for numbers in [column, twins] {
+      if value.is_finite() {
+        binary_disagrees = value != model.binary_sum(numbers)
+        expect is_same(sum(numbers), Answer { value, binary_disagrees })
+      } else {
+        expect sum(numbers) fails :too_large
+      }
+    }
+  }
+}
+
+test "prices total exactly 0 if they balance on paper, and show a cent that's out" (seed: u64) {
+  var rng = random.new(seed)
+  for out in [-1, 0, 1] {
+    var cents = List<Int>()
+    for _ in 0..rng.below(100) {
+      limit = Int(10).pow(rng.below(14))
+      cents.push(rng.below(2 * limit) - limit)
+    }
+
+    cents.push(out - cents.sum())
+    rng.shuffle(edit cents)
+    prices = cents.map(count => samples.parse("{count}e-2"))
+    expect sum(prices).value.bits() == (F64(out) / 100.0).bits()
   }
 }
