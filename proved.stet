@@ -7,9 +7,11 @@ must terminate
 import ./as_typed {
   Fraction, fraction_refusal, is_multiple, is_multiple_of_fraction, reading, remainder,
   remainder_by_fraction, round, round_to_fraction, round_to_multiple, series, series_by_fraction,
+  sum,
 }
 import ./meaning {
   follows_ieee, is_nearest, is_on, quotient, rounded, size_of, stored, taken_as, ten, typed,
+  typed_sum,
 }
 import ./readings
 
@@ -373,6 +375,53 @@ pub proof fn same_reading_same_fraction_series(
       exact = quotient(endpoint(x.0, step) + index * step.value(), step.denominator)
       meaning.nearest_is_unique(item.value, exact, other.value, exact)
     }
+  }
+}
+
+// A column of prices that balances on paper totals exactly 0. On paper, each price is a pair of up
+// to fifteen digits and an exponent.
+pub proof fn a_balanced_column_totals_zero(prices: [F64], on_paper: [(Int, Int)]) {
+  require follows_ieee(), prices.size == on_paper.size
+  require every price in on_paper { size_of(price.0) < 1_000_000_000_000_000 and price.1 >= -323 }
+  require every i, x in prices { x.is_finite() and is_nearest(x, paper_value(on_paper[i])) }
+  require on_paper.sum(price => paper_value(price)) == 0
+  claim sum(prices) returns total and identical(total.value, 0.0)
+
+  prove every i in 0..prices.size { typed(prices[i]) == paper_value(on_paper[i]) } by {
+    meaning.nearest_reads_back(prices[i], on_paper[i].0, on_paper[i].1)
+  }
+
+  prove typed_sum(prices) == 0
+
+  meaning.zero_is_nearest()
+  meaning.nearest_is_unique(sum(prices).value, 0, 0.0, 0)
+}
+
+spec fn paper_value(price: (Int, Int)) -> Int { price.0 * ten(price.1) }
+
+// Columns whose numbers have the same readings have the same total.
+pub proof fn same_reading_same_total(xs: [F64], ys: [F64]) {
+  require follows_ieee(), xs.size == ys.size, every i, x in xs { read_alike(x, ys[i]) }
+  claim if sum(xs) returns a { identical(sum(ys).value, a.value) }
+  claim if sum(xs) fails a { sum(ys) fails b and a == b }
+
+  prove typed_sum(xs) == typed_sum(ys)
+
+  if sum(xs) returns a and sum(ys) returns b {
+    meaning.nearest_is_unique(a.value, typed_sum(xs), b.value, typed_sum(xs))
+  }
+}
+
+// Sorting a column, or putting it in any other order, never changes its total.
+pub proof fn any_order_same_total(xs: [F64], ys: [F64]) {
+  require follows_ieee(), is_permutation(xs, ys)
+  claim if sum(xs) returns a { identical(sum(ys).value, a.value) }
+  claim if sum(xs) fails a { sum(ys) fails b and a == b }
+
+  prove typed_sum(xs) == typed_sum(ys)
+
+  if sum(xs) returns a and sum(ys) returns b {
+    meaning.nearest_is_unique(a.value, typed_sum(xs), b.value, typed_sum(xs))
   }
 }
 
