@@ -392,9 +392,6 @@ pub proof fn a_balanced_column_totals_zero(prices: [F64], on_paper: [(Int, Int)]
   }
 
   prove typed_sum(prices) == 0
-
-  meaning.zero_is_nearest()
-  meaning.nearest_is_unique(sum(prices).value, 0, 0.0, 0)
 }
 
 spec fn paper_value(price: (Int, Int)) -> Int { price.0 * ten(price.1) }
@@ -417,8 +414,6 @@ pub proof fn any_order_same_total(xs: [F64], ys: [F64]) {
   require follows_ieee(), is_permutation(xs, ys)
   claim if sum(xs) returns a { identical(sum(ys).value, a.value) }
   claim if sum(xs) fails a { sum(ys) fails b and a == b }
-
-  prove typed_sum(xs) == typed_sum(ys)
 
   if sum(xs) returns a and sum(ys) returns b {
     meaning.nearest_is_unique(a.value, typed_sum(xs), b.value, typed_sum(xs))
