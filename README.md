@@ -1,5 +1,5 @@
 # as_typed
-Spreadsheet rounding, remainders, multiples and series for Stet. Each double is treated as its fifteen-digit decimal, so 1.005 rounds to 1.01 and 0.3 is a multiple of 0.1. Each call works exactly on those decimals, returns the nearest double, and says whether plain binary arithmetic would have disagreed. A step can also be an exact fraction, such as 15/1440 for a quarter of an hour.
+Spreadsheet rounding, remainders, multiples, totals and series for Stet. Each double is treated as its fifteen-digit decimal, so 1.005 rounds to 1.01 and 0.3 is a multiple of 0.1. Each call works exactly on those decimals, returns the nearest double, and says whether plain binary arithmetic would have disagreed. A step can also be an exact fraction, such as 15/1440 for a quarter of an hour.
 
 Add it to a project with `stet add PATH_TO_THIS_FOLDER local/as_typed`.
 
@@ -31,6 +31,7 @@ Each of these returns an `Answer { value, binary_disagrees }`. The flag is true 
 | `ceiling_to_multiple(x, step)` | CEILING.MATH | `ceil(x / step) * step` |
 | `remainder(x, divisor)` | MOD, which has the divisor's sign | `x - divisor * floor(x / divisor)` |
 | `is_multiple(x, step)` | MOD(x, step) = 0 | That remainder is 0 |
+| [`sum(numbers)`](#totals) | SUM | `0 + first + … + last`, in that order |
 | `series(start, end, step)` | Fill Series | There are `floor((end - start) / step) + 1` items, and whether the last is `end` |
 | A series' `get(index)` and `values()` | | `start + index * step` |
 
@@ -44,6 +45,29 @@ Each of these returns an `Answer { value, binary_disagrees }`. The flag is true 
 - A series stores no items, but `values()` takes eight bytes for each. So it lists at most 1,048,576, which is a spreadsheet's rows, unless you call `values(max_size: n)`.
 - `reading(x)` returns the fifteen `digits` and the `exponent` that x is taken to be. A number below 1e-309 has fewer digits, as NOTES.md explains.
 - A call fails with `:not_finite` for an infinity or a NaN, `:zero_step` for a step or divisor that reads as zero (where some spreadsheet functions give 0), `:too_large` for an answer beyond the doubles, and `:too_many_steps` for a series with more steps than an Int can count, or more items than `values` may list.
+
+## Totals
+`sum` adds up a list as you see it. To subtract a number, pass it negated.
+
+```stet
+import local/as_typed { Fraction }
+
+fn main() {
+  balance = as_typed.sum([0.1, 0.2, -0.3])
+  Console.print("{balance.value} {balance.binary_disagrees}")  // 0 true
+  Console.print("{as_typed.sum([1000.005, -1000.0]).value}")  // 0.005
+
+  shift = 1.0 / 3.0  // Eight hours, as a fraction of a day
+  worked = as_typed.sum([shift, shift, shift]).value
+  Console.print("{worked}")  // 0.999999999999999
+  Console.print("{as_typed.round_to_fraction(worked, Fraction(1, 86_400)).value}")  // 1
+}
+```
+
+- A total of times needs rounding to the second before it's floored, as [the timesheet's difference](#steps-that-are-fractions) does, since a double is never guessed to be a fraction. Floored to the quarter hour as they are, those three shifts would pay 23.75 hours.
+- An empty list totals 0, and an infinity or a NaN anywhere in the list fails with `:not_finite`.
+- Nothing is rounded along the way, so the order never changes the value, and only the whole total can be `:too_large`.
+- A total isn't cut to fifteen digits, but a call that you pass it to reads only fifteen.
 
 ## Steps that are fractions
 Spreadsheets keep a time as a fraction of a day, so an hour is `Fraction(1, 24)`. This timesheet floors a shift to the quarter hour:
@@ -88,6 +112,8 @@ bench/main.stet times each call. On one core of a server, rounding a price takes
 
 With a fraction, a rounding or a remainder takes about 200 ns, starting a series 400 ns, and each item 40 ns. Starting a series allocates. So do numbers of unusual sizes, which can take a few µs.
 
+A total takes about 20 ns for each number, so 20 ms for a spreadsheet's 1,048,576 rows. If their sizes are more than about 10^18 apart, it allocates, and each can take 0.3 µs.
+
 ## What's proved and what's tested
 The claims are on the functions that you call, in as_typed.stet, and cover the shortcuts as well as the general code. proved.stet has those that compare calls. meaning.stet defines their terms in exact whole numbers, such as what a double reads as and which double is nearest, and calls none of the package's code. Its `rounded_to_fraction` and `taken_as` give the exact answers for a fraction.
 
@@ -96,7 +122,7 @@ The claims are on the functions that you call, in as_typed.stet, and cover the s
 - Two doubles have equal `Reading`s exactly when they read as the same decimal.
 - `is_multiple` is true exactly when the one reading is a whole count of the other.
 - A series' `includes_end()` is true exactly when the exact steps, decimal or fraction, land on the end, and it then has every step up to there.
-- A call fails with `:not_finite`, `:zero_step`, `:invalid_fraction` or `:too_many_steps` exactly when the lists above say. A rounding, a multiple or a remainder is never an infinity or a NaN.
+- A call fails with `:not_finite`, `:zero_step`, `:invalid_fraction` or `:too_many_steps` exactly when the lists above say. A rounding, a multiple, a remainder or a total is never an infinity or a NaN.
 - With a fraction, a rounding or a remainder is the double nearest to the exact answer, with no negative zero. It fails exactly when that section says, and is never too large.
 - `is_multiple_of_fraction` is true exactly when the number is on some multiple. Every mode then returns the one that the rules pick, which reads as the number does, and the remainder is 0.
 - Whatever is rounded to a fraction is such a number, so rounding it again keeps its reading. It may not keep the very same double if it's on several multiples (see NOTES.md).
@@ -105,9 +131,11 @@ The claims are on the functions that you call, in as_typed.stet, and cover the s
 - No call panics, so a program that says `must not panic` can use the package. That doesn't cover running out of memory, but `values()` never lists more than 1,048,576 items unless you raise `max_size`.
 
 **Proved, assuming that the processor follows IEEE 754:**
-- A rounding, a multiple, a remainder or a series' item is the double nearest to the exact answer, with ties going to even and no negative zero. A call fails with `:too_large` exactly when that answer is beyond the largest reading, which a remainder or an item never is.
+- A rounding, a multiple, a remainder, a total or a series' item is the double nearest to the exact answer, with ties going to even and no negative zero. A call fails with `:too_large` exactly when that answer is beyond the largest reading, which a remainder or an item never is.
 - Rounding an already rounded value to the same places changes nothing, in any mode.
 - Values with the same reading give the same values, and the same series.
+- A column of prices that balances on paper totals exactly 0. That's for prices of up to fifteen digits, none of them beyond the 323rd place, each passed as its nearest double.
+- Putting a list in another order changes neither its total's value nor how it fails.
 - A series is empty only if its step leads away from the end, and otherwise begins with its start.
 - If a series includes its end, that's its last item. If it doesn't, no item reads as the end, and it has every other step before the end.
 

@@ -16,6 +16,7 @@ fn main() {
   show("FLOOR.MATH(0.3, 0.1)", as_typed.floor_to_multiple(0.3, 0.1))
   show("MOD(19.99, 1)", as_typed.remainder(19.99, 1.0))
   show("MOD(0.3, 0.1) = 0", as_typed.is_multiple(0.3, 0.1))
+  show("SUM(0.1, 0.2, -0.3)", as_typed.sum([0.1, 0.2, -0.3]))
   show("FLOOR.MATH(8:00, 1/24)", as_typed.floor_to_fraction(0.333333333333333, Fraction(1, 24)))
 
   tenths = as_typed.series(0.0, 0.3, 0.1).value

@@ -31,6 +31,7 @@ fn call_everything(x: F64) {
   _ = as_typed.floor_to_multiple(x, 0.05)
   _ = as_typed.remainder(1.0, x)
   _ = as_typed.is_multiple(x, 0.1)
+  _ = as_typed.sum([x, 0.1, -0.3])
   found = as_typed.series(0.0, x, 0.1).value
   _ = found.get(3)
   _ = found.values(max_size: 10)
