@@ -118,32 +118,36 @@ A total takes about 20 ns for each number, so 20 ms for a spreadsheet's 1,048,57
 The claims are on the functions that you call, in as_typed.stet, and cover the shortcuts as well as the general code. proved.stet has those that compare calls. meaning.stet defines their terms in exact whole numbers, such as what a double reads as and which double is nearest, and calls none of the package's code. Its `rounded_to_fraction` and `taken_as` give the exact answers for a fraction.
 
 **Proved, for every input:**
-- Every finite double is read as its exact value rounded to fifteen digits, or to the 323rd place. So if a decimal is within the doubles' range and has up to fifteen digits, none of them beyond that place, its nearest double reads as that decimal.
+- A finite double is read as its exact value rounded to fifteen digits, or to the 323rd place if that's coarser. So a number that you type with no more digits than that is read as you typed it.
 - Two doubles have equal `Reading`s exactly when they read as the same decimal.
-- `is_multiple` is true exactly when the one reading is a whole count of the other.
-- A series' `includes_end()` is true exactly when the exact steps, decimal or fraction, land on the end, and it then has every step up to there.
-- A call fails with `:not_finite`, `:zero_step`, `:invalid_fraction` or `:too_many_steps` exactly when the lists above say. A rounding, a multiple, a remainder or a total is never an infinity or a NaN.
-- With a fraction, a rounding or a remainder is the double nearest to the exact answer, with no negative zero. It fails exactly when that section says, and is never too large.
-- `is_multiple_of_fraction` is true exactly when the number is on some multiple. Every mode then returns the one that the rules pick, which reads as the number does, and the remainder is 0.
-- Whatever is rounded to a fraction is such a number, so rounding it again keeps its reading. It may not keep the very same double if it's on several multiples (see NOTES.md).
+- `is_multiple` is true exactly when the number's reading is a whole multiple of the step's.
+- A series' `includes_end()` is true exactly when the exact steps land on the end, and it then has every step up to there. With a fraction, landing depends on the denominator: 8:30 to 10:30 lands by `Fraction(60, 1440)`, but not by `Fraction(1, 24)`.
+- A call fails with `:not_finite`, `:zero_step`, `:invalid_fraction` or `:too_many_steps` exactly when the lists above say.
+- A rounding, a multiple, a remainder or a total is never an infinity or a NaN.
+- With a fraction, a rounding or a remainder is the double nearest to the exact answer. It's never a negative zero, and never `:too_large`.
+- `is_multiple_of_fraction` is true exactly when the number is [on](#steps-that-are-fractions) a multiple of the fraction. Every mode then returns the nearest multiple that it's on, which reads as the number does, and the remainder is 0.
+- Whatever you round to a fraction comes back on a multiple of it, so rounding it again keeps its reading. It may not keep the very same double (see NOTES.md).
 - A floor to a fraction never reads as more than the number, or a ceiling as less.
 - Every call ends.
 - No call panics, so a program that says `must not panic` can use the package. That doesn't cover running out of memory, but `values()` never lists more than 1,048,576 items unless you raise `max_size`.
 
 **Proved, assuming that the processor follows IEEE 754:**
-- A rounding, a multiple, a remainder, a total or a series' item is the double nearest to the exact answer, with ties going to even and no negative zero. A call fails with `:too_large` exactly when that answer is beyond the largest reading, which a remainder or an item never is.
+- A rounding, a multiple, a remainder, a total or a series' item is the double nearest to the exact answer. If two doubles are equally near, it's the even one, and it's never a negative zero.
+- A call fails with `:too_large` exactly when its exact answer is beyond ±1.79769313486232e308. A remainder or a series' item never is.
 - Rounding an already rounded value to the same places changes nothing, in any mode.
-- Values with the same reading give the same values, and the same series.
-- A column of prices that balances on paper totals exactly 0. That's for prices of up to fifteen digits, none of them beyond the 323rd place, each passed as its nearest double.
+- Numbers with the same reading give the same values, and the same series.
+- A column of prices that balances on paper totals exactly 0. That's for prices passed as you'd type them, with up to fifteen digits and none beyond the 323rd place. A subtotal from `sum` can be longer than that.
 - Putting a list in another order changes neither its total's value nor how it fails.
-- A series is empty only if its step leads away from the end, and otherwise begins with its start.
-- If a series includes its end, that's its last item. If it doesn't, no item reads as the end, and it has every other step before the end.
+- A series is empty exactly when its step leads away from the end. Otherwise its first item reads as its start.
+- If a series includes its end, its last item reads as the end. If it doesn't, it has each step before the end, except for any that would read as the end.
 
-What those say of a series holds for both kinds of step. The assumption is `follows_ieee` in meaning.stet: multiplying or dividing a whole double of up to 53 bits by a power of ten up to 10^22 gives the nearest double. Stet promises that, but its prover can't show it, so it's tested. The proofs also take the claims of Stet's library and its `big` package as given.
+The rules for a series hold for both kinds of step. Its first and last items needn't be the very doubles that you passed: from 0 to `0.1 + 0.2` by 0.1, the last is 0.3.
+
+The assumption is `follows_ieee` in meaning.stet: multiplying or dividing a whole double of up to 53 bits by a power of ten up to 10^22 gives the nearest double. Stet promises that, but its prover can't show it, so it's tested. The proofs also take the claims of Stet's library and its `big` package as given.
 
 **Only tested:**
-- `binary_disagrees`. Every call's flag and value are compared with a slow model in big integers, on random numbers that favor ties and the ends of the range.
-- The default places and modes, and the problems' messages.
+- `binary_disagrees`. Flags and values are compared with a slow model in big integers, on random numbers that favor ties and the ends of the range.
+- The default places and modes, the order of the arguments in `Fraction(numerator, denominator)`, and the problems' messages.
 - That ordinary numbers take the shortcuts.
 
 Some overflows and indexes are still checked at run time, although they're proved never to fail.
