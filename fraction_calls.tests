@@ -81,6 +81,45 @@ test "a number that rounds as a tie leaves the remainder of its reading" {
   expect remainder_by_fraction(0.0208333333333333, hour).value == 0.0208333333333333
 }
 
+test "9:30 is 30 minutes past the hour" {
+  half_past_nine = 0.395833333333333
+  left = remainder_by_fraction(half_past_nine, Fraction(60, 1440))
+  expect left == Answer { value: 30.0 / 1440.0, binary_disagrees: true }
+  expect floor_to_fraction(left.value, quarter_hour).value == 30.0 / 1440.0
+  expect remainder_by_fraction(half_past_nine, Fraction(-60, 1440)).value == -30.0 / 1440.0
+  expect remainder_by_fraction(-half_past_nine, Fraction(60, 1440)).value == 30.0 / 1440.0
+}
+
+test "every minute of the day leaves its minutes past the hour" {
+  for minute in 0..1440 {
+    expect remainder_by_fraction(F64(minute) / 1440.0, Fraction(60, 1440)).value
+      == F64(minute % 60) / 1440.0
+  }
+}
+
+test "a day of minutes or seconds takes the date off exactly, and 1 or 1/1 doesn't" {
+  dated = 46000.7083333333
+  expect remainder_by_fraction(dated, Fraction(1440, 1440)).value == 17.0 / 24.0
+  expect remainder_by_fraction(dated, Fraction(86_400, 86_400)).value == 17.0 / 24.0
+  expect remainder_by_fraction(dated, Fraction(1, 1)).value == 0.7083333333
+  expect as_typed.remainder(dated, 1.0).value == 0.7083333333
+}
+
+test "a number that's on no multiple of 1/denominator leaves the remainder of its reading" {
+  expect remainder_by_fraction(0.395833333333333, Fraction(1, 24)).value == 0.020833333333333
+  expect remainder_by_fraction(0.395833333333332, Fraction(60, 1440)).value == 0.020833333333332
+  expect remainder_by_fraction(0.3959, Fraction(60, 1440)).value == 0.0209
+}
+
+test "a multiple of the fraction leaves 0, even if another multiple of 1/denominator is nearer" {
+  expect remainder_by_fraction(100_000_000_000_001.0, Fraction(2, 7)).value.bits() == 0
+}
+
+test "of two equally near multiples of 1/denominator, a remainder takes the further from zero" {
+  expect remainder_by_fraction(10_000_000_000_000.5, Fraction(1000, 21)).value == 11.0 / 21.0
+  expect remainder_by_fraction(-10_000_000_000_000.5, Fraction(1000, 21)).value == 989.0 / 21.0
+}
+
 // This is the timesheet in README.md.
 test "a difference of dated times needs rounding to the second before it's floored" {
   difference = 46000.7083333333 - 46000.3541666667
