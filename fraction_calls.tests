@@ -209,3 +209,17 @@ test "what's rounded to a fraction shows as a multiple of it" (seed: u64) {
     expect remainder_by_fraction(shown, step).value.bits() == 0
   }
 }
+
+// With up to thirteen digits, a count of units is the only one that its number is on.
+test "a whole count of units leaves just what whole numbers would" (seed: u64) {
+  var rng = random.new(seed)
+  for _ in 0..50 {
+    (_, numerator, denominator) = samples.number_and_fraction(edit rng)
+    limit = Int(10).pow(rng.below(14))
+    count = rng.below(2 * limit - 1) - limit + 1
+    x = samples.twin(edit rng, F64(count) / F64(denominator))
+    left = remainder_by_fraction(x, Fraction(numerator, denominator)).value
+    expect left == F64(count.floor_mod(numerator)) / F64(denominator)
+    expect round_to_fraction(left, Fraction(1, denominator), samples.mode(edit rng)).value == left
+  }
+}

@@ -252,6 +252,16 @@ pub proof fn rounding_to_a_fraction_gives_a_multiple(x: F64, step: Fraction, mod
   )
 }
 
+// A time that's on a whole minute, divided by a number of minutes, leaves a time that's on a whole
+// minute. The same goes for any other denominator.
+pub proof fn a_remainder_keeps_its_unit(x: F64, divisor: Fraction) {
+  require fraction_refusal(x, divisor) is none
+
+  spec unit = Fraction { ..divisor, numerator: 1 }
+  spec left = remainder_by_fraction(x, divisor).value
+  claim if is_multiple_of_fraction(x, unit).value { is_multiple_of_fraction(left, unit).value }
+}
+
 // A timesheet's floor never shows more time than was worked, or its ceiling less.
 pub proof fn floors_and_ceilings_keep_their_sides(x: F64, step: Fraction) {
   require fraction_refusal(x, step) is none
