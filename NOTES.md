@@ -15,6 +15,7 @@ They cover steps that are fractions too, whose exact answers and landings are gi
 8. A number that shows as a multiple of my fraction is one: no rounding to that fraction changes what I see, and it leaves no remainder.
 9. Whatever I round to a fraction comes back as such a number.
 10. A column of prices that balances on paper totals exactly 0.
+11. A time that's on a whole minute, divided by a number of minutes over 1440, leaves a time that's on a whole minute. The same goes for any other denominator.
 
 ## Other rules
 - A double that's exactly halfway between two readings takes the one further from zero, so 1000000000000005 reads as 1000000000000010.
@@ -40,6 +41,7 @@ They cover steps that are fractions too, whose exact answers and landings are gi
 - In rounding, a number that's on no multiple, but on the point halfway between two, is a tie. Any other number is taken as its reading.
 - Rounding to a fraction twice needn't keep the very same double, since the first answer can be on several multiples. The ceiling of 1e14 to 3/4 is 100000000000000.5, and the ceiling of that is 100000000000001.25. Both read as 100000000000001.
 - A series takes its start and its end each as a multiple of 1/denominator if it's on one, and otherwise as its reading. The denominator isn't reduced. The steps land if exact steps from that start reach exactly that end.
+- In a remainder, a number that's on no multiple of the fraction is taken just as a series takes its start.
 - The binary formulas use the numerator divided by the denominator, in doubles, as the step.
 - A numerator or a denominator may have fifteen digits, and a denominator is at least 1.
 - If a call has several faults, an infinity or a NaN is reported first, then an invalid fraction, and then a zero numerator.

@@ -89,6 +89,19 @@ fn main() {
 
 Round the difference to the second first, because subtraction leaves fewer than fifteen good digits. The date takes five of each time's digits, so this difference reads as 0.354166666598758, where eight and a half hours is 0.354166666666667. Floored as it is, it would pay 8.25 hours.
 
+To take the date off a time, divide it by a day of seconds, `Fraction(86_400, 86_400)`, or of minutes, `Fraction(1440, 1440)`. A divisor of 1 or `Fraction(1, 1)` won't do it exactly: here it leaves a time that floors to the quarter hour as 16:45.
+
+```stet
+import local/as_typed { Fraction }
+
+fn main() {
+  dated = 46000.7083333333  // 17:00, with its date
+  time = as_typed.remainder_by_fraction(dated, Fraction(86_400, 86_400)).value
+  Console.print("{time == 17.0 / 24.0}")  // true
+  Console.print("{as_typed.remainder(dated, 1.0).value}")  // 0.7083333333
+}
+```
+
 | With a double | With a `Fraction(numerator, denominator)` |
 |-|-|
 | `round_to_multiple` | `round_to_fraction(x, step, mode = :half_up)` |
@@ -104,18 +117,19 @@ Each returns what its counterpart does. It has the same binary formula, whose st
 - A number that's on a multiple of the fraction is taken as that multiple: every mode returns it, and the remainder is 0. If it's on several, it's the one nearest its reading, and of two equally near, the one further from zero.
 - In rounding, a number that's only on the point halfway between two multiples is a tie. Any other number is taken as its reading.
 - Rounding ignores the fraction's sign, and a remainder takes it.
-- A series takes its start and its end each as a multiple of 1/denominator if it's on one, and includes its end if exact steps from that start land on that end. The fraction isn't reduced, so 50/1440 keeps to whole minutes.
+- A series takes its start and its end each as a multiple of 1/denominator if it's on one, and otherwise as its reading. It includes its end if exact steps from that start land on that end. The fraction isn't reduced, so 50/1440 keeps to whole minutes.
+- In a remainder, a number that's on no multiple of the fraction is taken just as a series takes its start. So 9:30 by 60/1440 leaves exactly 30 minutes.
 - A call fails with `:invalid_fraction` if the numerator or the denominator has over fifteen digits, or the denominator is below 1. Otherwise a zero numerator is a `:zero_step`. `:not_finite` comes before both.
 
 ## Speed
 bench/main.stet times each call. On one core of a server, rounding a price takes about 12 ns, a multiple or a remainder 20 ns, and starting a series 100 ns. A list of 100 million items takes 0.3 s. Numbers of unusual sizes, and steps with many digits, take 30 to 250 ns. A subnormal answer, or a wide one at the very middle of two doubles, takes up to about 1 µs and allocates.
 
-With a fraction, a rounding or a remainder takes about 200 ns, starting a series 400 ns, and each item 40 ns. Starting a series allocates. So do numbers of unusual sizes, which can take a few µs.
+With a fraction, a rounding takes about 200 ns, a remainder 250 ns, starting a series 400 ns, and each item 40 ns. Starting a series allocates. So do numbers of unusual sizes, which can take a few µs.
 
 A total takes about 20 ns for each number, so 20 ms for a spreadsheet's 1,048,576 rows. If their sizes are more than about 10^18 apart, it allocates, and each can take 0.3 µs.
 
 ## What's proved and what's tested
-The claims are on the functions that you call, in as_typed.stet, and cover the shortcuts as well as the general code. proved.stet has those that compare calls. meaning.stet defines their terms in exact whole numbers, such as what a double reads as and which double is nearest, and calls none of the package's code. Its `rounded_to_fraction` and `taken_as` give the exact answers for a fraction.
+The claims are on the functions that you call, in as_typed.stet, and cover the shortcuts as well as the general code. proved.stet has those that compare calls. meaning.stet defines their terms in exact whole numbers, such as what a double reads as and which double is nearest, and calls none of the package's code. Its `rounded_to_fraction`, `dividend` and `taken_as` give the exact answers for a fraction.
 
 **Proved, for every input:**
 - A finite double is read as its exact value rounded to fifteen digits, or to the 323rd place if that's coarser. So a number that you type with no more digits than that is read as you typed it.
@@ -127,6 +141,7 @@ The claims are on the functions that you call, in as_typed.stet, and cover the s
 - With a fraction, a rounding or a remainder is the double nearest to the exact answer. It's never a negative zero, and never `:too_large`.
 - `is_multiple_of_fraction` is true exactly when the number is [on](#steps-that-are-fractions) a multiple of the fraction. Every mode then returns the nearest multiple that it's on, which reads as the number does, and the remainder is 0.
 - Whatever you round to a fraction comes back on a multiple of it, so rounding it again keeps its reading. It may not keep the very same double (see NOTES.md).
+- A time that's on a whole minute, divided by a number of minutes over 1440, leaves a time that's on a whole minute. The same goes for any other denominator.
 - A floor to a fraction never reads as more than the number, or a ceiling as less.
 - Every call ends.
 - No call panics, so a program that says `must not panic` can use the package. That doesn't cover running out of memory, but `values()` never lists more than 1,048,576 items unless you raise `max_size`.

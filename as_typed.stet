@@ -9,8 +9,8 @@ import ./binary
 import ./exact
 import ./fractions
 import ./meaning {
-  follows_ieee, is_nearest, is_on, largest, left_over, passes_for, quotient, rounded, size_of,
-  taken_as, ten, typed, typed_sum, whole_steps,
+  dividend, follows_ieee, is_nearest, is_on, largest, left_over, passes_for, quotient, rounded,
+  size_of, taken_as, ten, typed, typed_sum, whole_steps,
 }
 import ./nearest
 import ./readings
@@ -50,7 +50,7 @@ pub spec fn Fraction.rounded(self, x: F64, mode: Round) -> Int {
 pub spec fn Fraction.left_over(self, x: F64) -> Int {
   require @numerator != 0, @denominator > 0
 
-  quotient(left_over(taken_as(typed(x), @unit(), @denominator), @value()), @denominator)
+  quotient(left_over(dividend(typed(x), @unit(), @denominator), @value()), @denominator)
 }
 
 // The step in the binary formulas.
@@ -308,8 +308,9 @@ pub fn ceiling_to_fraction(x: F64, step: Fraction) -> Answer<F64> fails Problem 
   round_to_fraction(x, step, :ceiling)
 }
 
-// It's 0 if x is on a multiple of the fraction, and otherwise what's left of x's reading, with the
-// fraction's sign. The binary formula is remainder's.
+// It's 0 if x is on a multiple of the fraction. Any other x is taken as a multiple of 1/denominator
+// if it's on one, or else as its reading. The fraction isn't reduced, so 60/1440 keeps to whole
+// minutes. The answer has the fraction's sign, and the binary formula is remainder's.
 pub fn remainder_by_fraction(x: F64, divisor: Fraction) -> Answer<F64> fails Problem {
   claim if fraction_refusal(x, divisor) is some(reason) {
     fails problem and problem == reason
@@ -319,7 +320,7 @@ pub fn remainder_by_fraction(x: F64, divisor: Fraction) -> Answer<F64> fails Pro
 
   value = fractions.remainder(reading(x), fraction_step(divisor))
   proof {
-    spec taken = taken_as(typed(x), divisor.unit(), divisor.denominator)
+    spec taken = dividend(typed(x), divisor.unit(), divisor.denominator)
     meaning.stays_near(left_over(taken, divisor.value()), 0, divisor.denominator)
     meaning.nearest_is_finite(value, divisor.left_over(x))
   }

@@ -220,6 +220,7 @@ test "a whole count of units leaves just what whole numbers would" (seed: u64) {
     x = samples.twin(edit rng, F64(count) / F64(denominator))
     left = remainder_by_fraction(x, Fraction(numerator, denominator)).value
     expect left == F64(count.floor_mod(numerator)) / F64(denominator)
-    expect round_to_fraction(left, Fraction(1, denominator), samples.mode(edit rng)).value == left
+    again = round_to_fraction(left, Fraction(1, denominator), samples.mode(edit rng)).value
+    expect as_typed.reading(again) == as_typed.reading(left)
   }
 }

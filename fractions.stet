@@ -6,7 +6,8 @@ part proofs/fractions
 import big { Integer }
 import ./exact
 import ./meaning {
-  is_nearest, left_over, quotient, rounded, rounded_to_fraction, signed, size_of, taken_as, ten,
+  dividend, is_nearest, left_over, quotient, rounded, rounded_to_fraction, signed, size_of,
+  taken_as, ten,
 }
 import ./nearest { Divisor, Term }
 import ./powers
@@ -44,6 +45,7 @@ type Position {
   is_odd: Bool,
   quarters: Quarters,
 } where 0 <= rest < digits_limit
+  claim @whole == split(scaled(@seen, @step.denominator)).0
   claim is_split(@seen.value() * @step.denominator, @whole.value(), @part.value())
   claim is_placed(
     size_of(@seen.value() * @step.denominator),
@@ -72,7 +74,7 @@ pub fn round(x: Reading, step: Step, mode: Round) -> F64 {
 }
 
 pub fn remainder(x: Reading, divisor: Step) -> F64 {
-  spec left = left_over(taken_as(x.value(), divisor.unit(), divisor.denominator), divisor.value())
+  spec left = left_over(dividend(x.value(), divisor.unit(), divisor.denominator), divisor.value())
   claim is_nearest(result, quotient(left, divisor.denominator))
 
   position = Position.of(x, divisor)
@@ -82,9 +84,18 @@ pub fn remainder(x: Reading, divisor: Step) -> F64 {
   }
 
   if position.multiple_on() is not none { return 0.0 }
-  taken =
-    position.multiple(if divisor.numerator > 0 { :floor } else { :ceiling }, position.quarters)
-  nearest.of_quotient(position.part, Term { ..taken, digits: -taken.digits }, divisor.denominator)
+
+  // Whatever x is taken as, that's between the same two multiples of the divisor as its reading.
+  mode: Round = if divisor.numerator > 0 { :floor } else { :ceiling }
+  multiple = position.multiple(mode, position.quarters)
+  proof meaning.dividend_has_same_neighbors(
+    x.value(),
+    size_of(divisor.numerator),
+    divisor.denominator,
+    mode,
+  )
+  negated = Term { ..multiple, digits: -multiple.digits }
+  nearest.of_quotient(position.taken(), negated, divisor.denominator)
 }
 
 pub fn is_multiple(x: Reading, step: Step) -> Bool {
@@ -146,6 +157,17 @@ fn Position.multiple_on(self) -> Term? {
     (false, true) => above
     (false, false) => none
   }
+}
+
+// The offset of the multiple of 1/denominator that the number is on, or else of its reading.
+fn Position.taken(self) -> Term {
+  claim @at(result) == taken_as(@seen.value(), ten(0), @step.denominator)
+
+  proof if @seen.exponent >= 0 { whole_is_taken_as_read(@seen, @step.denominator) }
+  if @seen.exponent >= 0 { return @part }  // A whole number is such a multiple itself.
+  among_units = Position.of(@seen, Step { ..@step, numerator: 1 })
+  prove among_units.step.unit() == ten(0), among_units.whole == @whole
+  among_units.multiple_on() else @part
 }
 
 // The offset of the multiple that the mode picks, if the number is this many quarters past one.

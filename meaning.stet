@@ -207,6 +207,13 @@ pub spec fn taken_as(seen: Int, unit: Int, denominator: Int) -> Int {
   multiple_on(seen, unit, denominator) else (seen * denominator)
 }
 
+// A remainder takes a number as the multiple of `unit` that it's on, or else as a series would.
+pub spec fn dividend(seen: Int, unit: Int, denominator: Int) -> Int {
+  require unit > 0
+
+  multiple_on(seen, unit, denominator) else taken_as(seen, ten(0), denominator)
+}
+
 // The point that's halfway between the multiples of `unit` on either side of `number`.
 pub spec fn halfway(number: Int, unit: Int) -> Int {
   require unit > 0

@@ -150,7 +150,7 @@ pub fn round_to_fraction(x: F64, numerator: Int, denominator: Int, mode: Round) 
 }
 
 pub fn remainder_by_fraction(x: F64, numerator: Int, denominator: Int) -> F64 {
-  taken = multiple_on(x, numerator, denominator) else reading(x).mul_int(denominator)
+  taken = multiple_on(x, numerator, denominator) else endpoint(x, denominator)
   divisor = decimal(numerator, 0)
   quotient(taken.sub(divide(taken, divisor, :floor).mul(divisor)), denominator)
 }

@@ -260,6 +260,19 @@ pub proof fn a_remainder_keeps_its_unit(x: F64, divisor: Fraction) {
   spec unit = Fraction { ..divisor, numerator: 1 }
   spec left = remainder_by_fraction(x, divisor).value
   claim if is_multiple_of_fraction(x, unit).value { is_multiple_of_fraction(left, unit).value }
+
+  if is_multiple_of_fraction(x, unit).value {
+    taken = meaning.dividend(typed(x), divisor.unit(), divisor.denominator)
+    exact = meaning.left_over(taken, divisor.value())
+    meaning.remainder_is_whole(typed(x), divisor.numerator, divisor.denominator)
+    meaning.passes_by_double(left, divisor.left_over(x), typed(left))
+    a_number_is_the_multiple_it_is_on(
+      left,
+      unit,
+      meaning.rounded_count(exact, ten(0), :floor),
+      :floor,
+    )
+  }
 }
 
 // A timesheet's floor never shows more time than was worked, or its ceiling less.

@@ -62,6 +62,12 @@ pub proof fn multiple_stays(count: Int, unit: Int, mode: Round) {
   claim rounded(count * unit, unit, mode) == count * unit
 }
 
+// No mode takes a number past a multiple of the unit.
+proof fn rounding_stays_between(number: Int, low: Int, high: Int, unit: Int, mode: Round) {
+  require unit > 0, low * unit <= number <= high * unit
+  claim low * unit <= rounded(number, unit, mode) <= high * unit
+}
+
 pub proof fn size_scales(n: Int, scale: Int) {
   require scale > 0
   claim size_of(n * scale) == size_of(n) * scale

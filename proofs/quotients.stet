@@ -203,3 +203,41 @@ pub proof fn taken_keeps_order(x: F64, y: F64, unit: Int, denominator: Int) {
     readings_keep_order(double_of(low), low, double_of(high), high)
   }
 }
+
+// Taking a number as a multiple of 1/denominator never moves it to or past a multiple of the
+// fraction that it isn't on.
+pub proof fn dividend_has_same_neighbors(seen: Int, numerator: Int, denominator: Int, mode: Round) {
+  require numerator > 0, mode is :floor | :ceiling
+
+  spec (number, unit) = (seen * denominator, numerator * ten(0))
+
+  require multiple_on(seen, unit, denominator) is none
+
+  claim rounded(dividend(seen, unit, denominator), unit, mode) == rounded(number, unit, mode)
+
+  unfold multiple_on(seen, unit, denominator)
+  unfold multiple_on(seen, ten(0), denominator)
+  if multiple_on(seen, ten(0), denominator) is some(taken) {
+    (below, above) = (rounded_count(number, unit, :floor), rounded_count(number, unit, :ceiling))
+    rounding_stays_between(number, below * numerator, above * numerator, ten(0), :floor)
+    rounding_stays_between(number, below * numerator, above * numerator, ten(0), :ceiling)
+    rounding_stays_between(number, below * numerator, above * numerator, ten(0), :half_up)
+    prove below * unit < taken < above * unit
+    rounding_is_unique(taken, rounded_count(number, unit, mode), unit, mode)
+  }
+}
+
+// A number that's on a multiple of 1/denominator leaves an exact multiple of it.
+pub proof fn remainder_is_whole(seen: Int, numerator: Int, denominator: Int) {
+  require numerator != 0, multiple_on(seen, ten(0), denominator) is not none
+
+  spec unit = size_of(numerator) * ten(0)
+  spec taken = dividend(seen, unit, denominator)
+  claim left_over(left_over(taken, numerator * ten(0)), ten(0)) == 0
+
+  multiple_on_is_on(seen, unit, denominator)
+  multiple_on_is_on(seen, ten(0), denominator)
+  size_scales(numerator, ten(0))
+  steps = rounded_count(taken, unit, if numerator > 0 { :floor } else { :ceiling })
+  multiple_stays(rounded_count(taken, ten(0), :floor) - steps * size_of(numerator), ten(0), :floor)
+}
