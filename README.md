@@ -70,7 +70,19 @@ fn main() {
 - A total isn't cut to fifteen digits, but a call that you pass it to reads only fifteen.
 
 ## Steps that are fractions
-Spreadsheets keep a time as a fraction of a day, so an hour is `Fraction(1, 24)`. This timesheet floors a shift to the quarter hour:
+Spreadsheets keep a time as a fraction of a day, so an hour is `Fraction(60, 1440)`. **For a series or a remainder, the denominator is the unit that's kept:** 1440 for minutes, and 86400 for seconds. So don't reduce the fraction. By 1/24, which keeps only whole hours, this series would stop at 9:30.
+
+```stet
+import local/as_typed { Fraction }
+
+fn main() {
+  hour = Fraction(60, 1440)
+  times = as_typed.series_by_fraction(8.5 / 24.0, 10.5 / 24.0, hour).value  // 8:30 to 10:30
+  Console.print("{times.size()} {times.includes_end()}")  // 3 true
+}
+```
+
+This timesheet floors a shift to the quarter hour:
 
 ```stet
 import local/as_typed { Fraction }
