@@ -50,21 +50,16 @@ Each of these returns an `Answer { value, binary_disagrees }`. The flag is true 
 `sum` adds up a list as you see it. To subtract a number, pass it negated.
 
 ```stet
-import local/as_typed { Fraction }
+import local/as_typed
 
 fn main() {
   balance = as_typed.sum([0.1, 0.2, -0.3])
   Console.print("{balance.value} {balance.binary_disagrees}")  // 0 true
   Console.print("{as_typed.sum([1000.005, -1000.0]).value}")  // 0.005
-
-  shift = 1.0 / 3.0  // Eight hours, as a fraction of a day
-  worked = as_typed.sum([shift, shift, shift]).value
-  Console.print("{worked}")  // 0.999999999999999
-  Console.print("{as_typed.round_to_fraction(worked, Fraction(1, 86_400)).value}")  // 1
 }
 ```
 
-- A total of times needs rounding to the second before it's floored, as [the timesheet's difference](#steps-that-are-fractions) does, since a double is never guessed to be a fraction. Floored to the quarter hour as they are, those three shifts would pay 23.75 hours.
+- For a total of times, see [rounding times to the second](#round-times-to-the-second).
 - An empty list totals 0, and an infinity or a NaN anywhere in the list fails with `:not_finite`.
 - Nothing is rounded along the way, so the order never changes the value, and only the whole total can be `:too_large`.
 - A total isn't cut to fifteen digits, but a call that you pass it to reads only fifteen.
@@ -79,38 +74,6 @@ fn main() {
   hour = Fraction(60, 1440)
   times = as_typed.series_by_fraction(8.5 / 24.0, 10.5 / 24.0, hour).value  // 8:30 to 10:30
   Console.print("{times.size()} {times.includes_end()}")  // 3 true
-}
-```
-
-This timesheet floors a shift to the quarter hour:
-
-```stet
-import local/as_typed { Fraction }
-
-fn main() {
-  clock_in = 46000.3541666667  // 8:30, with its date
-  clock_out = 46000.7083333333  // 17:00 that day
-  second = Fraction(1, 86_400)
-  quarter_hour = Fraction(15, 1440)
-
-  worked = as_typed.round_to_fraction(clock_out - clock_in, second).value
-  paid = as_typed.floor_to_fraction(worked, quarter_hour).value
-  Console.print("{as_typed.round(paid * 24.0, 2).value} hours")  // 8.5 hours
-}
-```
-
-Round the difference to the second first, because subtraction leaves fewer than fifteen good digits. The date takes five of each time's digits, so this difference reads as 0.354166666598758, where eight and a half hours is 0.354166666666667. Floored as it is, it would pay 8.25 hours.
-
-To take the date off a time, divide it by a day of seconds, `Fraction(86_400, 86_400)`, or of minutes, `Fraction(1440, 1440)`. A divisor of 1 or `Fraction(1, 1)` won't do it exactly: here it leaves a time that floors to the quarter hour as 16:45.
-
-```stet
-import local/as_typed { Fraction }
-
-fn main() {
-  dated = 46000.7083333333  // 17:00, with its date
-  time = as_typed.remainder_by_fraction(dated, Fraction(86_400, 86_400)).value
-  Console.print("{time == 17.0 / 24.0}")  // true
-  Console.print("{as_typed.remainder(dated, 1.0).value}")  // 0.7083333333
 }
 ```
 
@@ -132,6 +95,45 @@ Each returns what its counterpart does. It has the same binary formula, whose st
 - A series takes its start and its end each as a multiple of 1/denominator if it's on one, and otherwise as its reading. It includes its end if exact steps from that start land on that end. The fraction isn't reduced, so 50/1440 keeps to whole minutes.
 - In a remainder, a number that's on no multiple of the fraction is taken just as a series takes its start. So 9:30 by 60/1440 leaves exactly 30 minutes.
 - A call fails with `:invalid_fraction` if the numerator or the denominator has over fifteen digits, or the denominator is below 1. Otherwise a zero numerator is a `:zero_step`. `:not_finite` comes before both.
+
+### Round times to the second
+**Round every computed or imported time to the second, including each shift and then their total.** This timesheet pays three shifts by the quarter hour:
+
+```stet
+import local/as_typed { Fraction }
+
+fn to_second(time: F64) -> F64 { as_typed.round_to_fraction(time, Fraction(1, 86_400)).value }
+
+fn main() {
+  clock_in = to_second(46000.3541666667)  // 8:30, with its date
+  clock_out = to_second(46000.7083333333)  // 17:00 that day
+  shift = to_second(clock_out - clock_in)
+  worked = to_second(as_typed.sum([shift, shift, shift]).value)
+
+  paid = as_typed.floor_to_fraction(worked, Fraction(15, 1440)).value
+  Console.print("{as_typed.round(paid * 24.0, 2).value} hours")  // 25.5 hours
+}
+```
+
+A double is never guessed to be a fraction, so a time that's out in its last digit can otherwise lose a whole step:
+- 13:20, worked out as `13.0 / 24.0 + 20.0 / 1440.0`, floors to 13:19. 2:07, typed as 0.0881944444444444, floors to 2:06.
+- The date takes five of a time's digits. `46000.7083333333 - 46000.3541666667` reads as 0.354166666598758, where eight and a half hours is 0.354166666666667, so it would pay 8.25 hours.
+- With only their total rounded, 100,000 of those shifts would pay 849,999.75 hours for 850,000.
+- With only the shifts rounded, three of eight hours total 0.999999999999999, and would pay 23.75.
+
+### Taking the date off a time
+Take its remainder by a day of seconds, `Fraction(86_400, 86_400)`, or of minutes, `Fraction(1440, 1440)`. A divisor of 1 or `Fraction(1, 1)` won't do it exactly: here it leaves a time that floors to the quarter hour as 16:45.
+
+```stet
+import local/as_typed { Fraction }
+
+fn main() {
+  dated = as_typed.round_to_fraction(46000.7083333333, Fraction(1, 86_400)).value  // 17:00
+  time = as_typed.remainder_by_fraction(dated, Fraction(86_400, 86_400)).value
+  Console.print("{time == 17.0 / 24.0}")  // true
+  Console.print("{as_typed.remainder(dated, 1.0).value}")  // 0.7083333333
+}
+```
 
 ## Speed
 bench/main.stet times each call. On one core of a server, rounding a price takes about 12 ns, a multiple or a remainder 20 ns, and starting a series 100 ns. A list of 100 million items takes 0.3 s. Numbers of unusual sizes, and steps with many digits, take 30 to 250 ns. A subnormal answer, or a wide one at the very middle of two doubles, takes up to about 1 µs and allocates.
@@ -175,6 +177,7 @@ The assumption is `follows_ieee` in meaning.stet: multiplying or dividing a whol
 **Only tested:**
 - `binary_disagrees`. Flags and values are compared with a slow model in big integers, on random numbers that favor ties and the ends of the range.
 - The default places and modes, the order of the arguments in `Fraction(numerator, denominator)`, and the problems' messages.
+- That times come out on the right minute if you [round them to the second](#round-times-to-the-second). The tests draw times and timesheets with dates up to the year 9999.
 - That ordinary numbers take the shortcuts.
 
 Some overflows and indexes are still checked at run time, although they're proved never to fail.

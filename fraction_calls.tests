@@ -120,7 +120,7 @@ test "of two equally near multiples of 1/denominator, a remainder takes the furt
   expect remainder_by_fraction(-10_000_000_000_000.5, Fraction(1000, 21)).value == 989.0 / 21.0
 }
 
-// This is the timesheet in README.md.
+// This is the shift in README.md's timesheet.
 test "a difference of dated times needs rounding to the second before it's floored" {
   difference = 46000.7083333333 - 46000.3541666667
   expect as_typed.reading(difference) == as_typed.reading(0.354166666598758)
