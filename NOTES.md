@@ -14,8 +14,9 @@ They cover steps that are fractions too, whose exact answers and landings are gi
 7. No number crashes my program, or comes back as an infinity or a NaN. A call with no answer says why.
 8. A number that shows as a multiple of my fraction is one: no rounding to that fraction changes what I see, and it leaves no remainder.
 9. Whatever I round to a fraction comes back as such a number.
-10. A column of prices that balances on paper totals exactly 0.
+10. A column of prices that balances on paper totals exactly 0, for amounts of up to fifteen digits.
 11. A time that's on a whole minute, divided by a number of minutes over 1440, leaves a time that's on a whole minute. The same goes for any other denominator.
+12. Times handled as README.md advises come out on the right minute.
 
 ## Other rules
 - A double that's exactly halfway between two readings takes the one further from zero, so 1000000000000005 reads as 1000000000000010.

@@ -91,6 +91,7 @@ Each returns what its counterpart does. It has the same binary formula, whose st
 - A number is *on* an exact value if that value's nearest double reads as the number does. So 0.333333333333333 is on 8/24.
 - A number that's on a multiple of the fraction is taken as that multiple: every mode returns it, and the remainder is 0. If it's on several, it's the one nearest its reading, and of two equally near, the one further from zero.
 - In rounding, a number that's only on the point halfway between two multiples is a tie. Any other number is taken as its reading.
+- A very large number can read as a halfway point, and is then a tie too. So 10000000000000.1 rounds up by `Fraction(1, 4)`, but down by the double 0.25.
 - Rounding ignores the fraction's sign, and a remainder takes it.
 - A series takes its start and its end each as a multiple of 1/denominator if it's on one, and otherwise as its reading. It includes its end if exact steps from that start land on that end. The fraction isn't reduced, so 50/1440 keeps to whole minutes.
 - In a remainder, a number that's on no multiple of the fraction is taken just as a series takes its start. So 9:30 by 60/1440 leaves exactly 30 minutes.

@@ -1,4 +1,5 @@
 # Reviews
+The owner has settled questions 1 to 6. README.md and NOTES.md say what holds now.
 
 ## 2027-01-07, at e6aa5db
 **No bug found.**

@@ -45,6 +45,11 @@ test "half past midnight is a tie, whatever the step's sign" {
   expect round_to_fraction(x, step, :half_even).value.bits() == 0
 }
 
+test "a very large number that reads as a halfway point is a tie" {
+  expect round_to_fraction(10_000_000_000_000.1, Fraction(1, 4)).value == 10_000_000_000_000.25
+  expect as_typed.round_to_multiple(10_000_000_000_000.1, 0.25).value == 1e13
+}
+
 test "of two equally near multiples that a number is on, it's the one further from zero" {
   sign = each(1.0, -1.0)
   expect round_to_fraction(sign * 100_000_000_000_001.0, Fraction(2, 7), each(Round.all)).value
