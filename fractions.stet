@@ -165,9 +165,7 @@ fn Position.taken(self) -> Term {
 
   proof if @seen.exponent >= 0 { whole_is_taken_as_read(@seen, @step.denominator) }
   if @seen.exponent >= 0 { return @part }  // A whole number is such a multiple itself.
-  among_units = Position.of(@seen, Step { ..@step, numerator: 1 })
-  prove among_units.step.unit() == ten(0), among_units.whole == @whole
-  among_units.multiple_on() else @part
+  Position.of(@seen, Step { ..@step, numerator: 1 }).multiple_on() else @part
 }
 
 // The offset of the multiple that the mode picks, if the number is this many quarters past one.

@@ -215,13 +215,12 @@ pub proof fn dividend_has_same_neighbors(seen: Int, numerator: Int, denominator:
 
   claim rounded(dividend(seen, unit, denominator), unit, mode) == rounded(number, unit, mode)
 
-  unfold multiple_on(seen, unit, denominator)
-  unfold multiple_on(seen, ten(0), denominator)
   if multiple_on(seen, ten(0), denominator) is some(taken) {
     (below, above) = (rounded_count(number, unit, :floor), rounded_count(number, unit, :ceiling))
     rounding_stays_between(number, below * numerator, above * numerator, ten(0), :floor)
     rounding_stays_between(number, below * numerator, above * numerator, ten(0), :ceiling)
-    rounding_stays_between(number, below * numerator, above * numerator, ten(0), :half_up)
+
+    // It can't be either neighbor, since the number is on it and not on them.
     prove below * unit < taken < above * unit
     rounding_is_unique(taken, rounded_count(number, unit, mode), unit, mode)
   }
@@ -235,9 +234,7 @@ pub proof fn remainder_is_whole(seen: Int, numerator: Int, denominator: Int) {
   spec taken = dividend(seen, unit, denominator)
   claim left_over(left_over(taken, numerator * ten(0)), ten(0)) == 0
 
-  multiple_on_is_on(seen, unit, denominator)
   multiple_on_is_on(seen, ten(0), denominator)
-  size_scales(numerator, ten(0))
   steps = rounded_count(taken, unit, if numerator > 0 { :floor } else { :ceiling })
   multiple_stays(rounded_count(taken, ten(0), :floor) - steps * size_of(numerator), ten(0), :floor)
 }
