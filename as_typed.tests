@@ -49,6 +49,14 @@ test "each mode goes its own way" {
   }
 }
 
+test "tiny numbers round to 30 places" {
+  expect round(2.5e-30, 30, :half_up).value == 3e-30
+  expect round(2.5e-30, 30, :half_even).value == 2e-30
+  expect round(1e-50, 30, :half_up).value.bits() == 0
+  expect round(1e-50, 30, :up).value == 1e-30
+  expect round(3e-30, 30, each(Round.all)).value == 3e-30
+}
+
 test "rounding at the ends of the range" {
   expect round(-0.001, 2).value.bits() == 0
   expect round(1.5, Int.max_value()).value == 1.5
@@ -211,6 +219,15 @@ test "remainders and tests for a multiple agree with the model" (seed: u64) {
     expect remainder(x_twin, step_twin).value == remainder(x, step).value
     expect is_multiple(x_twin, step_twin).value == left.is_zero()
   }
+}
+
+test "a number that isn't finite is reported before a zero step" {
+  expect round_to_multiple(F64.nan(), 0.0) fails :not_finite
+  expect floor_to_multiple(F64.nan(), 0.0) fails :not_finite
+  expect ceiling_to_multiple(F64.nan(), 0.0) fails :not_finite
+  expect remainder(F64.nan(), 0.0) fails :not_finite
+  expect is_multiple(F64.nan(), 0.0) fails :not_finite
+  expect series(0.0, F64.infinity(), 0.0) fails :not_finite
 }
 
 // Whether a call gave a finite number, or failed for a reason that's true of its arguments.

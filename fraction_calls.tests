@@ -35,6 +35,18 @@ test "a time with a date goes up to the quarter hour" {
   expect ceiling_to_fraction(46000.67, quarter_hour).value == (46_000.0 * 96.0 + 65.0) / 96.0
 }
 
+test "time that's owed rounds to the quarter hour, and never to a negative zero" {
+  owed = -0.0256944444444444  // 37 minutes
+  for (found, value) in [
+    (floor_to_fraction(owed, quarter_hour), -45.0 / 1440.0),
+    (ceiling_to_fraction(owed, quarter_hour), -30.0 / 1440.0),
+    (round_to_fraction(owed, quarter_hour), -30.0 / 1440.0),
+    (ceiling_to_fraction(-0.005, quarter_hour), 0.0),
+  ] {
+    expect found.value.bits() == value.bits() and not found.binary_disagrees
+  }
+}
+
 test "half past midnight is a tie, whatever the step's sign" {
   step = each(hour, Fraction(-1, 24))
   sign = each(1.0, -1.0)
@@ -80,6 +92,13 @@ test "a remainder takes the fraction's sign" {
   expect remainder_by_fraction(0.5, Fraction(-1, 3)).value == -1.0 / 6.0
   expect remainder_by_fraction(-0.25, Fraction(1, 3)).value == 1.0 / 12.0
   expect remainder_by_fraction(-1e-30, Fraction(1, 3)).value == 1.0 / 3.0
+}
+
+test "a whole number leaves a whole count of 1/denominator" {
+  expect remainder_by_fraction(46_000.0, Fraction(7, 1440)).value == 1.0 / 1440.0
+  expect remainder_by_fraction(-46_000.0, Fraction(7, 1440)).value == 6.0 / 1440.0
+  expect remainder_by_fraction(100_000_000_000_010.0, Fraction(1000, 7)).value == 10.0
+  expect remainder_by_fraction(-100_000_000_000_010.0, Fraction(1000, 7)).value == 930.0 / 7.0
 }
 
 test "a number that rounds as a tie leaves the remainder of its reading" {

@@ -28,6 +28,13 @@ test "short and empty series" {
   expect values(-0.3, 0.1, 0.1)[3].bits() == 0
 }
 
+test "an empty series has no end and no item, and binary agrees" {
+  empty = series(0.5, 0.0, 1.0)
+  expect empty.value.size() == 0 and not empty.value.includes_end() and not empty.binary_disagrees
+  expect empty.value.get(0) is none
+  expect empty.value.values() == Answer { value: [], binary_disagrees: false }
+}
+
 test "a step that only looks like the end is left out" {
   expect values(-1e-30, 1.0, 0.5) == [-1e-30, 0.5]
   expect values(1e-30, 1.0, 0.5) == [1e-30, 0.5]
@@ -180,6 +187,25 @@ test "a series of times lands on its end" {
   expect by_fraction(0.0, 1.0, 1, 24) == (List.filled_by(25, hour => F64(hour) / 24.0), true)
   expect by_fraction(0.333333333333333, 0.75, 50, 1440)
     == (List.filled_by(13, lesson => F64(480 + 50 * lesson) / 1440.0), true)
+}
+
+test "a countdown by quarter hours lands on its end" {
+  expect by_fraction(0.708333333333333, 0.666666666666667, -15, 1440)
+    == ([1020, 1005, 990, 975, 960].map(minute => F64(minute) / 1440.0), true)
+}
+
+test "a series of dated times crosses midnight" {
+  (start, end) = (46000.9791666667, 46001.0208333333)  // 23:30 and 0:30
+  (landing, lands) = by_fraction(start, end, 20, 1440)
+  expect landing.size == 4 and lands
+  expect by_fraction(start, end, 25, 1440)
+    == ([66_241_410, 66_241_435, 66_241_460].map(minute => F64(minute) / 1440.0), false)
+}
+
+test "the fraction 2/1 and the double 2 give the same series" {
+  expect by_fraction(0.1, 6.1, 2, 1) == ([0.1, 2.1, 4.1, 6.1], true)
+  expect values(0.1, 6.1, 2.0) == [0.1, 2.1, 4.1, 6.1]
+  expect series(0.1, 6.1, 2.0).value.includes_end()
 }
 
 test "a series by a fraction takes other ends as they read" {
