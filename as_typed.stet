@@ -10,7 +10,7 @@ import ./exact
 import ./fractions
 import ./meaning {
   dividend, follows_ieee, is_nearest, is_on, largest, left_over, passes_for, quotient, rounded,
-  size_of, taken_as, ten, typed, typed_sum, whole_steps,
+  size_of, snapped, ten, typed, typed_sum, whole_steps,
 }
 import ./nearest
 import ./readings
@@ -400,8 +400,8 @@ pub fn series(start: F64, end: F64, step: F64) -> Answer<Series> fails Problem {
 // 1/denominator if they're on one. The fraction isn't reduced, so 50/1440 keeps to whole minutes.
 // The other rules and the binary formula are those of `series`.
 pub fn series_by_fraction(start: F64, end: F64, step: Fraction) -> Answer<Series> fails Problem {
-  spec first = taken_as(typed(start), ten(0), step.denominator)
-  spec last = taken_as(typed(end), ten(0), step.denominator)
+  spec first = snapped(typed(start), step.denominator)
+  spec last = snapped(typed(end), step.denominator)
   spec count = whole_steps(last - first, step.value())
   claim if not end.is_finite() {
     fails :not_finite

@@ -6,8 +6,7 @@ part proofs/fractions
 import big { Integer }
 import ./exact
 import ./meaning {
-  dividend, is_nearest, left_over, quotient, rounded, rounded_to_fraction, signed, size_of,
-  taken_as, ten,
+  dividend, is_nearest, left_over, quotient, rounded, rounded_to_fraction, signed, size_of, ten,
 }
 import ./nearest { Divisor, Term }
 import ./powers
@@ -32,6 +31,8 @@ pub spec fn Step.unit(self) -> Int {
 // for anything between, which every mode treats alike.
 type Quarters = Int where 0 <= it <= 3
 
+const tie: Quarters = 2
+
 // Where a reading lies among a step's multiples. They can have over 300 digits, so each is given as
 // an offset from `whole`, which is the number without its `part` after the point.
 type Position {
@@ -46,20 +47,17 @@ type Position {
   quarters: Quarters,
 } where 0 <= rest < digits_limit
   claim @whole == split(scaled(@seen, @step.denominator)).0
-  claim is_split(@seen.value() * @step.denominator, @whole.value(), @part.value())
-  claim is_placed(
-    size_of(@seen.value() * @step.denominator),
-    @step.unit(),
-    size_of(@whole.value()) - @rest * ten(0),
-    @is_odd,
-    @quarters,
-  )
+  claim is_split(@number(), @whole.value(), @part.value())
+  claim is_placed(size_of(@number()), @step.unit(), @inner(), @is_odd, @quarters)
 
 spec fn Position.number(self) -> Int {
   claim (result < 0) == (@seen.digits < 0)
 
   @seen.value() * @step.denominator
 }
+
+// The size of the next multiple toward zero.
+spec fn Position.inner(self) -> Int { size_of(@whole.value()) - @rest * ten(0) }
 
 spec fn Position.at(self, offset: Term) -> Int { @whole.value() + offset.value() }
 
@@ -69,7 +67,8 @@ pub fn round(x: Reading, step: Step, mode: Round) -> F64 {
 
   position = Position.of(x, step)
   position.double(position.multiple_on() else {
-    position.multiple(mode, if position.is_on(position.halfway()) { 2 } else { position.quarters })
+    quarters = if position.is_on(position.halfway()) { tie } else { position.quarters }
+    position.multiple(mode, quarters)
   })
 }
 
@@ -85,7 +84,7 @@ pub fn remainder(x: Reading, divisor: Step) -> F64 {
 
   if position.multiple_on() is not none { return 0.0 }
 
-  // Whatever x is taken as, that's between the same two multiples of the divisor as its reading.
+  // Wherever x is snapped to, that's between the same two multiples of the divisor as its reading.
   mode: Round = if divisor.numerator > 0 { :floor } else { :ceiling }
   multiple = position.multiple(mode, position.quarters)
   proof meaning.dividend_has_same_neighbors(
@@ -94,8 +93,9 @@ pub fn remainder(x: Reading, divisor: Step) -> F64 {
     divisor.denominator,
     mode,
   )
+  taken = position.offset_of(snapped(x, divisor.denominator))
   negated = Term { ..multiple, digits: -multiple.digits }
-  nearest.of_quotient(position.taken(), negated, divisor.denominator)
+  nearest.of_quotient(taken, negated, divisor.denominator)
 }
 
 pub fn is_multiple(x: Reading, step: Step) -> Bool {
@@ -104,13 +104,14 @@ pub fn is_multiple(x: Reading, step: Step) -> Bool {
   Position.of(x, step).multiple_on() is not none
 }
 
-// What a series takes its start or its end to be: the multiple of 1/denominator that x is on, or
-// else its reading.
-pub fn endpoint(x: Reading, denominator: Divisor) -> Term {
-  claim result.value() == taken_as(x.value(), ten(0), denominator)
+// The multiple of 1/denominator that x is on, or else its reading. That's how a series takes its
+// start and its end, and a remainder its number.
+pub fn snapped(x: Reading, denominator: Divisor) -> Term {
+  claim result.value() == meaning.snapped(x.value(), denominator)
+  claim is_read_or_whole(result, x, denominator)
 
   number = scaled(x, denominator)
-  proof if x.exponent >= 0 { whole_is_taken_as_read(x, denominator) }
+  proof if x.exponent >= 0 { whole_snaps_to_itself(x, denominator) }
   if x.exponent >= 0 { return number }  // A whole number is such a multiple itself.
   position = Position.of(x, Step { numerator: 1, denominator })
 
@@ -159,33 +160,26 @@ fn Position.multiple_on(self) -> Term? {
   }
 }
 
-// The offset of the multiple of 1/denominator that the number is on, or else of its reading.
-fn Position.taken(self) -> Term {
-  claim @at(result) == taken_as(@seen.value(), ten(0), @step.denominator)
+// The offset of what the number was snapped to.
+fn Position.offset_of(self, term: Term) -> Term {
+  proved require is_read_or_whole(term, @seen, @step.denominator)
+  claim @at(result) == term.value()
 
-  proof if @seen.exponent >= 0 { whole_is_taken_as_read(@seen, @step.denominator) }
-  if @seen.exponent >= 0 { return @part }  // A whole number is such a multiple itself.
-  Position.of(@seen, Step { ..@step, numerator: 1 }).multiple_on() else @part
+  if term.exponent == @seen.exponent { return @part }
+  Term { digits: term.digits - @whole.digits, exponent: 0 }
 }
 
 // The offset of the multiple that the mode picks, if the number is this many quarters past one.
 fn Position.multiple(self, mode: Round, quarters: Quarters) -> Term {
   claim result.exponent == 0, size_of(result.digits) < digits_limit
   claim if quarters == @quarters { @at(result) == rounded(@number(), @step.unit(), mode) }
-  claim if quarters == 2 {
+  claim if quarters == tie {
     @at(result) == rounded(meaning.halfway(@number(), @step.unit()), @step.unit(), mode)
   }
 
   is_away = exact.goes_away(mode, @seen.digits < 0, @is_odd, quarters, 4)
   outward = @step.numerator.abs() * Int(is_away) - @rest
-  proof rounds_from_place(
-    @number(),
-    @step.unit(),
-    size_of(@whole.value()) - @rest * ten(0),
-    @is_odd,
-    @quarters,
-    mode,
-  )
+  proof rounds_from_place(@number(), @step.unit(), @inner(), @is_odd, @quarters, mode)
   Term { digits: with_sign_of(@seen.digits, outward), exponent: 0 }
 }
 
@@ -196,14 +190,7 @@ fn Position.halfway(self) -> Term {
   outward_tenths = 5 * @step.numerator.abs() - 10 * @rest
   proof {
     meaning.ten_steps(-1)
-    rounds_from_place(
-      @number(),
-      @step.unit(),
-      size_of(@whole.value()) - @rest * ten(0),
-      @is_odd,
-      @quarters,
-      :down,
-    )
+    rounds_from_place(@number(), @step.unit(), @inner(), @is_odd, @quarters, :down)
   }
 
   Term { digits: with_sign_of(@seen.digits, outward_tenths), exponent: -1 }

@@ -207,11 +207,15 @@ pub spec fn taken_as(seen: Int, unit: Int, denominator: Int) -> Int {
   multiple_on(seen, unit, denominator) else (seen * denominator)
 }
 
-// A remainder takes a number as the multiple of `unit` that it's on, or else as a series would.
+// A series and a remainder *snap* a number to the multiple of 1/denominator that it's on, such as a
+// whole minute for 1440. Multiplied by the denominator, that unit is 1, which is ten(0) grains.
+pub spec fn snapped(seen: Int, denominator: Int) -> Int { taken_as(seen, ten(0), denominator) }
+
+// A remainder takes a number as the multiple of `unit` that it's on, or else snaps it.
 pub spec fn dividend(seen: Int, unit: Int, denominator: Int) -> Int {
   require unit > 0
 
-  multiple_on(seen, unit, denominator) else taken_as(seen, ten(0), denominator)
+  multiple_on(seen, unit, denominator) else snapped(seen, denominator)
 }
 
 // The point that's halfway between the multiples of `unit` on either side of `number`.

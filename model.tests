@@ -150,11 +150,12 @@ pub fn round_to_fraction(x: F64, numerator: Int, denominator: Int, mode: Round) 
 }
 
 pub fn remainder_by_fraction(x: F64, numerator: Int, denominator: Int) -> F64 {
-  taken = multiple_on(x, numerator, denominator) else endpoint(x, denominator)
+  taken = multiple_on(x, numerator, denominator) else snapped(x, denominator)
   divisor = decimal(numerator, 0)
   quotient(taken.sub(divide(taken, divisor, :floor).mul(divisor)), denominator)
 }
 
-pub fn endpoint(x: F64, denominator: Int) -> Integer {
+// How a series takes its start and its end, and a remainder its number.
+pub fn snapped(x: F64, denominator: Int) -> Integer {
   multiple_on(x, 1, denominator) else reading(x).mul_int(denominator)
 }

@@ -10,8 +10,8 @@ import ./as_typed {
   sum,
 }
 import ./meaning {
-  follows_ieee, is_nearest, is_on, quotient, rounded, size_of, stored, taken_as, ten, typed,
-  typed_sum,
+  follows_ieee, is_nearest, is_on, quotient, rounded, size_of, snapped, stored, taken_as, ten,
+  typed, typed_sum,
 }
 import ./readings
 
@@ -304,7 +304,7 @@ pub proof fn same_reading_same_fraction_answers(x: F64, y: F64, step: Fraction, 
 }
 
 // What a series by this fraction takes its start or its end to be.
-spec fn endpoint(x: F64, step: Fraction) -> Int { taken_as(typed(x), ten(0), step.denominator) }
+spec fn endpoint(x: F64, step: Fraction) -> Int { snapped(typed(x), step.denominator) }
 
 // The laws of a series hold for a fraction too. It includes its end exactly when steps land on it.
 pub proof fn includes_end_when_fractions_land(start: F64, end: F64, step: Fraction, count: Int) {
@@ -334,7 +334,7 @@ pub proof fn fractions_show_end_only_if_included(start: F64, end: F64, step: Fra
   }
 
   meaning.reading_passes_for_itself(end, typed(end))
-  meaning.taken_is_on(typed(end), ten(0), step.denominator)
+  meaning.snapped_is_on(typed(end), step.denominator)
   if found.get(index) is some(item) {
     meaning.passes_by_double(item.value, found.decimal(index), typed(end))
   }
@@ -354,14 +354,14 @@ pub proof fn fractions_keep_their_start(start: F64, end: F64, step: Fraction) {
   claim (found.size() == 0) == leads_away
   claim if found.get(0) is some(first) { read_alike(first.value, start) }
 
-  meaning.taken_keeps_order(start, end, ten(0), step.denominator)
-  meaning.taken_keeps_order(end, start, ten(0), step.denominator)
+  meaning.snapping_keeps_order(start, end, step.denominator)
+  meaning.snapping_keeps_order(end, start, step.denominator)
   includes_end_when_fractions_land(start, end, step, 0)
   count = meaning.whole_steps(endpoint(end, step) - endpoint(start, step), step.value())
   prove (count < 0) == leads_away
   if found.get(0) is some(first) {
     meaning.reading_passes_for_itself(start, typed(start))
-    meaning.taken_is_on(typed(start), ten(0), step.denominator)
+    meaning.snapped_is_on(typed(start), step.denominator)
     meaning.passes_by_double(first.value, found.decimal(0), typed(start))
   }
 }

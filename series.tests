@@ -238,9 +238,9 @@ test "a series by a fraction has the same limits on its length" {
 }
 
 fn expect_fraction_as_model(start: F64, end: F64, step: Fraction) {
-  first = model.endpoint(start, step.denominator)
+  first = model.snapped(start, step.denominator)
   stride = model.decimal(step.numerator, 0)
-  (exact_size, lands) = model.exact_extent(first, model.endpoint(end, step.denominator), stride)
+  (exact_size, lands) = model.exact_extent(first, model.snapped(end, step.denominator), stride)
   size = exact_size.to_int() else {
     expect series_by_fraction(start, end, step) fails :too_many_steps
     return
@@ -267,7 +267,7 @@ test "a series by a fraction agrees with the model" (seed: u64) {
   for _ in 0..10 {
     (start, numerator, denominator) = samples.number_and_fraction(edit rng)
     count = rng.below(1 << rng.below(if rng.chance(0.7) { 6 } else { 63 }))
-    last = model.endpoint(start, denominator).add(model.decimal(numerator, 0).mul_int(count))
+    last = model.snapped(start, denominator).add(model.decimal(numerator, 0).mul_int(count))
     landing = model.quotient(last, denominator).clamp(F64.min_value(), F64.max_value())
     end = match rng.below(8) {
       0 => samples.double(edit rng)

@@ -2,7 +2,7 @@
 
 import ./fractions
 import ./meaning {
-  follows_ieee, is_nearest, largest, passes_for, quotient, size_of, taken_as, ten, whole_steps,
+  follows_ieee, is_nearest, largest, passes_for, quotient, size_of, snapped, ten, whole_steps,
 }
 import ./nearest { Divisor, Term }
 import ./powers
@@ -68,8 +68,8 @@ pub fn Steps.of(start: Reading, end: Reading, step: Reading) -> Steps? {
 // The same, for a step that's a fraction.
 pub fn Steps.by_fraction(start: Reading, end: Reading, step: fractions.Step) -> Steps? {
   proved require passes_for(start.value(), start.value()), passes_for(end.value(), end.value())
-  spec from = taken_as(start.value(), ten(0), step.denominator)
-  spec to = taken_as(end.value(), ten(0), step.denominator)
+  spec from = snapped(start.value(), step.denominator)
+  spec to = snapped(end.value(), step.denominator)
   spec count = whole_steps(to - from, step.value())
   claim (result is none) == (count >= Int.max_value())
   claim if result is some(steps) {
@@ -93,11 +93,11 @@ pub fn Steps.by_fraction(start: Reading, end: Reading, step: fractions.Step) -> 
 
   denominator = step.denominator
   stride = Term { digits: step.numerator, exponent: 0 }
-  first = fractions.endpoint(start, denominator)
-  last = fractions.endpoint(end, denominator)
+  first = fractions.snapped(start, denominator)
+  last = fractions.snapped(end, denominator)
   proof {
-    meaning.taken_is_on(start.value(), ten(0), denominator)
-    meaning.taken_is_on(end.value(), ten(0), denominator)
+    meaning.snapped_is_on(start.value(), denominator)
+    meaning.snapped_is_on(end.value(), denominator)
   }
 
   prove every i in 0..=count {

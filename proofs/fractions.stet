@@ -92,18 +92,24 @@ proof fn rounds_from_place(
   require is_placed(size_of(number), unit, inner, is_odd, quarters), unit % 2 == 0
 
   spec is_away = exact.goes_away(mode, number < 0, is_odd, quarters, 4)
-  spec is_tie_away = exact.goes_away(mode, number < 0, is_odd, 2, 4)
+  spec is_tie_away = exact.goes_away(mode, number < 0, is_odd, tie, 4)
   claim rounded(number, unit, mode) == signed(number, if is_away { inner + unit } else { inner })
   claim rounded(meaning.halfway(number, unit), unit, mode)
     == signed(number, if is_tie_away { inner + unit } else { inner })
 
   count = size_of(number) / unit
-  rounds_by_quarters(meaning.halfway(number, unit), unit, count, 2, mode)
+  rounds_by_quarters(meaning.halfway(number, unit), unit, count, tie, mode)
 }
 
-proof fn whole_is_taken_as_read(x: Reading, denominator: Int) {
+// Whether a term is x's reading, or a whole count that took the place of one with decimal places.
+spec fn is_read_or_whole(term: Term, x: Reading, denominator: Divisor) -> Bool {
+  if term.exponent == x.exponent { return term.value() == x.value() * denominator }
+  x.exponent < 0 and term.exponent == 0 and size_of(term.digits) < 2 * digits_limit * digits_limit
+}
+
+proof fn whole_snaps_to_itself(x: Reading, denominator: Int) {
   require x.exponent >= 0
-  claim taken_as(x.value(), ten(0), denominator) == x.value() * denominator
+  claim meaning.snapped(x.value(), denominator) == x.value() * denominator
 
   count = x.digits * pow10(x.exponent) * denominator
   meaning.ten_scales(0, x.exponent)

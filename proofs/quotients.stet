@@ -63,7 +63,7 @@ pub proof fn multiple_on_is_on(seen: Int, unit: Int, denominator: Int) {
 }
 
 // A number is on whatever it's taken as, so that's within the doubles' range.
-pub proof fn taken_is_on(seen: Int, unit: Int, denominator: Int) {
+proof fn taken_is_on(seen: Int, unit: Int, denominator: Int) {
   require unit > 0, denominator > 0, passes_for(seen, seen)
 
   spec taken = taken_as(seen, unit, denominator)
@@ -73,6 +73,15 @@ pub proof fn taken_is_on(seen: Int, unit: Int, denominator: Int) {
   value = quotient(taken, denominator)
   passes_by_double(double_of(value), value, seen)
   nearest_is_finite(double_of(value), value)
+}
+
+pub proof fn snapped_is_on(seen: Int, denominator: Int) {
+  require denominator > 0, passes_for(seen, seen)
+
+  spec taken = snapped(seen, denominator)
+  claim is_on(seen, taken, denominator), size_of(quotient(taken, denominator)) <= largest()
+
+  taken_is_on(seen, ten(0), denominator)
 }
 
 // No step is as large as the gap between the largest double and its reading.
@@ -184,19 +193,19 @@ proof fn halfway_has_same_neighbors(number: Int, unit: Int, mode: Round) {
   claim rounded(halfway(number, unit), unit, mode) == rounded(number, unit, mode)
 }
 
-// Numbers that read differently are never taken as the same value, or in the opposite order.
-pub proof fn taken_keeps_order(x: F64, y: F64, unit: Int, denominator: Int) {
-  require x.is_finite(), y.is_finite(), unit > 0, denominator > 0
+// Numbers that read differently are never snapped to the same value, or in the opposite order.
+pub proof fn snapping_keeps_order(x: F64, y: F64, denominator: Int) {
+  require x.is_finite(), y.is_finite(), denominator > 0
 
-  spec taken = taken_as(typed(x), unit, denominator)
-  spec other = taken_as(typed(y), unit, denominator)
+  spec taken = snapped(typed(x), denominator)
+  spec other = snapped(typed(y), denominator)
   claim if taken <= other { typed(x) <= typed(y) }
   claim is_on(typed(y), taken, denominator) == (typed(x) == typed(y))
 
   (low, high) = (quotient(taken, denominator), quotient(other, denominator))
   reading_passes_for_itself(x, typed(x))
-  taken_is_on(typed(x), unit, denominator)
-  taken_is_on(typed(y), unit, denominator)
+  snapped_is_on(typed(x), denominator)
+  snapped_is_on(typed(y), denominator)
   passes_by_double(double_of(low), low, typed(x))
   passes_by_double(double_of(low), low, typed(y))
   if taken <= other {
@@ -204,8 +213,7 @@ pub proof fn taken_keeps_order(x: F64, y: F64, unit: Int, denominator: Int) {
   }
 }
 
-// Taking a number as a multiple of 1/denominator never moves it to or past a multiple of the
-// fraction that it isn't on.
+// Snapping a number never moves it to or past a multiple of the fraction that it isn't on.
 pub proof fn dividend_has_same_neighbors(seen: Int, numerator: Int, denominator: Int, mode: Round) {
   require numerator > 0, mode is :floor | :ceiling
 
