@@ -3,9 +3,9 @@
 part proofs/exact
 
 import ./meaning { is_rounding, left_over, rounded, signed, size_of, ten }
-import ./nearest { Term }
 import ./powers { Power }
 import ./readings { Reading, with_sign_of }
+import ./terms { Term }
 
 // Says whether a number goes to the multiple of `unit` that's further from zero, when it's `rest`
 // beyond the nearer one. `is_odd` is about that nearer multiple.
@@ -59,7 +59,7 @@ pub inline fn round(x: Reading, place: Power, mode: Round) -> Term {
 
   if place <= x.exponent {
     proof coarse_stays(x, place, mode)
-    return term(x)
+    return Term.from_reading(x)
   }
 
   // Fifteen digits are under half of 10^16, so any larger unit would give the same count.
@@ -122,14 +122,14 @@ pub inline fn round_to_multiple(x: Reading, step: Reading, mode: Round) -> (Term
     proof rounds_within_step(x, step, with_sign_of(x.digits, count), mode)
     return (
       Term { digits: with_sign_of(x.digits, count * unit), exponent: step.exponent },
-      nearest.zero,
+      terms.zero,
     )
   }
 
   (rest, is_odd) = divide(x, step)
   change = unit * Int(goes_away(mode, x.digits < 0, is_odd, rest, unit)) - rest
   proof rounds_by_rest(x, step, with_sign_of(x.digits, change), mode)
-  (term(x), Term { digits: with_sign_of(x.digits, change), exponent: step.exponent })
+  (Term.from_reading(x), Term { digits: with_sign_of(x.digits, change), exponent: step.exponent })
 }
 
 // Returns two terms that add up to x - divisor * floor(x / divisor).
@@ -140,13 +140,14 @@ pub inline fn remainder(x: Reading, divisor: Reading) -> (Term, Term) {
   signs_differ = (x.digits < 0) != (divisor.digits < 0)
   if x.exponent < divisor.exponent {
     proof left_within_step(x, divisor)
-    return (term(x), if signs_differ and x.digits != 0 { term(divisor) } else { nearest.zero })
+    wrap = if signs_differ and x.digits != 0 { Term.from_reading(divisor) } else { terms.zero }
+    return (Term.from_reading(x), wrap)
   }
 
   (rest, _) = divide(x, divisor)
   digits = with_sign_of(x.digits, rest) + divisor.digits * Int(signs_differ & (rest != 0))
   proof left_by_rest(x, divisor)
-  (Term { digits, exponent: divisor.exponent }, nearest.zero)
+  (Term { digits, exponent: divisor.exponent }, terms.zero)
 }
 
 pub inline fn is_multiple(x: Reading, step: Reading) -> Bool {
@@ -156,5 +157,3 @@ pub inline fn is_multiple(x: Reading, step: Reading) -> Bool {
   proof if x.exponent < step.exponent { left_within_step(x, step) } else { left_by_rest(x, step) }
   if x.exponent < step.exponent { x.digits == 0 } else { divide(x, step).0 == 0 }
 }
-
-inline fn term(x: Reading) -> Term { Term { digits: x.digits, exponent: x.exponent } }

@@ -8,9 +8,10 @@ import ./exact
 import ./meaning {
   dividend, is_nearest, left_over, quotient, rounded, rounded_to_fraction, signed, size_of, ten,
 }
-import ./nearest { Divisor, Term }
+import ./nearest { Divisor }
 import ./powers
 import ./readings { Reading, digits_limit, with_sign_of }
+import ./terms { Short, Term, scaled_limit }
 
 // A fraction that's fit to be a step.
 pub data Step { numerator: Int, denominator: Divisor }
@@ -124,7 +125,7 @@ pub fn snapped(x: Reading, denominator: Divisor) -> Term {
 fn Position.of(seen: Reading, step: Step) -> Position {
   claim result.seen == seen, result.step == step
   claim if seen.exponent < 0 { result.whole.exponent == 0 }
-  claim size_of(result.whole.digits) <= digits_limit * digits_limit
+  claim size_of(result.whole.digits) <= scaled_limit
 
   unit = step.numerator.abs()
   (whole, part, part_quarters) = split(scaled(seen, step.denominator))
@@ -147,7 +148,7 @@ fn Position.of(seen: Reading, step: Step) -> Position {
 
 // The offset of the multiple that the number is on, or of the nearest if there are several. Only
 // its two neighbors have to be tried, since it's on every multiple between itself and one it's on.
-fn Position.multiple_on(self) -> Term? {
+fn Position.multiple_on(self) -> Short? {
   spec found = meaning.multiple_on(@seen.value(), @step.unit(), @step.denominator)
   claim if result is some(offset) { found == @at(offset) } else { found is none }
 
@@ -170,8 +171,8 @@ fn Position.offset_of(self, term: Term) -> Term {
 }
 
 // The offset of the multiple that the mode picks, if the number is this many quarters past one.
-fn Position.multiple(self, mode: Round, quarters: Quarters) -> Term {
-  claim result.exponent == 0, size_of(result.digits) < digits_limit
+fn Position.multiple(self, mode: Round, quarters: Quarters) -> Short {
+  claim result.exponent == 0
   claim if quarters == @quarters { @at(result) == rounded(@number(), @step.unit(), mode) }
   claim if quarters == tie {
     @at(result) == rounded(meaning.halfway(@number(), @step.unit()), @step.unit(), mode)
@@ -214,7 +215,7 @@ fn Position.double(self, offset: Term) -> F64 {
 
 fn scaled(x: Reading, denominator: Divisor) -> Term {
   claim result.value() == x.value() * denominator, result.exponent == x.exponent
-  claim size_of(result.digits) <= digits_limit * digits_limit
+  claim size_of(result.digits) <= scaled_limit
 
   Term { digits: i128(x.digits) * denominator, exponent: x.exponent }
 }
@@ -226,7 +227,7 @@ fn split(number: Term) -> (Term, Term, Quarters) {
     size_of(result.0.digits) <= size_of(number.digits)
   claim is_quarters(result.2, size_of(result.1.value()), ten(0))
 
-  if number.exponent >= 0 { return (number, nearest.zero, 0) }
+  if number.exponent >= 0 { return (number, terms.zero, 0) }
 
   // A term's digits are under half of 10^37, so any larger power would give the same.
   one = powers.wide[min(-number.exponent, 37)]

@@ -8,18 +8,9 @@ part proofs/nearest
 import big { Integer }
 import ./meaning { follows_ieee, goes_to, is_nearest, quotient, size_of, ten, two }
 import ./powers { Power }
-
-// A reading's digits times any Int is less than this.
-const digits_limit: i128 = 10_000_000_000_000_000_000_000_000_000_000_000
-
-// The number `digits` * 10^`exponent`.
-pub data Term { digits: i128, exponent: Power } where -digits_limit < digits < digits_limit
-
-pub spec fn Term.value(self) -> Int { @digits * ten(@exponent) }
+import ./terms { Term, term_limit, zero }
 
 pub type Divisor = Int where 1 <= it < 1_000_000_000_000_000
-
-pub const zero = Term { digits: 0, exponent: 0 }
 
 // The largest doubles read as this, although it's a little more than any of them.
 const largest_reading = Term { digits: 179_769_313_486_232, exponent: 294 }
@@ -74,7 +65,7 @@ inline fn by_neighbors(a: Term, b: Term, divisor: Divisor) -> F64? {
   claim if result is some(x) { is_nearest(x, quotient(a.value() + b.value(), divisor)) }
 
   place = min(a.exponent, b.exponent)
-  sum = try a.short_count_of(place) + try b.short_count_of(place)
+  sum = try a.count_below(term_limit, place) + try b.count_below(term_limit, place)
   prove sum * ten(place) == a.value() + b.value()
   proof meaning.zero_quotient(divisor)
   if sum == 0 { return 0.0 }
@@ -277,43 +268,4 @@ fn mantissa_at(size: Integer, place: Power, divisor: Divisor, field: Int) -> Int
   count = numerator.div_rounded(denominator, :half_even) else never
   proof quotient_rounds(size.value(), place, divisor, field - 1075, count.value())
   count.to_int() else never
-}
-
-// The exact sum, or none if a Term hasn't the digits to work it out.
-pub inline fn Term.checked_add(self, other: Term) -> Term? {
-  claim if result is some(sum) { sum.value() == @value() + other.value() }
-
-  // Zero reads at the finest place, where hardly any other number would fit.
-  if other.digits == 0 { return self }
-  if @digits == 0 { return other }
-  exponent = min(@exponent, other.exponent)
-  digits = try @short_count_of(exponent) + try other.short_count_of(exponent)
-  if -digits_limit < digits < digits_limit { Term { digits, exponent } } else { none }
-}
-
-// The term as a whole count of 10^place.
-pub fn Term.count_of(self, place: Int) -> Integer {
-  require -323 <= place <= @exponent
-  claim result.value() * ten(place) == @value()
-
-  proof {
-    meaning.big_powers(@exponent - place)
-    meaning.ten_scales(place, @exponent)
-  }
-
-  Integer.from_i128(@digits).mul(Integer.from_int(10).pow(@exponent - place))
-}
-
-// The same, or none if it has more digits than a Term can.
-inline fn Term.short_count_of(self, place: Power) -> i128? {
-  claim if result is some(count) { -digits_limit < count < digits_limit }
-  claim if result is some(count) { count * ten(place) == @value() }
-
-  count = try @digits.checked_mul(try powers.wide.get(@exponent - place))
-  proof {
-    powers.wide_is_power(@exponent - place)
-    meaning.ten_scales(place, @exponent)
-  }
-
-  if -digits_limit < count < digits_limit { count } else { none }
 }

@@ -71,7 +71,7 @@ test "a sum that's at or near the middle of two doubles gives the model's double
 
 test "every power of ten and the largest digits before it give the model's double" {
   for exponent in -323..=323 {
-    for digits in [1, digits_limit - 1] {
+    for digits in [1, term_limit - 1] {
       expect of(term(digits, exponent)) == model.double(model.decimal(digits, exponent))
     }
   }

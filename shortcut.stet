@@ -10,9 +10,10 @@ import ./exact
 import ./meaning {
   follows_ieee, is_nearest, left_over, rounded, signed, size_of, stored, ten, two, typed,
 }
-import ./nearest { Term }
+import ./nearest
 import ./powers
 import ./readings { digits_limit, with_sign_of }
+import ./terms { Term }
 
 // The two bounds, in the units of a Scaled's size.
 const same_margin = 1 << 9
@@ -154,8 +155,8 @@ pub fn WholeSteps.of(start: Term, step: Term, size: Int) -> WholeSteps? {
 
   place = min(min(start.exponent, step.exponent), 0)
   if place < -22 { return none }
-  first = try small_count(start, place)
-  stride = try small_count(step, place)
+  first = Int(try start.count_below(1 << 53, place))
+  stride = Int(try step.count_below(1 << 53, place))
   if first.abs() + i128(stride.abs()) * size > 1 << 53 { return none }
   WholeSteps { start: first, step: stride, exponent: place, size }
 }
@@ -166,18 +167,4 @@ pub inline fn WholeSteps.item(self, index: Int) -> F64 {
 
   // The claim shows that nothing wraps, so a list of items needs no guards.
   nearest.of_small(@start +% index *% @step, @exponent)
-}
-
-// The term as a count of 10^place, if a double can hold that exactly.
-fn small_count(term: Term, place: powers.Power) -> Int? {
-  claim if result is some(count) { -(1 << 53) <= count <= 1 << 53 }
-  claim if result is some(count) { count * ten(place) == term.value() }
-
-  count = try term.digits.checked_mul(try powers.wide.get(term.exponent - place))
-  proof {
-    powers.wide_is_power(term.exponent - place)
-    meaning.ten_scales(place, term.exponent)
-  }
-
-  if -(1 << 53) <= count <= 1 << 53 { Int(count) } else { none }
 }

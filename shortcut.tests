@@ -75,9 +75,7 @@ test "whole numbers give the general code's answers, for every double around a s
   }
 }
 
-fn bits_of_sum(terms: (nearest.Term, nearest.Term)) -> u64 {
-  nearest.of_sum(terms.0, terms.1).bits()
-}
+fn bits_of_sum(pair: (Term, Term)) -> u64 { nearest.of_sum(pair.0, pair.1).bits() }
 
 test "a series takes the shortcut only while its items fit in 53 bits" {
   start = Term { digits: 3, exponent: -2 }

@@ -4,16 +4,14 @@ import ./fractions
 import ./meaning {
   follows_ieee, is_nearest, largest, passes_for, quotient, size_of, snapped, ten, whole_steps,
 }
-import ./nearest { Divisor, Term }
+import ./nearest { Divisor }
 import ./powers
-import ./readings { Reading, digits_limit }
+import ./readings { Reading }
 import ./shortcut { WholeSteps }
+import ./terms { Short, Term }
 
 // `lands` is true if the last of the `size` items is exactly the end.
 pub data Extent { size: Int, lands: Bool } where size >= 0
-
-// A term that has no more digits than a reading.
-type Short = Term where -digits_limit < it.digits < digits_limit
 
 // The items (start + i * step) / denominator, for each i in 0..size. The denominator is 1 unless
 // the step is a fraction.
@@ -227,16 +225,18 @@ spec fn is_extent(found: Extent?, span: Int, step: Int) -> Bool {
   extent.size == max(steps + 1, 0) and extent.lands == (steps >= 0 and steps * step == span)
 }
 
-fn measure(start: Short, end: Short, step: Short) -> Extent? {
+// A series whose numbers are counts below this can be measured in an i128.
+const narrow_limit: i128 = 1 << 125
+
+fn measure(start: Term, end: Term, step: Term) -> Extent? {
   require step.digits != 0
   claim is_extent(result, end.value() - start.value(), step.value())
 
   place = min(min(start.exponent, end.exponent), step.exponent)
-
-  // Fifteen digits and up to 22 zeros fit in an i128.
-  if max(max(start.exponent, end.exponent), step.exponent) - place <= 22 {
-    span = narrow_count(end, place) - narrow_count(start, place)
-    stride = narrow_count(step, place)
+  if start.count_below(narrow_limit, place) is some(first)
+      and end.count_below(narrow_limit, place) is some(last)
+      and step.count_below(narrow_limit, place) is some(stride) {
+    span = last - first
     count = span.floor_div(stride)
     proof meaning.steps_scale(span, stride, count, ten(place))
     if count < 0 { return Extent { size: 0, lands: false } }
@@ -260,21 +260,4 @@ fn wide_measure(start: Term, end: Term, step: Term) -> Extent? {
   prove (division.quotient.sign() < 0) == (steps < 0)
   if division.quotient.sign() < 0 { return Extent { size: 0, lands: false } }
   Extent { size: try division.quotient.add_int(1).to_int(), lands: division.remainder.is_zero() }
-}
-
-fn narrow_count(x: Short, place: Int) -> i128 {
-  require place >= -323, 0 <= x.exponent - place <= 22
-  claim -(1 << 125) < result < 1 << 125, (result == 0) == (x.digits == 0)
-  claim result * ten(place) == x.value()
-
-  proof {
-    powers.wide_is_power(x.exponent - place)
-    meaning.ten_scales(place, x.exponent)
-  }
-
-  prove 1 <= powers.wide[x.exponent - place] <= 10_000_000_000_000_000_000_000 by {
-    pow10_grows(x.exponent - place, 22)
-  }
-
-  x.digits * powers.wide[x.exponent - place]
 }

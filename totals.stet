@@ -2,8 +2,9 @@
 
 import big { Integer }
 import ./meaning { follows_ieee, is_nearest, ten }
-import ./nearest { Term }
+import ./nearest
 import ./readings { Reading, min_exponent }
+import ./terms { Term }
 
 // An ordinary column fits in `recent`, and allocates nothing. When a number won't fit there with
 // those before it, they move to `earlier`, which is a count of the finest place.
@@ -14,13 +15,13 @@ pub spec fn Total.value(self) -> Int { @recent.value() + @earlier.value() * ten(
 pub inline fn Total.new() -> Total {
   claim result.value() == 0
 
-  Total { recent: nearest.zero, earlier: Integer.from_int(0) }
+  Total { recent: terms.zero, earlier: Integer.from_int(0) }
 }
 
 pub inline fn Total.add(edit self, x: Reading) {
   claim @value() == (old self).value() + x.value()
 
-  term = Term { digits: x.digits, exponent: x.exponent }
+  term = Term.from_reading(x)
   if @recent.checked_add(term) is some(sum) {
     @recent = sum
   } else {

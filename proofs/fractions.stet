@@ -104,7 +104,7 @@ proof fn rounds_from_place(
 // Whether a term is x's reading, or a whole count that took the place of one with decimal places.
 spec fn is_read_or_whole(term: Term, x: Reading, denominator: Divisor) -> Bool {
   if term.exponent == x.exponent { return term.value() == x.value() * denominator }
-  x.exponent < 0 and term.exponent == 0 and size_of(term.digits) < 2 * digits_limit * digits_limit
+  x.exponent < 0 and term.exponent == 0 and size_of(term.digits) < 2 * scaled_limit
 }
 
 proof fn whole_snaps_to_itself(x: Reading, denominator: Int) {

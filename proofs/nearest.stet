@@ -21,7 +21,7 @@ proof fn signed_quotient(bits: u64, is_negative: Bool, count: Int, place: Int, d
 }
 
 proof fn zeros_fit(size: Int, width: Int, zeros: Int) {
-  require 1 <= width <= 127, 1 << (width - 1) <= size < 1 << width, size < 2 * digits_limit
+  require 1 <= width <= 127, 1 << (width - 1) <= size < 1 << width, size < 2 * term_limit
   require zeros == powers.decimal_exponent(126 - width)
   claim 0 <= zeros < 38, 1 << 121 <= size * powers.wide[zeros] < 1 << 126
 
@@ -63,7 +63,7 @@ proof fn sum_is_close(coarse: Term, fine: Term, width: Int, moved: Int, rest: In
 
   claim 0 <= moved < 38,
     size_of(coarse.digits * powers.wide[moved]) < 1 << 126,
-    size_of(rest) < digits_limit
+    size_of(rest) < term_limit
   claim if gap == moved {
     digits * unit == coarse.value() + fine.value()
   } else {
@@ -99,7 +99,7 @@ proof fn digits_drop(fine: Term, dropped: Int, rest: Int) {
   require dropped > 0, rest == if dropped < 38 { fine.digits / powers.wide[dropped] } else { 0 }
 
   spec unit = ten(fine.exponent + dropped)
-  claim size_of(rest) < digits_limit, (rest - 1) * unit <= fine.value() <= (rest + 1) * unit
+  claim size_of(rest) < term_limit, (rest - 1) * unit <= fine.value() <= (rest + 1) * unit
 
   if dropped < 38 { powers.wide_is_power(dropped) } else { pow10_grows(38, dropped) }
   meaning.ten_scales(fine.exponent, fine.exponent + dropped)
