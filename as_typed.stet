@@ -9,8 +9,8 @@ import ./binary
 import ./exact
 import ./fractions
 import ./meaning {
-  dividend, follows_ieee, is_nearest, is_on, largest, left_over, passes_for, quotient, rounded,
-  size_of, snapped, ten, typed, typed_sum, whole_steps,
+  dividend, follows_ieee, is_nearest, largest, left_over, quotient, rounded, size_of, ten, typed,
+  typed_sum,
 }
 import ./nearest
 import ./readings
@@ -343,10 +343,31 @@ pub fn is_multiple_of_fraction(x: F64, step: Fraction) -> Answer<Bool> fails Pro
 
 // A stepped series. Its items are worked out when they're asked for, so a long one takes no memory.
 pub type Series { steps: Steps, start: F64, step: F64 }
-  claim every i in 0..@steps.extent.size { size_of(@steps.decimal(i)) <= largest() }
 
-// The exact value of an item.
-pub spec fn Series.decimal(self, index: Int) -> Int { @steps.decimal(index) }
+// What a series should be, in exact numbers. It's only for claims.
+pub type ExactSeries = meaning.ExactSeries
+
+pub spec fn Series.exact_item(self, index: Int) -> Int { @steps.exact_item(index) }
+
+// Whether the series has the items, the end and the size that it should.
+pub spec fn Series.follows(self, ideal: ExactSeries) -> Bool {
+  require ideal.step != 0, ideal.denominator > 0
+
+  @includes_end() == ideal.lands()
+    and ideal.has_size(@size())
+    and every i: Int { @exact_item(i) == ideal.item(i) }
+}
+
+// Why a series has no answer, given any refusal of its start and its step.
+pub spec fn series_refusal(refused: Problem?, end: F64, ideal: ExactSeries) -> Problem? {
+  if not end.is_finite() {
+    :not_finite
+  } else if refused is none and ideal.count() >= Int.max_value() {
+    :too_many_steps
+  } else {
+    refused
+  }
+}
 
 // The numbers start, start + step and so on, as far as end. It's empty if step leads away from end.
 // If no step lands on end, any that would read as end are left out.
@@ -354,94 +375,42 @@ pub spec fn Series.decimal(self, index: Int) -> Int { @steps.decimal(index) }
 // `binary_disagrees` is about how many there are and whether the last is end. Each item has its
 // own.
 pub fn series(start: F64, end: F64, step: F64) -> Answer<Series> fails Problem {
-  spec count = whole_steps(typed(end) - typed(start), typed(step))
-  claim if not end.is_finite() {
-    fails :not_finite
-  } else if refusal(start, step) is some(reason) {
+  spec ideal = ExactSeries.by_decimal(typed(start), typed(end), typed(step))
+  claim if series_refusal(refusal(start, step), end, ideal) is some(reason) {
     fails problem and problem == reason
-  } else if count >= Int.max_value() {
-    fails :too_many_steps
   } else {
-    succeeds
+    succeeds and result.value.follows(ideal)
   }
 
-  claim if succeeds {
-    every i: Int { result.value.decimal(i) == typed(start) + i * typed(step) }
-  }
-
-  // It includes its end exactly when a step lands on it, and then it has every step up to there.
-  claim if succeeds {
-    result.value.includes_end() == (count >= 0 and result.value.decimal(count) == typed(end))
-  }
-
-  claim if succeeds and result.value.includes_end() { result.value.size() == count + 1 }
-
-  // Otherwise it has each step before the end, except for those that would pass for the end.
-  claim if succeeds { result.value.size() <= max(count + 1, 0) }
-  claim if follows_ieee() and succeeds and not result.value.includes_end() {
-    every i in 0..=count {
-      (i < result.value.size()) == not passes_for(typed(start) + i * typed(step), typed(end))
-    }
-  }
-
-  proof if end.is_finite() { meaning.typed_is_at_most_largest(end) }
-  steps = Steps.of(reading(start), reading(end), step_reading(step)) else fail :too_many_steps
-  proof meaning.typed_is_at_most_largest(start)
-
-  prove every i in 0..steps.extent.size { size_of(steps.decimal(i)) <= largest() } by {
-    meaning.steps_are_in_order(typed(end) - typed(start), typed(step), i, i)
-  }
-
-  differs = not binary.has_extent(start, end, step, steps.extent.size, steps.extent.lands)
-  Answer { value: Series { steps, start, step }, binary_disagrees: differs }
+  proof if start.is_finite() { meaning.reading_passes_for_itself(start, typed(start)) }
+  proof if end.is_finite() { meaning.reading_passes_for_itself(end, typed(end)) }
+  steps = Steps.by_decimal(reading(start), reading(end), step_reading(step))
+  series_answer(steps, start, end, step)
 }
 
 // A series whose step is a fraction. Its start and its end are each taken as a multiple of
 // 1/denominator if they're on one. The fraction isn't reduced, so 50/1440 keeps to whole minutes.
 // The other rules and the binary formula are those of `series`.
 pub fn series_by_fraction(start: F64, end: F64, step: Fraction) -> Answer<Series> fails Problem {
-  spec first = snapped(typed(start), step.denominator)
-  spec last = snapped(typed(end), step.denominator)
-  spec count = whole_steps(last - first, step.value())
-  claim if not end.is_finite() {
-    fails :not_finite
-  } else if fraction_refusal(start, step) is some(reason) {
+  spec ideal = ExactSeries.by_fraction(typed(start), typed(end), step.value(), step.denominator)
+  claim if series_refusal(fraction_refusal(start, step), end, ideal) is some(reason) {
     fails problem and problem == reason
-  } else if count >= Int.max_value() {
-    fails :too_many_steps
   } else {
-    succeeds
-  }
-
-  claim if succeeds {
-    every i: Int {
-      result.value.decimal(i) == quotient(first + i * step.value(), step.denominator)
-    }
-  }
-
-  // It includes its end exactly when a step lands on it, and then it has every step up to there.
-  claim if succeeds {
-    result.value.includes_end() == (count >= 0 and first + count * step.value() == last)
-  }
-
-  claim if succeeds and result.value.includes_end() { result.value.size() == count + 1 }
-
-  // Otherwise it has each step before the end, except for those that would pass for the end.
-  claim if succeeds { result.value.size() <= max(count + 1, 0) }
-  claim if follows_ieee() and succeeds and not result.value.includes_end() {
-    every i in 0..=count {
-      (i < result.value.size()) == not is_on(typed(end), first + i * step.value(), step.denominator)
-    }
+    succeeds and result.value.follows(ideal)
   }
 
   proof if start.is_finite() { meaning.reading_passes_for_itself(start, typed(start)) }
   proof if end.is_finite() { meaning.reading_passes_for_itself(end, typed(end)) }
+  steps = Steps.by_fraction(reading(start), reading(end), fraction_step(step))
+  series_answer(steps, start, end, step.in_binary())
+}
 
-  steps =
-    Steps.by_fraction(reading(start), reading(end), fraction_step(step)) else fail :too_many_steps
-  in_binary = step.in_binary()
-  differs = not binary.has_extent(start, end, in_binary, steps.extent.size, steps.extent.lands)
-  Answer { value: Series { steps, start, step: in_binary }, binary_disagrees: differs }
+// The three doubles are for the binary formula.
+inline fn series_answer(found: Steps?, start: F64, end: F64, step: F64) -> Answer<Series>
+    fails Problem {
+  steps = found else fail :too_many_steps
+  differs = not binary.has_extent(start, end, step, steps.extent.size, steps.extent.lands)
+  Answer { value: Series { steps, start, step }, binary_disagrees: differs }
 }
 
 pub fn Series.size(self) -> Int { @steps.extent.size }
@@ -453,7 +422,7 @@ pub fn Series.includes_end(self) -> Bool { @steps.extent.lands }
 pub inline fn Series.get(self, index: Int) -> Answer<F64>? {
   claim (result is not none) == (0 <= index < @size())
   claim if follows_ieee() and result is some(item) {
-    item.value.is_finite() and is_nearest(item.value, @decimal(index))
+    item.value.is_finite() and is_nearest(item.value, @exact_item(index))
   }
 
   if not 0 <= index < @size() { return none }
@@ -472,7 +441,7 @@ pub fn Series.values(self, max_size: Size = 1_048_576) -> Answer<List<F64>> fail
   }
 
   claim if follows_ieee() and succeeds {
-    every i, item in result.value { item.is_finite() and is_nearest(item, @decimal(i)) }
+    every i, item in result.value { item.is_finite() and is_nearest(item, @exact_item(i)) }
   }
 
   if @size() > min(max_size, Size.max_items()) { fail :too_many_steps }

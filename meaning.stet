@@ -236,6 +236,56 @@ pub spec fn rounded_to_fraction(seen: Int, unit: Int, denominator: Int, mode: Ro
     else rounded(if is_on(seen, tie, denominator) { tie } else { seen * denominator }, unit, mode)
 }
 
+// The steps that a series should take, from `first` toward `last`. Those two and `step` are
+// multiplied by the denominator. `seen_end` is what the end reads as.
+pub spec data ExactSeries { first: Int, last: Int, step: Int, denominator: Int, seen_end: Int }
+
+// A step that's a double takes the start and the end as they read.
+pub spec fn ExactSeries.by_decimal(start: Int, end: Int, step: Int) -> ExactSeries {
+  ExactSeries { first: start, last: end, step, denominator: 1, seen_end: end }
+}
+
+// A step that's a fraction snaps them. Nothing else differs between the two kinds.
+pub spec fn ExactSeries.by_fraction(
+  start: Int,
+  end: Int,
+  step: Int,
+  denominator: Int,
+) -> ExactSeries {
+  (first, last) = (snapped(start, denominator), snapped(end, denominator))
+  ExactSeries { first, last, step, denominator, seen_end: end }
+}
+
+pub spec fn ExactSeries.count(self) -> Int {
+  require @step != 0
+
+  whole_steps(@last - @first, @step)
+}
+
+pub spec fn ExactSeries.item(self, index: Int) -> Int {
+  require @denominator > 0
+
+  quotient(@first + index * @step, @denominator)
+}
+
+pub spec fn ExactSeries.lands(self) -> Bool {
+  require @step != 0
+
+  @count() >= 0 and @first + @count() * @step == @last
+}
+
+// A series that lands on its end has every step up to there. Any other has each step before the
+// end, except for those that would pass for the end.
+pub spec fn ExactSeries.has_size(self, size: Int) -> Bool {
+  require @step != 0, @denominator > 0
+
+  if @lands() { return size == @count() + 1 }
+  size <= max(@count() + 1, 0)
+    and if follows_ieee() {
+      every i in 0..=@count() { (i < size) == not passes_for(@item(i), @seen_end) }
+    }
+}
+
 // The one thing that the claims assume. A whole number of up to 53 bits converts exactly, and its
 // product or quotient with an exact power of ten is the nearest double. IEEE 754 and Stet both
 // promise that, but the prover only knows a bound on the error.

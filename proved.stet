@@ -184,7 +184,7 @@ pub proof fn end_is_an_item_only_if_included(start: F64, end: F64, step: F64, in
   }
 
   if found.get(index) is some(item) {
-    meaning.passes_by_double(item.value, found.decimal(index), typed(end))
+    meaning.passes_by_double(item.value, found.exact_item(index), typed(end))
     if is_nearest(item.value, typed(end)) {
       meaning.nearest_reads_back(item.value, reading(end).digits, reading(end).exponent)
     }
@@ -336,7 +336,7 @@ pub proof fn fractions_show_end_only_if_included(start: F64, end: F64, step: Fra
   meaning.reading_passes_for_itself(end, typed(end))
   meaning.snapped_is_on(typed(end), step.denominator)
   if found.get(index) is some(item) {
-    meaning.passes_by_double(item.value, found.decimal(index), typed(end))
+    meaning.passes_by_double(item.value, found.exact_item(index), typed(end))
   }
 }
 
@@ -362,7 +362,7 @@ pub proof fn fractions_keep_their_start(start: F64, end: F64, step: Fraction) {
   if found.get(0) is some(first) {
     meaning.reading_passes_for_itself(start, typed(start))
     meaning.snapped_is_on(typed(start), step.denominator)
-    meaning.passes_by_double(first.value, found.decimal(0), typed(start))
+    meaning.passes_by_double(first.value, found.exact_item(0), typed(start))
   }
 }
 

@@ -146,7 +146,7 @@ pub spec fn WholeSteps.is_from(self, start: Term, step: Term) -> Bool {
   @start * ten(@exponent) == start.value() and @step * ten(@exponent) == step.value()
 }
 
-pub spec fn WholeSteps.decimal(self, index: Int) -> Int {
+pub spec fn WholeSteps.exact_item(self, index: Int) -> Int {
   @start * ten(@exponent) + index * (@step * ten(@exponent))
 }
 
@@ -163,7 +163,7 @@ pub fn WholeSteps.of(start: Term, step: Term, size: Int) -> WholeSteps? {
 
 pub inline fn WholeSteps.item(self, index: Int) -> F64 {
   proved require 0 <= index < @size
-  claim if follows_ieee() { is_nearest(result, @decimal(index)) }
+  claim if follows_ieee() { is_nearest(result, @exact_item(index)) }
 
   // The claim shows that nothing wraps, so a list of items needs no guards.
   nearest.of_small(@start +% index *% @step, @exponent)

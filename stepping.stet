@@ -2,7 +2,8 @@
 
 import ./fractions
 import ./meaning {
-  follows_ieee, is_nearest, largest, passes_for, quotient, size_of, snapped, ten, whole_steps,
+  ExactSeries, follows_ieee, is_nearest, is_on, largest, passes_for, quotient, size_of, ten,
+  whole_steps,
 }
 import ./nearest { Divisor }
 import ./powers
@@ -26,89 +27,93 @@ pub type Steps {
     @denominator == 1 and wholes.is_from(@start, @step) and wholes.size >= @extent.size
   }
 
+  claim every i in 0..@extent.size { size_of(@exact_item(i)) <= largest() }
+
 pub spec fn Steps.numerator(self, index: Int) -> Int { @start.value() + index * @step.value() }
 
-pub spec fn Steps.decimal(self, index: Int) -> Int { quotient(@numerator(index), @denominator) }
+pub spec fn Steps.exact_item(self, index: Int) -> Int { quotient(@numerator(index), @denominator) }
+
+pub spec fn Steps.follows(self, ideal: ExactSeries) -> Bool {
+  require ideal.step != 0, ideal.denominator > 0
+
+  @start.value() == ideal.first
+    and @step.value() == ideal.step
+    and @denominator == ideal.denominator
+    and @extent.lands == ideal.lands()
+    and ideal.has_size(@extent.size)
+}
 
 // Returns none if there would be more items than an Int can count.
-pub fn Steps.of(start: Reading, end: Reading, step: Reading) -> Steps? {
+pub fn Steps.by_decimal(start: Reading, end: Reading, step: Reading) -> Steps? {
   require step.digits != 0
-  proved require size_of(end.value()) <= largest()
-  spec count = whole_steps(end.value() - start.value(), step.value())
-  claim (result is none) == (count >= Int.max_value())
-  claim if result is some(steps) {
-    steps.denominator == 1
-      and steps.start.value() == start.value()
-      and steps.step.value() == step.value()
-      and steps.extent.lands == (count >= 0 and steps.decimal(count) == end.value())
-      and steps.extent.size <= max(count + 1, 0)
-      and (not steps.extent.lands or steps.extent.size == count + 1)
-  }
-
-  claim if follows_ieee() and result is some(steps) and not steps.extent.lands {
-    every i in 0..=count {
-      (i < steps.extent.size) == not passes_for(steps.decimal(i), end.value())
-    }
-  }
+  proved require passes_for(start.value(), start.value()), passes_for(end.value(), end.value())
+  spec ideal = ExactSeries.by_decimal(start.value(), end.value(), step.value())
+  claim is_outcome(result, ideal)
 
   // Short digits keep ordinary series within the quickest arithmetic.
   stride = shortened(step, 0)
   first = shortened(start, stride.exponent)
   last = shortened(end, stride.exponent)
-  extent = try measure(first, last, stride)
-  wholes = WholeSteps.of(first, stride, extent.size)
-  var steps = Steps { start: first, step: stride, denominator: 1, extent, wholes }
-  proof meaning.decimal_passes_for_itself(end.digits, end.exponent)
-  if not extent.lands { steps.extent.size = steps.size_short_of(last, end) }
-  steps
+  proof meaning.on_is_within_range(start.value(), first.value(), 1)
+  Steps.between(first, last, stride, 1, end)
 }
 
 // The same, for a step that's a fraction.
 pub fn Steps.by_fraction(start: Reading, end: Reading, step: fractions.Step) -> Steps? {
   proved require passes_for(start.value(), start.value()), passes_for(end.value(), end.value())
-  spec from = snapped(start.value(), step.denominator)
-  spec to = snapped(end.value(), step.denominator)
-  spec count = whole_steps(to - from, step.value())
-  claim (result is none) == (count >= Int.max_value())
-  claim if result is some(steps) {
-    steps.denominator == step.denominator
-      and steps.start.value() == from
-      and steps.step.value() == step.value()
-      and steps.extent.lands == (count >= 0 and steps.numerator(count) == to)
-      and steps.extent.size <= max(count + 1, 0)
-      and (not steps.extent.lands or steps.extent.size == count + 1)
-  }
+  spec ideal = ExactSeries.by_fraction(start.value(), end.value(), step.value(), step.denominator)
+  claim is_outcome(result, ideal)
 
-  claim if result is some(steps) {
-    every i in 0..steps.extent.size { size_of(steps.decimal(i)) <= largest() }
-  }
-
-  claim if follows_ieee() and result is some(steps) and not steps.extent.lands {
-    every i in 0..=count {
-      (i < steps.extent.size) == not passes_for(steps.decimal(i), end.value())
-    }
-  }
-
-  denominator = step.denominator
   stride = Term { digits: step.numerator, exponent: 0 }
-  first = fractions.snapped(start, denominator)
-  last = fractions.snapped(end, denominator)
+  first = fractions.snapped(start, step.denominator)
+  last = fractions.snapped(end, step.denominator)
   proof {
-    meaning.snapped_is_on(start.value(), denominator)
-    meaning.snapped_is_on(end.value(), denominator)
+    meaning.snapped_is_on(start.value(), step.denominator)
+    meaning.snapped_is_on(end.value(), step.denominator)
   }
 
-  prove every i in 0..=count {
-    size_of(quotient(from + i * step.value(), denominator)) <= largest()
-  } by {
+  Steps.between(first, last, stride, step.denominator, end)
+}
+
+spec fn is_outcome(found: Steps?, ideal: ExactSeries) -> Bool {
+  require ideal.step != 0, ideal.denominator > 0
+
+  steps = found else return ideal.count() >= Int.max_value()
+  ideal.count() < Int.max_value() and steps.follows(ideal)
+}
+
+// The three terms are multiplied by the denominator, and `end` is what `last` reads as.
+inline fn Steps.between(
+  first: Term,
+  last: Term,
+  step: Short,
+  denominator: Divisor,
+  end: Reading,
+) -> Steps? {
+  require step.digits != 0
+  proved require size_of(quotient(first.value(), denominator)) <= largest()
+  proved require is_on(end.value(), last.value(), denominator)
+  spec ideal = ExactSeries {
+    first: first.value(),
+    last: last.value(),
+    step: step.value(),
+    denominator,
+    seen_end: end.value(),
+  }
+
+  claim is_outcome(result, ideal)
+
+  proof meaning.on_is_within_range(end.value(), last.value(), denominator)
+  prove every i in 0..=ideal.count() { size_of(ideal.item(i)) <= largest() } by {
     // Each step is between the two ends, which are both in range.
-    meaning.steps_are_in_order(to - from, step.value(), i, i)
-    meaning.quotient_grows(min(from, to), from + i * step.value(), denominator)
-    meaning.quotient_grows(from + i * step.value(), max(from, to), denominator)
+    meaning.steps_are_in_order(ideal.last - ideal.first, ideal.step, i, i)
+    meaning.quotient_grows(min(ideal.first, ideal.last), ideal.first + i * ideal.step, denominator)
+    meaning.quotient_grows(ideal.first + i * ideal.step, max(ideal.first, ideal.last), denominator)
   }
 
-  extent = try wide_measure(first, last, stride)
-  var steps = Steps { start: first, step: stride, denominator, extent, wholes: none }
+  extent = try measure(first, last, step)
+  wholes = if denominator == 1 { WholeSteps.of(first, step, extent.size) } else { none }
+  var steps = Steps { start: first, step, denominator, extent, wholes }
   if not extent.lands { steps.extent.size = steps.size_short_of(last, end) }
   steps
 }
@@ -116,13 +121,13 @@ pub fn Steps.by_fraction(start: Reading, end: Reading, step: fractions.Step) -> 
 // Each item comes straight from the start, so no error builds up.
 pub inline fn Steps.item(self, index: Int) -> F64 {
   proved require 0 <= index < @extent.size
-  claim if follows_ieee() { is_nearest(result, @decimal(index)) }
+  claim if follows_ieee() { is_nearest(result, @exact_item(index)) }
 
   if @wholes is some(wholes) { wholes.item(index) } else { @wide_item(index) }
 }
 
 fn Steps.wide_item(self, index: Int) -> F64 {
-  claim if follows_ieee() { is_nearest(result, @decimal(index)) }
+  claim if follows_ieee() { is_nearest(result, @exact_item(index)) }
 
   distance = Term { digits: @step.digits * index, exponent: @step.exponent }
   if @denominator == 1 { return nearest.of_sum(@start, distance) }
@@ -137,12 +142,12 @@ fn Steps.size_short_of(self, last: Term, end: Reading) -> Int {
   proved require passes_for(quotient(last.value(), @denominator), end.value())
   claim 0 <= result <= @extent.size
   claim every i in 0..=count {
-    if follows_ieee() { (i < result) == not passes_for(@decimal(i), end.value()) }
+    if follows_ieee() { (i < result) == not passes_for(@exact_item(i), end.value()) }
   }
 
   size = @first_at(end)
   prove every i in 0..=count {
-    if follows_ieee() { (i < size) == not passes_for(@decimal(i), end.value()) }
+    if follows_ieee() { (i < size) == not passes_for(@exact_item(i), end.value()) }
   } by {
     // The items only move toward the end, so once one reads as the end, all the later ones do.
     (earlier, later) = if i < size { (i, size - 1) } else { (size, i) }
@@ -163,11 +168,11 @@ fn Steps.size_short_of(self, last: Term, end: Reading) -> Int {
 inline fn Steps.first_at(self, end: Reading) -> Int {
   claim 0 <= result <= @extent.size
   claim if follows_ieee() {
-    result == 0 or not passes_for(@decimal(result - 1), end.value())
+    result == 0 or not passes_for(@exact_item(result - 1), end.value())
   }
 
   claim if follows_ieee() {
-    result == @extent.size or passes_for(@decimal(result), end.value())
+    result == @extent.size or passes_for(@exact_item(result), end.value())
   }
 
   if @extent.size == 0 or not @is_at(@extent.size - 1, end) { return @extent.size }
@@ -176,8 +181,11 @@ inline fn Steps.first_at(self, end: Reading) -> Int {
     invariant 0 <= low <= high < @extent.size
 
     // The item before `low` doesn't read as the end, and the one at `high` does.
-    invariant if follows_ieee() { low == 0 or not passes_for(@decimal(low - 1), end.value()) }
-    invariant if follows_ieee() { passes_for(@decimal(high), end.value()) }
+    invariant if follows_ieee() {
+      low == 0 or not passes_for(@exact_item(low - 1), end.value())
+    }
+
+    invariant if follows_ieee() { passes_for(@exact_item(high), end.value()) }
 
     middle = low + (high - low) / 2
     if @is_at(middle, end) { high = middle } else { low = middle + 1 }
@@ -188,10 +196,13 @@ inline fn Steps.first_at(self, end: Reading) -> Int {
 
 fn Steps.is_at(self, index: Int, end: Reading) -> Bool {
   proved require 0 <= index < @extent.size
-  claim if follows_ieee() { result == passes_for(@decimal(index), end.value()) }
+  claim if follows_ieee() { result == passes_for(@exact_item(index), end.value()) }
 
   item = @item(index)
-  proof if follows_ieee() { meaning.passes_by_double(item, @decimal(index), end.value()) }
+  proof if follows_ieee() {
+    meaning.passes_by_double(item, @exact_item(index), end.value())
+  }
+
   seen = readings.of(item)
   proof if seen is some(found) { readings.value_has_one_reading(found, end) }
   seen == end

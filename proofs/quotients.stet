@@ -62,6 +62,16 @@ pub proof fn multiple_on_is_on(seen: Int, unit: Int, denominator: Int) {
   multiple_stays(above, unit, :floor)
 }
 
+pub proof fn on_is_within_range(seen: Int, number: Int, denominator: Int) {
+  require is_on(seen, number, denominator)
+
+  spec value = quotient(number, denominator)
+  claim size_of(value) <= largest()
+
+  passes_by_double(double_of(value), value, seen)
+  nearest_is_finite(double_of(value), value)
+}
+
 // A number is on whatever it's taken as, so that's within the doubles' range.
 proof fn taken_is_on(seen: Int, unit: Int, denominator: Int) {
   require unit > 0, denominator > 0, passes_for(seen, seen)
@@ -70,9 +80,7 @@ proof fn taken_is_on(seen: Int, unit: Int, denominator: Int) {
   claim is_on(seen, taken, denominator), size_of(quotient(taken, denominator)) <= largest()
 
   multiple_on_is_on(seen, unit, denominator)
-  value = quotient(taken, denominator)
-  passes_by_double(double_of(value), value, seen)
-  nearest_is_finite(double_of(value), value)
+  on_is_within_range(seen, taken, denominator)
 }
 
 pub proof fn snapped_is_on(seen: Int, denominator: Int) {

@@ -297,18 +297,6 @@ proof fn passes_between(low: Int, between: Int, high: Int, seen: Int) {
   }
 }
 
-pub proof fn decimal_passes_for_itself(digits: Int, place: Int) {
-  spec seen = digits * ten(place)
-
-  require size_of(digits) <= 1_000_000_000_000_000, place >= -323, size_of(seen) <= largest()
-
-  claim passes_for(seen, seen)
-
-  nearest_is_finite(double_of(seen), seen)
-  nearest_reads_back(double_of(seen), digits, place)
-  passes_by_double(double_of(seen), seen, seen)
-}
-
 // A reading passes for itself, and for no other.
 pub proof fn reading_passes_for_itself(x: F64, seen: Int) {
   require x.is_finite()
