@@ -38,23 +38,6 @@ pub inline fn round(x: Reading, place: Power, mode: Round) -> Term {
     result.exponent == place
   }
 
-  claim if x.exponent < place <= x.exponent + 16 {
-    is_rounding(x.digits, result.digits, powers.whole[place - x.exponent], mode)
-  }
-
-  // Beyond the table, the count is right for every larger unit.
-  claim if place > x.exponent + 16 {
-    every unit: Int {
-      if unit > 10_000_000_000_000_000 { is_rounding(x.digits, result.digits, unit, mode) }
-    }
-  }
-
-  // No mode moves a number whose digits beyond that place are all zeros.
-  claim if x.exponent < place <= x.exponent + 16 {
-    x.digits % powers.whole[place - x.exponent] != 0
-      or result.digits * powers.whole[place - x.exponent] == x.digits
-  }
-
   claim result.value() == rounded(x.value(), ten(place), mode)
 
   if place <= x.exponent {

@@ -1,19 +1,24 @@
-// The promises in SPEC.md, proved of the functions that a user calls. This file has no "pub module"
-// line, so the package's users can't import it.
+// The promises in SPEC.md, NOTES.md and README.md that go beyond one call's own claims, proved of
+// the functions that a user calls. They're grouped by subject: readings, rounding and remainders,
+// fractions, totals, series, and last a check of the claims' own terms.
+//
+// This file has no "pub module" line, so the package's users can't import it.
 
 // This covers every call of the package. In as_typed.stet, it would make `stet add` report guards.
 must terminate
 
 import ./as_typed {
-  Fraction, fraction_refusal, is_multiple, is_multiple_of_fraction, reading, remainder,
-  remainder_by_fraction, round, round_to_fraction, round_to_multiple, series, series_by_fraction,
-  sum,
+  Fraction, Problem, Series, fraction_refusal, is_multiple, is_multiple_of_fraction, reading,
+  remainder, remainder_by_fraction, round, round_to_fraction, round_to_multiple, series,
+  series_by_fraction, sum,
 }
 import ./meaning {
-  follows_ieee, is_nearest, is_on, quotient, rounded, size_of, snapped, stored, taken_as, ten,
-  typed, typed_sum,
+  ExactSeries, follows_ieee, is_nearest, is_on, quotient, rounded, size_of, snapped, stored,
+  taken_as, ten, typed, typed_sum,
 }
 import ./readings
+
+// ## Readings
 
 // Any decimal of up to fifteen digits is read as it was typed.
 pub proof fn a_typed_number_is_read_as_typed(x: F64, digits: Int, exponent: Int) {
@@ -23,6 +28,20 @@ pub proof fn a_typed_number_is_read_as_typed(x: F64, digits: Int, exponent: Int)
 
   meaning.nearest_reads_back(x, digits, exponent)
 }
+
+spec fn read_alike(x: F64, y: F64) -> Bool {
+  x.is_finite() and y.is_finite() and typed(x) == typed(y)
+}
+
+// Wherever a law says `read_alike`, it means just those values for which `reading` returns the
+// same.
+pub proof fn same_readings_read_alike(x: F64, y: F64) {
+  claim if reading(x) returns a and reading(y) returns b { (a == b) == read_alike(x, y) }
+
+  if reading(x) returns a and reading(y) returns b { readings.value_has_one_reading(a, b) }
+}
+
+// ## Rounding, multiples and remainders
 
 // A remainder never has the opposite sign to its divisor, and no answer is a negative zero.
 pub proof fn answers_have_the_right_sign(x: F64, step: F64, places: Int, mode: Round) {
@@ -47,17 +66,6 @@ pub proof fn rounding_again_changes_nothing(x: F64, places: Int, mode: Round, ag
   meaning.rounding_reads_back(x, -places, mode, once)
   meaning.multiple_stays(meaning.rounded_count(typed(x), ten(-places), mode), ten(-places), again)
   meaning.nearest_is_unique(round(once, places, again).value, decimal, once, decimal)
-}
-
-spec fn read_alike(x: F64, y: F64) -> Bool {
-  x.is_finite() and y.is_finite() and typed(x) == typed(y)
-}
-
-// The laws below apply to just those values for which `reading` returns the same.
-pub proof fn same_readings_read_alike(x: F64, y: F64) {
-  claim if reading(x) returns a and reading(y) returns b { (a == b) == read_alike(x, y) }
-
-  if reading(x) returns a and reading(y) returns b { readings.value_has_one_reading(a, b) }
 }
 
 // Values with the same reading round alike.
@@ -101,102 +109,7 @@ pub proof fn same_reading_same_remainder(x: F64, y: F64, x_step: F64, y_step: F6
   }
 }
 
-// Series whose numbers have the same readings have the same size, end and items.
-pub proof fn same_reading_same_series(x: (F64, F64, F64), y: (F64, F64, F64), index: Int) {
-  require follows_ieee(), read_alike(x.0, y.0), read_alike(x.1, y.1), read_alike(x.2, y.2)
-  claim if series(x.0, x.1, x.2) fails a { series(y.0, y.1, y.2) fails b and a == b }
-  claim if series(x.0, x.1, x.2) returns a and series(y.0, y.1, y.2) returns b {
-    a.value.size() == b.value.size()
-      and a.value.includes_end() == b.value.includes_end()
-      and identical(a.value.get(index)?.value, b.value.get(index)?.value)
-  }
-
-  if series(x.0, x.1, x.2) returns a and series(y.0, y.1, y.2) returns b {
-    prove a.value.includes_end() == b.value.includes_end()
-    if not a.value.includes_end() {
-      prove every i in 0..=meaning.whole_steps(typed(x.1) - typed(x.0), typed(x.2)) {
-        (i < a.value.size()) == (i < b.value.size())
-      }
-
-      shorter = min(a.value.size(), b.value.size())
-      prove (shorter < a.value.size()) == (shorter < b.value.size())
-    }
-
-    if a.value.get(index) is some(item) and b.value.get(index) is some(other) {
-      decimal = typed(x.0) + index * typed(x.2)
-      meaning.nearest_is_unique(item.value, decimal, other.value, decimal)
-    }
-  }
-}
-
-// A series says that it includes its end exactly when some count of the decimal steps lands on it.
-pub proof fn includes_end_when_steps_land(start: F64, end: F64, step: F64) {
-  require series(start, end, step) succeeds
-
-  spec found = series(start, end, step).value
-  claim found.includes_end()
-    == any n: Int { n >= 0 and typed(start) + n * typed(step) == typed(end) }
-
-  prove every n: Int {
-    if typed(start) + n * typed(step) == typed(end) {
-      meaning.whole_steps(typed(end) - typed(start), typed(step)) == n
-    }
-  }
-}
-
-// However many steps are left out, a series begins with its start, unless the step leads away from
-// the end.
-pub proof fn a_series_keeps_its_start(start: F64, end: F64, step: F64) {
-  require follows_ieee(), series(start, end, step) succeeds
-
-  spec found = series(start, end, step).value
-  spec leads_away = if typed(step) > 0 {
-    typed(end) < typed(start)
-  } else {
-    typed(end) > typed(start)
-  }
-
-  claim (found.size() == 0) == leads_away
-  claim if found.get(0) is some(first) { read_alike(first.value, start) }
-
-  meaning.reading_passes_for_itself(start, typed(end))
-  if found.get(0) is some(first) {
-    meaning.passes_by_double(first.value, typed(start), typed(start))
-    meaning.reading_passes_for_itself(start, typed(start))
-  }
-}
-
-// If it says so, its last item is the end. If it doesn't, no item reads as the end.
-pub proof fn end_is_an_item_only_if_included(start: F64, end: F64, step: F64, index: Int) {
-  require follows_ieee(), series(start, end, step) succeeds
-
-  spec found = series(start, end, step).value
-  claim if found.includes_end() {
-    found.get(found.size() - 1) is some(last) and is_nearest(last.value, typed(end))
-  }
-
-  claim if not found.includes_end() and found.get(index) is some(item) {
-    not is_nearest(item.value, typed(end))
-  }
-
-  claim if not found.includes_end() and found.get(index) is some(item) {
-    not read_alike(item.value, end)
-  }
-
-  if found.get(index) is some(item) {
-    meaning.passes_by_double(item.value, found.exact_item(index), typed(end))
-    if is_nearest(item.value, typed(end)) {
-      meaning.nearest_reads_back(item.value, reading(end).digits, reading(end).exponent)
-    }
-  }
-}
-
-// Whatever numbers a series came from, listing it takes no more than 8 MB unless its caller asks
-// for more, and any series that fits in that is listed.
-pub proof fn numbers_alone_cannot_fill_memory(found: as_typed.Series) {
-  claim if found.values() returns items { items.value.size <= 1 << 20 }
-  claim if found.values() fails _ { found.size() > 1 << 20 }
-}
+// ## Rounding and remainders with a fraction
 
 // A number is a multiple of a fraction exactly when it's on one, however large the count. Every
 // mode then returns the nearest that it's on, and of two equally near, the one further from zero.
@@ -227,6 +140,9 @@ pub proof fn a_multiple_of_a_fraction_stays(x: F64, step: Fraction, mode: Round)
   claim read_alike(round_to_fraction(x, step, mode).value, x)
   claim identical(remainder_by_fraction(x, step).value, 0.0)
 
+  // Without this step, the search is much longer.
+  prove round_to_fraction(x, step, mode) succeeds, remainder_by_fraction(x, step) succeeds
+
   meaning.multiple_on_is_on(typed(x), step.unit(), step.denominator)
   unfold meaning.rounded_to_fraction(typed(x), step.unit(), step.denominator, mode)
   meaning.passes_by_double(round_to_fraction(x, step, mode).value, step.rounded(x, mode), typed(x))
@@ -252,6 +168,18 @@ pub proof fn rounding_to_a_fraction_gives_a_multiple(x: F64, step: Fraction, mod
   )
 }
 
+// A timesheet's floor never shows more time than was worked, or its ceiling less.
+pub proof fn floors_and_ceilings_keep_their_sides(x: F64, step: Fraction) {
+  require fraction_refusal(x, step) is none
+
+  spec below = as_typed.floor_to_fraction(x, step).value
+  spec above = as_typed.ceiling_to_fraction(x, step).value
+  claim typed(below) <= typed(x) <= typed(above)
+
+  meaning.fraction_rounds_to_side(x, step.unit(), step.denominator, :floor, below)
+  meaning.fraction_rounds_to_side(x, step.unit(), step.denominator, :ceiling, above)
+}
+
 // A time that's on a whole minute, divided by a number of minutes, leaves a time that's on a whole
 // minute. The same goes for any other denominator.
 pub proof fn a_remainder_keeps_its_unit(x: F64, divisor: Fraction) {
@@ -275,18 +203,6 @@ pub proof fn a_remainder_keeps_its_unit(x: F64, divisor: Fraction) {
   }
 }
 
-// A timesheet's floor never shows more time than was worked, or its ceiling less.
-pub proof fn floors_and_ceilings_keep_their_sides(x: F64, step: Fraction) {
-  require fraction_refusal(x, step) is none
-
-  spec below = as_typed.floor_to_fraction(x, step).value
-  spec above = as_typed.ceiling_to_fraction(x, step).value
-  claim typed(below) <= typed(x) <= typed(above)
-
-  meaning.fraction_rounds_to_side(x, step.unit(), step.denominator, :floor, below)
-  meaning.fraction_rounds_to_side(x, step.unit(), step.denominator, :ceiling, above)
-}
-
 // Values with the same reading get the same answers with a fraction.
 pub proof fn same_reading_same_fraction_answers(x: F64, y: F64, step: Fraction, mode: Round) {
   require read_alike(x, y), fraction_refusal(x, step) is none
@@ -303,103 +219,7 @@ pub proof fn same_reading_same_fraction_answers(x: F64, y: F64, step: Fraction, 
   }
 }
 
-// What a series by this fraction takes its start or its end to be.
-spec fn endpoint(x: F64, step: Fraction) -> Int { snapped(typed(x), step.denominator) }
-
-// The laws of a series hold for a fraction too. It includes its end exactly when steps land on it.
-pub proof fn includes_end_when_fractions_land(start: F64, end: F64, step: Fraction, count: Int) {
-  require series_by_fraction(start, end, step) succeeds
-
-  spec found = series_by_fraction(start, end, step).value
-  spec span = endpoint(end, step) - endpoint(start, step)
-  claim if count >= 0 and count * step.value() == span { found.includes_end() }
-  claim if found.includes_end() {
-    found.size() > 0 and (found.size() - 1) * step.value() == span
-  }
-
-  if count * step.value() == span { meaning.steps_scale(span, step.value(), count, 1) }
-}
-
-// If it says so, its last item reads as the end. If it doesn't, no item does.
-pub proof fn fractions_show_end_only_if_included(start: F64, end: F64, step: Fraction, index: Int) {
-  require follows_ieee(), series_by_fraction(start, end, step) succeeds
-
-  spec found = series_by_fraction(start, end, step).value
-  claim if found.includes_end() and index == found.size() - 1 {
-    found.get(index) is some(last) and read_alike(last.value, end)
-  }
-
-  claim if not found.includes_end() and found.get(index) is some(item) {
-    not read_alike(item.value, end)
-  }
-
-  meaning.reading_passes_for_itself(end, typed(end))
-  meaning.snapped_is_on(typed(end), step.denominator)
-  if found.get(index) is some(item) {
-    meaning.passes_by_double(item.value, found.exact_item(index), typed(end))
-  }
-}
-
-// Its first item reads as its start, unless the step leads away from the end as that reads.
-pub proof fn fractions_keep_their_start(start: F64, end: F64, step: Fraction) {
-  require follows_ieee(), series_by_fraction(start, end, step) succeeds
-
-  spec found = series_by_fraction(start, end, step).value
-  spec leads_away = if step.numerator > 0 {
-    typed(end) < typed(start)
-  } else {
-    typed(end) > typed(start)
-  }
-
-  claim (found.size() == 0) == leads_away
-  claim if found.get(0) is some(first) { read_alike(first.value, start) }
-
-  meaning.snapping_keeps_order(start, end, step.denominator)
-  meaning.snapping_keeps_order(end, start, step.denominator)
-  includes_end_when_fractions_land(start, end, step, 0)
-  count = meaning.whole_steps(endpoint(end, step) - endpoint(start, step), step.value())
-  prove (count < 0) == leads_away
-  if found.get(0) is some(first) {
-    meaning.reading_passes_for_itself(start, typed(start))
-    meaning.snapped_is_on(typed(start), step.denominator)
-    meaning.passes_by_double(first.value, found.exact_item(0), typed(start))
-  }
-}
-
-// Ends with the same readings give the same size, end and items.
-pub proof fn same_reading_same_fraction_series(
-  x: (F64, F64),
-  y: (F64, F64),
-  step: Fraction,
-  index: Int,
-) {
-  require follows_ieee(), read_alike(x.0, y.0), read_alike(x.1, y.1)
-  claim if series_by_fraction(x.0, x.1, step) fails a {
-    series_by_fraction(y.0, y.1, step) fails b and a == b
-  }
-
-  claim if series_by_fraction(x.0, x.1, step) returns a
-      and series_by_fraction(y.0, y.1, step) returns b {
-    a.value.size() == b.value.size()
-      and a.value.includes_end() == b.value.includes_end()
-      and identical(a.value.get(index)?.value, b.value.get(index)?.value)
-  }
-
-  if series_by_fraction(x.0, x.1, step) returns a and series_by_fraction(y.0, y.1, step) returns b {
-    prove a.value.includes_end() == b.value.includes_end()
-    if not a.value.includes_end() {
-      count = meaning.whole_steps(endpoint(x.1, step) - endpoint(x.0, step), step.value())
-      prove every i in 0..=count { (i < a.value.size()) == (i < b.value.size()) }
-      shorter = min(a.value.size(), b.value.size())
-      prove (shorter < a.value.size()) == (shorter < b.value.size())
-    }
-
-    if a.value.get(index) is some(item) and b.value.get(index) is some(other) {
-      exact = quotient(endpoint(x.0, step) + index * step.value(), step.denominator)
-      meaning.nearest_is_unique(item.value, exact, other.value, exact)
-    }
-  }
-}
+// ## Totals
 
 // A column of prices that balances on paper totals exactly 0. On paper, each price is a pair of up
 // to fifteen digits and an exponent.
@@ -419,6 +239,17 @@ pub proof fn a_balanced_column_totals_zero(prices: [F64], on_paper: [(Int, Int)]
 
 spec fn paper_value(price: (Int, Int)) -> Int { price.0 * ten(price.1) }
 
+// Sorting a column, or putting it in any other order, never changes its total.
+pub proof fn any_order_same_total(xs: [F64], ys: [F64]) {
+  require follows_ieee(), is_permutation(xs, ys)
+  claim if sum(xs) returns a { identical(sum(ys).value, a.value) }
+  claim if sum(xs) fails a { sum(ys) fails b and a == b }
+
+  if sum(xs) returns a and sum(ys) returns b {
+    meaning.nearest_is_unique(a.value, typed_sum(xs), b.value, typed_sum(xs))
+  }
+}
+
 // Columns whose numbers have the same readings have the same total.
 pub proof fn same_reading_same_total(xs: [F64], ys: [F64]) {
   require follows_ieee(), xs.size == ys.size, every i, x in xs { read_alike(x, ys[i]) }
@@ -432,16 +263,174 @@ pub proof fn same_reading_same_total(xs: [F64], ys: [F64]) {
   }
 }
 
-// Sorting a column, or putting it in any other order, never changes its total.
-pub proof fn any_order_same_total(xs: [F64], ys: [F64]) {
-  require follows_ieee(), is_permutation(xs, ys)
-  claim if sum(xs) returns a { identical(sum(ys).value, a.value) }
-  claim if sum(xs) fails a { sum(ys) fails b and a == b }
+// ## Series
 
-  if sum(xs) returns a and sum(ys) returns b {
-    meaning.nearest_is_unique(a.value, typed_sum(xs), b.value, typed_sum(xs))
+// Each law of a series is stated once, for a step of either kind.
+pub type Step = double(F64) | fraction(Fraction)
+
+// The step's exact value, and what it takes a start or an end to be. With a fraction, both are
+// multiplied by the denominator.
+spec fn Step.value(self) -> Int {
+  match self {
+    :double(step) => typed(step)
+    :fraction(step) => step.value()
   }
 }
+
+spec fn Step.endpoint(self, x: F64) -> Int {
+  match self {
+    :double(_) => typed(x)
+    :fraction(step) => snapped(typed(x), step.denominator)
+  }
+}
+
+spec fn Step.ideal(self, start: F64, end: F64) -> ExactSeries {
+  ExactSeries {
+    first: @endpoint(start),
+    last: @endpoint(end),
+    step: @value(),
+    denominator: if self is :fraction(step) { step.denominator } else { 1 },
+    seen_end: typed(end),
+  }
+}
+
+spec fn Step.refusal(self, start: F64) -> Problem? {
+  match self {
+    :double(step) => as_typed.refusal(start, step)
+    :fraction(step) => fraction_refusal(start, step)
+  }
+}
+
+spec fn Step.is_like(self, other: Step) -> Bool {
+  match (self, other) {
+    (:double(x), :double(y)) => read_alike(x, y)
+    (:fraction(a), :fraction(b)) => a == b
+    else => false
+  }
+}
+
+// Makes the call that a user would make for this kind of step.
+fn series_by(start: F64, end: F64, step: Step) -> Series fails Problem {
+  spec ideal = step.ideal(start, end)
+  claim if as_typed.series_refusal(step.refusal(start), end, ideal) is some(reason) {
+    fails problem and problem == reason
+  } else {
+    succeeds and ideal.step != 0 and ideal.denominator > 0 and result.follows(ideal)
+  }
+
+  match step {
+    :double(double) => series(start, end, double).value
+    :fraction(fraction) => series_by_fraction(start, end, fraction).value
+  }
+}
+
+// A series says that it includes its end exactly when some count of the exact steps lands on it.
+pub proof fn a_series_includes_its_end_when_steps_land(
+  start: F64,
+  end: F64,
+  step: Step,
+  count: Int,
+) {
+  require series_by(start, end, step) succeeds
+
+  spec found = series_by(start, end, step)
+  spec span = step.endpoint(end) - step.endpoint(start)
+  claim if count >= 0 and count * step.value() == span { found.includes_end() }
+  claim if found.includes_end() {
+    found.size() > 0 and (found.size() - 1) * step.value() == span
+  }
+
+  if count * step.value() == span { meaning.steps_scale(span, step.value(), count, 1) }
+}
+
+// If it says so, its last item reads as the end. If it doesn't, no item does.
+pub proof fn a_series_shows_its_end_only_if_included(start: F64, end: F64, step: Step, index: Int) {
+  require follows_ieee(), series_by(start, end, step) succeeds
+
+  spec found = series_by(start, end, step)
+  spec is_end = found.includes_end() and index == found.size() - 1
+  claim if is_end {
+    found.get(index) is some(last) and read_alike(last.value, end)
+  }
+
+  claim if not found.includes_end() and found.get(index) is some(item) {
+    not read_alike(item.value, end)
+  }
+
+  // A double doesn't snap the end, so that item is also the nearest double to the end's reading.
+  claim if is_end and step is :double(_) {
+    found.get(index) is some(last) and is_nearest(last.value, typed(end))
+  }
+
+  meaning.reading_passes_for_itself(end, typed(end))
+  if step is :fraction(fraction) { meaning.snapped_is_on(typed(end), fraction.denominator) }
+  if found.get(index) is some(item) {
+    prove found.exact_item(index) == step.ideal(start, end).item(index)
+    meaning.passes_by_double(item.value, found.exact_item(index), typed(end))
+  }
+}
+
+// However many steps are left out, a series begins with its start, unless the step leads away from
+// the end as that reads.
+pub proof fn a_series_keeps_its_start(start: F64, end: F64, step: Step) {
+  require follows_ieee(), series_by(start, end, step) succeeds
+
+  spec found = series_by(start, end, step)
+  spec leads_away = if step.value() > 0 {
+    typed(end) < typed(start)
+  } else {
+    typed(end) > typed(start)
+  }
+
+  claim (found.size() == 0) == leads_away
+  claim if found.get(0) is some(first) { read_alike(first.value, start) }
+
+  ideal = step.ideal(start, end)
+  meaning.reading_passes_for_itself(start, typed(start))
+  meaning.reading_passes_for_itself(start, typed(end))
+  if step is :fraction(fraction) {
+    meaning.snapped_is_on(typed(start), fraction.denominator)
+    meaning.snapping_keeps_order(start, end, fraction.denominator)
+    meaning.snapping_keeps_order(end, start, fraction.denominator)
+  }
+
+  prove (ideal.count() < 0) == leads_away
+  prove meaning.passes_for(ideal.item(0), typed(end)) == (ideal.first == ideal.last)
+  a_series_includes_its_end_when_steps_land(start, end, step, 0)
+  if found.get(0) is some(first) {
+    prove found.exact_item(0) == ideal.item(0)
+    meaning.passes_by_double(first.value, found.exact_item(0), typed(start))
+  }
+}
+
+// Series whose numbers have the same readings have the same size, end and items.
+pub proof fn same_reading_same_series(x: (F64, F64, Step), y: (F64, F64, Step), index: Int) {
+  require follows_ieee(), read_alike(x.0, y.0), read_alike(x.1, y.1), x.2.is_like(y.2)
+  claim if series_by(x.0, x.1, x.2) fails a { series_by(y.0, y.1, y.2) fails b and a == b }
+  claim if series_by(x.0, x.1, x.2) returns a and series_by(y.0, y.1, y.2) returns b {
+    a.size() == b.size()
+      and a.includes_end() == b.includes_end()
+      and identical(a.get(index)?.value, b.get(index)?.value)
+  }
+
+  ideal = x.2.ideal(x.0, x.1)
+  prove y.2.ideal(y.0, y.1) == ideal
+  if series_by(x.0, x.1, x.2) returns a and series_by(y.0, y.1, y.2) returns b {
+    meaning.series_has_one_size(ideal, a.size(), b.size())
+    if a.get(index) is some(item) and b.get(index) is some(other) {
+      meaning.nearest_is_unique(item.value, ideal.item(index), other.value, ideal.item(index))
+    }
+  }
+}
+
+// Whatever numbers a series came from, listing it takes no more than 8 MB unless its caller asks
+// for more, and any series that fits in that is listed.
+pub proof fn numbers_alone_cannot_fill_memory(found: as_typed.Series) {
+  claim if found.values() returns items { items.value.size <= 1 << 20 }
+  claim if found.values() fails _ { found.size() > 1 << 20 }
+}
+
+// ## The claims' own terms
 
 // The terms mean what they should on numbers that can be checked by hand. If the assumption were
 // worded so that it's false, every claim that rests on it would be empty, so it's tried here too.
