@@ -1,19 +1,11 @@
 import random
+import ./helpers { agreed, disputed, is_same, modeled }
 import ./model
 import ./samples
-
-fn agreed(value: F64) -> Answer<F64> { Answer { value, binary_disagrees: false } }
-fn disputed(value: F64) -> Answer<F64> { Answer { value, binary_disagrees: true } }
 
 // Turns :too_large into the model's infinity, and passes any other failure on.
 fn or_infinity(x: F64, call: fn() -> Answer<F64> fails Problem) -> Answer<F64> {
   call() catch :too_large { disputed(F64.infinity().copysign(x)) }
-}
-
-// Compares the bits, so that a negative zero doesn't pass.
-fn matches(found: Answer<F64>, value: F64, in_binary: F64) -> Bool {
-  found.value.bits() == value.bits()
-    and found.binary_disagrees == (value != in_binary or not value.is_finite())
 }
 
 test "a reading has fifteen digits, and only a finite number has one" {
@@ -76,7 +68,8 @@ test "rounding agrees with the model" (seed: u64) {
     places = samples.places(edit rng, x)
     mode = samples.mode(edit rng)
     found = or_infinity(x, () => round(x, places, mode))
-    expect matches(found, model.round(x, places, mode), model.binary_round(x, places, mode))
+    in_binary = model.binary_round(x, places, mode)
+    expect is_same(found, modeled(model.round(x, places, mode), in_binary))
   }
 }
 
@@ -145,7 +138,7 @@ test "rounding to a multiple agrees with the model" (seed: u64) {
     mode = samples.mode(edit rng)
     found = or_infinity(x, () => round_to_multiple(x, step, mode))
     in_binary = model.binary_round_to_multiple(x, step, mode)
-    expect matches(found, model.round_to_multiple(x, step, mode), in_binary)
+    expect is_same(found, modeled(model.round_to_multiple(x, step, mode), in_binary))
 
     (x_twin, step_twin) = (samples.twin(edit rng, x), samples.twin(edit rng, step))
     expect or_infinity(x, () => round_to_multiple(x_twin, step_twin, mode)).value == found.value
@@ -160,7 +153,7 @@ test "floors and ceilings agree with the model" (seed: u64) {
     above = or_infinity(x, () => ceiling_to_multiple(x, step))
     for (found, mode) in [(below, Round.floor), (above, Round.ceiling)] {
       in_binary = model.binary_round_to_multiple(x, step, mode)
-      expect matches(found, model.round_to_multiple(x, step, mode), in_binary)
+      expect is_same(found, modeled(model.round_to_multiple(x, step, mode), in_binary))
     }
   }
 }
@@ -211,7 +204,7 @@ test "remainders and tests for a multiple agree with the model" (seed: u64) {
     (x, step) = samples.number_and_step(edit rng)
     left = model.remainder(x, step)
     in_binary = model.binary_remainder(x, step)
-    expect matches(remainder(x, step), model.double(left), in_binary)
+    expect is_same(remainder(x, step), modeled(model.double(left), in_binary))
     expect is_multiple(x, step).value == left.is_zero()
     expect is_multiple(x, step).binary_disagrees == (left.is_zero() != (in_binary == 0.0))
 

@@ -1,22 +1,25 @@
+// Roundings, remainders and refusals with a step that's a fraction.
+
 import random
 import ./as_typed {
   Answer, Fraction, ceiling_to_fraction, floor_to_fraction, is_multiple_of_fraction,
   remainder_by_fraction, round_to_fraction, series_by_fraction,
 }
+import ./helpers { agreed, disputed, hour, is_same, modeled, quarter_hour }
 import ./model
 import ./samples
 
-const hour = Fraction(1, 24)
-const quarter_hour = Fraction(15, 1440)
+// An hour, with a denominator that keeps only whole hours.
+const twenty_fourth = Fraction(1, 24)
 
 test "a time that's on the hour stays there, in every mode" {
-  expect floor_to_fraction(0.5, hour) == Answer { value: 0.5, binary_disagrees: false }
+  expect floor_to_fraction(0.5, twenty_fourth) == agreed(0.5)
   for mode in Round.all {
-    expect round_to_fraction(0.333333333333333, hour, mode)
+    expect round_to_fraction(0.333333333333333, twenty_fourth, mode)
       == Answer { value: 1.0 / 3.0, binary_disagrees: mode is :floor | :down }
   }
 
-  expect floor_to_fraction(0.333333333333332, hour).value == 7.0 / 24.0
+  expect floor_to_fraction(0.333333333333332, twenty_fourth).value == 7.0 / 24.0
 }
 
 test "none of the day's quarter hours loses a step, with a date or without" {
@@ -30,25 +33,20 @@ test "none of the day's quarter hours loses a step, with a date or without" {
 }
 
 test "a time with a date goes up to the quarter hour" {
-  expect ceiling_to_fraction(46000.6666666667, quarter_hour)
-    == Answer { value: 138_002.0 / 3.0, binary_disagrees: true }
+  expect ceiling_to_fraction(46000.6666666667, quarter_hour) == disputed(138_002.0 / 3.0)
   expect ceiling_to_fraction(46000.67, quarter_hour).value == (46_000.0 * 96.0 + 65.0) / 96.0
 }
 
 test "time that's owed rounds to the quarter hour, and never to a negative zero" {
   owed = -0.0256944444444444  // 37 minutes
-  for (found, value) in [
-    (floor_to_fraction(owed, quarter_hour), -45.0 / 1440.0),
-    (ceiling_to_fraction(owed, quarter_hour), -30.0 / 1440.0),
-    (round_to_fraction(owed, quarter_hour), -30.0 / 1440.0),
-    (ceiling_to_fraction(-0.005, quarter_hour), 0.0),
-  ] {
-    expect found.value.bits() == value.bits() and not found.binary_disagrees
-  }
+  expect floor_to_fraction(owed, quarter_hour) == agreed(-45.0 / 1440.0)
+  expect ceiling_to_fraction(owed, quarter_hour) == agreed(-30.0 / 1440.0)
+  expect round_to_fraction(owed, quarter_hour) == agreed(-30.0 / 1440.0)
+  expect is_same(ceiling_to_fraction(-0.005, quarter_hour), agreed(0.0))
 }
 
 test "half past midnight is a tie, whatever the step's sign" {
-  step = each(hour, Fraction(-1, 24))
+  step = each(twenty_fourth, Fraction(-1, 24))
   sign = each(1.0, -1.0)
   x = sign * 0.0208333333333333
   expect round_to_fraction(x, step).value == sign / 24.0
@@ -82,9 +80,11 @@ test "rounding again can pick another multiple with the same reading" {
 }
 
 test "a time that's on the hour is a multiple of it, and leaves no remainder" {
-  expect is_multiple_of_fraction(0.333333333333333, hour).value
-  expect remainder_by_fraction(0.333333333333333, each(hour, Fraction(-1, 24))).value.bits() == 0
-  expect not is_multiple_of_fraction(0.333333333333332, hour).value
+  expect is_multiple_of_fraction(0.333333333333333, twenty_fourth).value
+  expect remainder_by_fraction(0.333333333333333, each(twenty_fourth, Fraction(-1, 24))).value
+      .bits()
+    == 0
+  expect not is_multiple_of_fraction(0.333333333333332, twenty_fourth).value
 }
 
 test "a remainder takes the fraction's sign" {
@@ -102,37 +102,28 @@ test "a whole number leaves a whole count of 1/denominator" {
 }
 
 test "a number that rounds as a tie leaves the remainder of its reading" {
-  expect remainder_by_fraction(0.0208333333333333, hour).value == 0.0208333333333333
+  expect remainder_by_fraction(0.0208333333333333, twenty_fourth).value == 0.0208333333333333
 }
 
 test "9:30 is 30 minutes past the hour" {
   half_past_nine = 0.395833333333333
-  left = remainder_by_fraction(half_past_nine, Fraction(60, 1440))
-  expect left == Answer { value: 30.0 / 1440.0, binary_disagrees: true }
+  left = remainder_by_fraction(half_past_nine, hour)
+  expect left == disputed(30.0 / 1440.0)
   expect floor_to_fraction(left.value, quarter_hour).value == 30.0 / 1440.0
   expect remainder_by_fraction(half_past_nine, Fraction(-60, 1440)).value == -30.0 / 1440.0
-  expect remainder_by_fraction(-half_past_nine, Fraction(60, 1440)).value == 30.0 / 1440.0
+  expect remainder_by_fraction(-half_past_nine, hour).value == 30.0 / 1440.0
 }
 
 test "every minute of the day leaves its minutes past the hour" {
   for minute in 0..1440 {
-    expect remainder_by_fraction(F64(minute) / 1440.0, Fraction(60, 1440)).value
-      == F64(minute % 60) / 1440.0
+    expect remainder_by_fraction(F64(minute) / 1440.0, hour).value == F64(minute % 60) / 1440.0
   }
 }
 
-test "a day of minutes or seconds takes the date off exactly, and 1 or 1/1 doesn't" {
-  dated = 46000.7083333333
-  expect remainder_by_fraction(dated, Fraction(1440, 1440)).value == 17.0 / 24.0
-  expect remainder_by_fraction(dated, Fraction(86_400, 86_400)).value == 17.0 / 24.0
-  expect remainder_by_fraction(dated, Fraction(1, 1)).value == 0.7083333333
-  expect as_typed.remainder(dated, 1.0).value == 0.7083333333
-}
-
 test "a number that's on no multiple of 1/denominator leaves the remainder of its reading" {
-  expect remainder_by_fraction(0.395833333333333, Fraction(1, 24)).value == 0.020833333333333
-  expect remainder_by_fraction(0.395833333333332, Fraction(60, 1440)).value == 0.020833333333332
-  expect remainder_by_fraction(0.3959, Fraction(60, 1440)).value == 0.0209
+  expect remainder_by_fraction(0.395833333333333, twenty_fourth).value == 0.020833333333333
+  expect remainder_by_fraction(0.395833333333332, hour).value == 0.020833333333332
+  expect remainder_by_fraction(0.3959, hour).value == 0.0209
 }
 
 test "a multiple of the fraction leaves 0, even if another multiple of 1/denominator is nearer" {
@@ -142,16 +133,6 @@ test "a multiple of the fraction leaves 0, even if another multiple of 1/denomin
 test "of two equally near multiples of 1/denominator, a remainder takes the further from zero" {
   expect remainder_by_fraction(10_000_000_000_000.5, Fraction(1000, 21)).value == 11.0 / 21.0
   expect remainder_by_fraction(-10_000_000_000_000.5, Fraction(1000, 21)).value == 989.0 / 21.0
-}
-
-// This is the shift in README.md's timesheet.
-test "a difference of dated times needs rounding to the second before it's floored" {
-  difference = 46000.7083333333 - 46000.3541666667
-  expect as_typed.reading(difference) == as_typed.reading(0.354166666598758)
-  expect floor_to_fraction(difference, quarter_hour).value == 8.25 / 24.0
-
-  worked = round_to_fraction(difference, Fraction(1, 86_400)).value
-  expect floor_to_fraction(worked, quarter_hour).value == 8.5 / 24.0
 }
 
 fn expect_refusal(x: F64, step: Fraction, reason: as_typed.Problem) {
@@ -182,7 +163,7 @@ test "a zero numerator is a zero step" { expect_refusal(1.0, Fraction(0, 24), :z
 
 test "a number that isn't finite is refused, whatever the fraction" {
   x = each(F64.nan(), F64.infinity(), -F64.infinity())
-  expect_refusal(x, each(hour, Fraction(0, 24), Fraction(1, 0)), :not_finite)
+  expect_refusal(x, each(twenty_fourth, Fraction(0, 24), Fraction(1, 0)), :not_finite)
 }
 
 fn expect_as_model(x: F64, step: Fraction, mode: Round) {
@@ -193,14 +174,12 @@ fn expect_as_model(x: F64, step: Fraction, mode: Round) {
     (ceiling_to_fraction(x, step), Round.ceiling),
   ] {
     value = model.round_to_fraction(x, step.numerator, step.denominator, used)
-    expect found.value.bits() == value.bits()
-    expect found.binary_disagrees == (value != model.binary_round_to_multiple(x, in_doubles, used))
+    expect is_same(found, modeled(value, model.binary_round_to_multiple(x, in_doubles, used)))
   }
 
   left = model.remainder_by_fraction(x, step.numerator, step.denominator)
   binary_left = model.binary_remainder(x, in_doubles)
-  expect remainder_by_fraction(x, step).value.bits() == left.bits()
-  expect remainder_by_fraction(x, step).binary_disagrees == (left != binary_left)
+  expect is_same(remainder_by_fraction(x, step), modeled(left, binary_left))
 
   is_on = model.multiple_on(x, step.numerator, step.denominator) is not none
   expect is_multiple_of_fraction(x, step)

@@ -1,5 +1,6 @@
 import random { Rng }
 import ./as_typed { Answer, Fraction, series, series_by_fraction }
+import ./helpers { agreed, disputed, minutes }
 import ./model
 import ./samples
 
@@ -11,8 +12,8 @@ test "a series includes its end when the decimal steps land on it" {
   tenths = series(0.0, 0.3, 0.1)
   expect tenths.binary_disagrees and tenths.value.includes_end() and tenths.value.size() == 4
   expect tenths.value.values() == Answer { value: [0.0, 0.1, 0.2, 0.3], binary_disagrees: true }
-  expect tenths.value.get(2) == Answer { value: 0.2, binary_disagrees: false }
-  expect tenths.value.get(3) == Answer { value: 0.3, binary_disagrees: true }
+  expect tenths.value.get(2) == agreed(0.2)
+  expect tenths.value.get(3) == disputed(0.3)
   expect tenths.value.get(each(-1, 4)) is none
 
   halves = series(1.0, -0.2, -0.5)
@@ -191,7 +192,7 @@ test "a series of times lands on its end" {
 
 test "a countdown by quarter hours lands on its end" {
   expect by_fraction(0.708333333333333, 0.666666666666667, -15, 1440)
-    == ([1020, 1005, 990, 975, 960].map(minute => F64(minute) / 1440.0), true)
+    == ([1020, 1005, 990, 975, 960].map(minutes), true)
 }
 
 test "a series of dated times crosses midnight" {
@@ -199,7 +200,7 @@ test "a series of dated times crosses midnight" {
   (landing, lands) = by_fraction(start, end, 20, 1440)
   expect landing.size == 4 and lands
   expect by_fraction(start, end, 25, 1440)
-    == ([66_241_410, 66_241_435, 66_241_460].map(minute => F64(minute) / 1440.0), false)
+    == ([66_241_410, 66_241_435, 66_241_460].map(minutes), false)
 }
 
 test "the fraction 2/1 and the double 2 give the same series" {

@@ -4,13 +4,8 @@ import random { Rng }
 import ./as_typed {
   Fraction, floor_to_fraction, remainder_by_fraction, round_to_fraction, series_by_fraction, sum,
 }
+import ./helpers { disputed, hour, minute, minutes, quarter_hour }
 import ./samples
-
-const minute = Fraction(1, 1440)
-const quarter_hour = Fraction(15, 1440)
-const hour = Fraction(60, 1440)
-
-fn minutes(count: Int) -> F64 { F64(count) / 1440.0 }
 
 fn to_second(time: F64) -> F64 { round_to_fraction(time, Fraction(1, 86_400)).value }
 
@@ -60,6 +55,21 @@ test "every minute of the day that's built from hours and minutes stays on that 
   }
 }
 
+// This is the shift in README.md's timesheet.
+test "a difference of dated times needs rounding to the second before it's floored" {
+  difference = 46000.7083333333 - 46000.3541666667
+  expect as_typed.reading(difference) == as_typed.reading(0.354166666598758)
+  expect floor_to_fraction(difference, quarter_hour).value == 8.25 / 24.0
+  expect floor_to_fraction(to_second(difference), quarter_hour).value == 8.5 / 24.0
+}
+
+test "a total of times has to be rounded to the second before it's floored" {
+  shifts = sum(List.filled(3, 1.0 / 3.0))
+  expect shifts == disputed(0.999999999999999)
+  expect to_second(shifts.value) == 1.0
+  expect floor_to_fraction(shifts.value, quarter_hour).value == 95.0 / 96.0
+}
+
 test "100,000 shifts are paid in full only if each is rounded to the second" {
   (clock_in, clock_out) = (46000.3541666667, 46000.7083333333)
   expect paid_for(List.filled(100_000, to_second(clock_out - clock_in))) == 850_000.0 / 24.0
@@ -76,6 +86,14 @@ fn any_seconds(edit rng: Rng) -> Int {
 // A time as it might be imported, with its last digit a little out.
 fn imported(edit rng: Rng, seconds: Int) -> F64 {
   samples.nudged(edit rng, F64(seconds) / 86_400.0)
+}
+
+test "a day of minutes or seconds takes the date off exactly, and 1 or 1/1 doesn't" {
+  dated = 46000.7083333333
+  expect remainder_by_fraction(dated, Fraction(1440, 1440)).value == 17.0 / 24.0
+  expect remainder_by_fraction(dated, Fraction(86_400, 86_400)).value == 17.0 / 24.0
+  expect remainder_by_fraction(dated, Fraction(1, 1)).value == 0.7083333333
+  expect as_typed.remainder(dated, 1.0).value == 0.7083333333
 }
 
 test "an imported time keeps its minute when its date and its hours are taken off" (seed: u64) {

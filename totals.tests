@@ -1,13 +1,8 @@
 import random
-import ./as_typed { Answer, Fraction, sum }
+import ./as_typed { sum }
+import ./helpers { agreed, disputed, is_same, modeled }
 import ./model
 import ./samples
-
-fn agreed(value: F64) -> Answer<F64> { Answer { value, binary_disagrees: false } }
-fn disputed(value: F64) -> Answer<F64> { Answer { value, binary_disagrees: true } }
-
-// Compares the bits too, so that a negative zero doesn't pass.
-fn is_same(a: Answer<F64>, b: Answer<F64>) -> Bool { a == b and a.value.bits() == b.value.bits() }
 
 test "numbers add up as they were typed" {
   expect sum([0.1, 0.2]) == disputed(0.3)
@@ -37,13 +32,6 @@ test "an empty list totals 0, and one number totals its reading" {
   expect is_same(sum([]), agreed(0.0))
   expect sum([19.99]) == agreed(19.99)
   expect sum([0.30000000000000004]) == disputed(0.3)
-}
-
-test "a total of times has to be rounded to the second before it's floored" {
-  shifts = sum(List.filled(3, 1.0 / 3.0))
-  expect shifts == disputed(0.999999999999999)
-  expect as_typed.round_to_fraction(shifts.value, Fraction(1, 86_400)).value == 1.0
-  expect as_typed.floor_to_fraction(shifts.value, Fraction(15, 1440)).value == 95.0 / 96.0
 }
 
 test "an infinity or a NaN anywhere fails as not finite" {
@@ -99,8 +87,7 @@ test "totals agree with the model, in any order and for any doubles that read al
     rng.shuffle(edit twins)
     for numbers in [column, twins] {
       if value.is_finite() {
-        binary_disagrees = value != model.binary_sum(numbers)
-        expect is_same(sum(numbers), Answer { value, binary_disagrees })
+        expect is_same(sum(numbers), modeled(value, model.binary_sum(numbers)))
       } else {
         expect sum(numbers) fails :too_large
       }
