@@ -94,19 +94,27 @@ pub fn binary_sum(numbers: [F64]) -> F64 {
   binary_sum(numbers[..numbers.size - 1]) + last
 }
 
-pub fn item(start: F64, step: F64, index: Int) -> F64 {
-  double(reading(start).add(reading(step).mul_int(index)))
+// The exact steps of a series of either kind. Its three values are multiplied by the denominator.
+pub data Series { first: Integer, last: Integer, step: Integer, denominator: Int }
+
+pub fn series(start: F64, end: F64, step: F64) -> Series {
+  Series { first: reading(start), last: reading(end), step: reading(step), denominator: 1 }
+}
+
+pub fn series_by_fraction(start: F64, end: F64, numerator: Int, denominator: Int) -> Series {
+  (first, last) = (snapped(start, denominator), snapped(end, denominator))
+  Series { first, last, step: decimal(numerator, 0), denominator }
+}
+
+pub fn Series.item(self, index: Int) -> F64 {
+  quotient(@first.add(@step.mul_int(index)), @denominator)
 }
 
 // How many of the exact steps don't pass the end, and whether the last of them is on it.
-pub fn extent(start: F64, end: F64, step: F64) -> (Integer, Bool) {
-  exact_extent(reading(start), reading(end), reading(step))
-}
-
-pub fn exact_extent(start: Integer, end: Integer, step: Integer) -> (Integer, Bool) {
-  count = divide(end.sub(start), step, :floor)
+pub fn Series.extent(self) -> (Integer, Bool) {
+  count = divide(@last.sub(@first), @step, :floor)
   if count.negative { return (Integer.from_int(0), false) }
-  (count.add_int(1), start.add(step.mul(count)) == end)
+  (count.add_int(1), @first.add(@step.mul(count)) == @last)
 }
 
 // The same two facts in binary. The size is none if it's NaN or doesn't fit in an Int.

@@ -1,6 +1,6 @@
 import random { Rng }
 import ./as_typed { Answer, Fraction, series, series_by_fraction }
-import ./helpers { agreed, disputed, minutes }
+import ./helpers { agreed, disputed, is_same, minutes, modeled }
 import ./model
 import ./samples
 
@@ -91,68 +91,6 @@ test "a whole column is listed by default, and more if the caller allows it" {
   expect longer.values(max_size: longer.size()).value.last() == 1_048_576.0
 }
 
-// A start, an end and a step. The end is usually at or near one of the steps.
-fn any_series(edit rng: Rng) -> (F64, F64, F64) {
-  loop {
-    (start, step) = samples.number_and_step(edit rng)
-    count = rng.below(1 << rng.below(if rng.chance(0.7) { 6 } else { 63 }))
-    end = match rng.below(8) {
-      0 => samples.double(edit rng)
-      1 => start + step * (F64(count) + rng.float() - 1.0)
-      else => model.item(start, step, count)
-    }
-
-    if end.is_finite() { return (start, end, step) }
-  }
-}
-
-test "a series agrees with the model" (seed: u64) {
-  var rng = random.new(seed)
-  for _ in 0..20 {
-    (start, end, step) = any_series(edit rng)
-    (exact_size, lands) = model.extent(start, end, step)
-    size = exact_size.to_int() else {
-      expect series(start, end, step) fails :too_many_steps
-      continue
-    }
-
-    answer = series(start, end, step)
-    found = answer.value
-    expect found.includes_end() == lands
-    expect answer.binary_disagrees
-      == (model.binary_extent(start, end, step) != (found.size(), lands))
-
-    // A step is left out only if it reads as the end, and the last item does so only if it lands.
-    limit = model.reading(end)
-    expect found.size() == size
-      or (not lands
-        and found.size() < size
-        and model.reading(model.item(start, step, found.size())) == limit)
-    last = found.get(found.size() - 1)?.value
-    expect (last == model.double(limit)) == lands
-    expect (last.map(x => model.reading(x)) == limit) == lands
-    if found.size() == 0 { continue }
-
-    twin = series(
-      samples.twin(edit rng, start),
-      samples.twin(edit rng, end),
-      samples.twin(edit rng, step),
-    ).value
-    expect twin.size() == found.size() and twin.includes_end() == lands
-    for index in [0, rng.below(found.size()), found.size() - 1] {
-      value = model.item(start, step, index)
-      item = found.get(index) else panic("the index is inside the series")
-      expect item.value.bits() == value.bits() and twin.get(index)?.value == value
-      expect item.binary_disagrees == (value != start + F64(index) * step)
-    }
-
-    if found.size() > 100 { continue }
-    items = List.filled_by(found.size(), index => found.get(index) else panic("it's inside"))
-    expect found.values().value.map(x => x.bits()) == items.map(item => item.value.bits())
-    expect found.values().binary_disagrees == items.any(item => item.binary_disagrees)
-  }
-}
-
 test "every series of extreme numbers stays between its ends, or fails for a true reason" {
   for start in samples.extremes() {
     for end in samples.extremes() {
@@ -161,7 +99,7 @@ test "every series of extreme numbers stays between its ends, or fails for a tru
           expect match problem {
             :not_finite => not (start.is_finite() and end.is_finite() and step.is_finite())
             :zero_step => step.abs() <= 5e-324
-            :too_many_steps => model.extent(start, end, step).0.to_int() is none
+            :too_many_steps => model.series(start, end, step).extent().0.to_int() is none
             :too_large | :invalid_fraction => false
           }
 
@@ -238,52 +176,123 @@ test "a series by a fraction has the same limits on its length" {
   expect column.values() fails :too_many_steps
 }
 
-fn expect_fraction_as_model(start: F64, end: F64, step: Fraction) {
-  first = model.snapped(start, step.denominator)
-  stride = model.decimal(step.numerator, 0)
-  (exact_size, lands) = model.exact_extent(first, model.snapped(end, step.denominator), stride)
+type Step = double(F64) | fraction(Fraction)
+
+fn series_by(start: F64, end: F64, step: Step) -> Answer<as_typed.Series> {
+  match step {
+    :double(x) => series(start, end, x)
+    :fraction(fraction) => series_by_fraction(start, end, fraction)
+  }
+}
+
+// The model's series, and the step in the binary formulas.
+fn in_model(start: F64, end: F64, step: Step) -> (model.Series, F64) {
+  match step {
+    :double(x) => (model.series(start, end, x), x)
+    :fraction(Fraction { numerator, denominator }) => (
+      model.series_by_fraction(start, end, numerator, denominator),
+      F64(numerator) / F64(denominator),
+    )
+  }
+}
+
+// The series from other doubles that have the same readings.
+fn twin_series(edit rng: Rng, start: F64, end: F64, step: Step) -> as_typed.Series {
+  twin_step: Step = if step is :double(x) { :double(samples.twin(edit rng, x)) } else { step }
+  series_by(samples.twin(edit rng, start), samples.twin(edit rng, end), twin_step).value
+}
+
+fn expect_as_model(edit rng: Rng, start: F64, end: F64, step: Step) {
+  (exact, binary_step) = in_model(start, end, step)
+  (exact_size, lands) = exact.extent()
   size = exact_size.to_int() else {
-    expect series_by_fraction(start, end, step) fails :too_many_steps
+    expect series_by(start, end, step) fails :too_many_steps
     return
   }
 
-  answer = series_by_fraction(start, end, step)
-  kept = answer.value.size()
-  in_doubles = F64(step.numerator) / F64(step.denominator)
-  expect answer.value.includes_end() == lands and kept <= size
-  expect answer.binary_disagrees == (model.binary_extent(start, end, in_doubles) != (kept, lands))
+  answer = series_by(start, end, step)
+  (found, twin) = (answer.value, twin_series(edit rng, start, end, step))
+  kept = found.size()
+  expect found.includes_end() == lands and kept <= size
+  expect twin.includes_end() == lands and twin.size() == kept
+  expect answer.binary_disagrees == (model.binary_extent(start, end, binary_step) != (kept, lands))
 
-  for index in [0, kept / 2, kept - 1, kept].filter(index => 0 <= index < size) {
-    exact = first.add(stride.mul_int(index))
-    expect (index < kept) == (lands or not model.is_on(end, exact, step.denominator))
+  // The last item is the end only if the steps land on it.
+  seen_end = model.reading(end)
+  last = found.get(kept - 1)?.value
+  expect (last.map(x => model.reading(x)) == seen_end) == lands
+  if step is :double(_) { expect (last == model.double(seen_end)) == lands }
+
+  // A step is left out only if it misses the end, but reads as it.
+  for index in [0, rng.below(max(kept, 1)), kept / 2, kept - 1, kept] {
+    if not 0 <= index < size { continue }
+    value = exact.item(index)
+    expect (index < kept) == (lands or model.reading(value) != seen_end)
     if index == kept { continue }
-    item = answer.value.get(index) else panic("the index is inside the series")
-    expect item.value.bits() == model.quotient(exact, step.denominator).bits()
-    expect item.binary_disagrees == (item.value != start + F64(index) * in_doubles)
+    item = found.get(index) else panic("the index is inside the series")
+    expect is_same(item, modeled(value, start + F64(index) * binary_step))
+    expect twin.get(index)?.value == value
+  }
+
+  if kept > 100 { return }
+  items = List.filled_by(kept, index => found.get(index) else panic("it's inside"))
+  expect found.values().value.map(x => x.bits()) == items.map(item => item.value.bits())
+  expect found.values().binary_disagrees == items.any(item => item.binary_disagrees)
+}
+
+fn any_count(edit rng: Rng) -> Int {
+  rng.below(1 << rng.below(if rng.chance(0.7) { 6 } else { 63 }))
+}
+
+// A start, an end and a step. The end is usually at or near one of the steps.
+fn any_by_double(edit rng: Rng) -> (F64, F64, Step) {
+  loop {
+    (start, step) = samples.number_and_step(edit rng)
+    count = any_count(edit rng)
+    end = match rng.below(8) {
+      0 => samples.double(edit rng)
+      1 => start + step * (F64(count) + rng.float() - 1.0)
+      else => model.series(start, start, step).item(count)
+    }
+
+    if end.is_finite() { return (start, end, :double(step)) }
+  }
+}
+
+fn any_by_fraction(edit rng: Rng) -> (F64, F64, Step) {
+  (start, numerator, denominator) = samples.number_and_fraction(edit rng)
+  steps = model.series_by_fraction(start, start, numerator, denominator)
+  landing = steps.item(any_count(edit rng)).clamp(F64.min_value(), F64.max_value())
+  end = match rng.below(8) {
+    0 => samples.double(edit rng)
+    1 | 2 => samples.nudged(edit rng, landing)
+    else => landing
+  }
+
+  (start, end, :fraction(Fraction(numerator, denominator)))
+}
+
+test "a series agrees with the model" (seed: u64) {
+  var rng = random.new(seed)
+  for _ in 0..20 {
+    (start, end, step) = any_by_double(edit rng)
+    expect_as_model(edit rng, start, end, step)
   }
 }
 
 test "a series by a fraction agrees with the model" (seed: u64) {
   var rng = random.new(seed)
   for _ in 0..10 {
-    (start, numerator, denominator) = samples.number_and_fraction(edit rng)
-    count = rng.below(1 << rng.below(if rng.chance(0.7) { 6 } else { 63 }))
-    last = model.snapped(start, denominator).add(model.decimal(numerator, 0).mul_int(count))
-    landing = model.quotient(last, denominator).clamp(F64.min_value(), F64.max_value())
-    end = match rng.below(8) {
-      0 => samples.double(edit rng)
-      1 | 2 => samples.nudged(edit rng, landing)
-      else => landing
-    }
-
-    expect_fraction_as_model(start, end, Fraction(numerator, denominator))
+    (start, end, step) = any_by_fraction(edit rng)
+    expect_as_model(edit rng, start, end, step)
   }
 }
 
 test "series of extreme numbers and fractions agree with the model" {
   step = Fraction(each(1, -7, 999_999_999_999_999), each(1, 24, 999_999_999_999_999))
   numbers = samples.extremes().filter(x => x.is_finite())
+  var rng = random.new(1)
   for start in numbers {
-    for end in numbers { expect_fraction_as_model(start, end, step) }
+    for end in numbers { expect_as_model(edit rng, start, end, :fraction(step)) }
   }
 }
