@@ -140,12 +140,12 @@ pub proof fn a_multiple_of_a_fraction_stays(x: F64, step: Fraction, mode: Round)
   claim read_alike(round_to_fraction(x, step, mode).value, x)
   claim identical(remainder_by_fraction(x, step).value, 0.0)
 
-  // Without this step, the search is much longer.
-  prove round_to_fraction(x, step, mode) succeeds, remainder_by_fraction(x, step) succeeds
-
   meaning.multiple_on_is_on(typed(x), step.unit(), step.denominator)
   unfold meaning.rounded_to_fraction(typed(x), step.unit(), step.denominator, mode)
-  meaning.passes_by_double(round_to_fraction(x, step, mode).value, step.rounded(x, mode), typed(x))
+  if round_to_fraction(x, step, mode) returns kept {
+    meaning.passes_by_double(kept.value, step.rounded(x, mode), typed(x))
+  }
+
   zero = quotient(0, step.denominator)
   meaning.nearest_is_unique(remainder_by_fraction(x, step).value, zero, 0.0, zero)
 }
@@ -425,7 +425,7 @@ pub proof fn same_reading_same_series(x: (F64, F64, Step), y: (F64, F64, Step), 
 
 // Whatever numbers a series came from, listing it takes no more than 8 MB unless its caller asks
 // for more, and any series that fits in that is listed.
-pub proof fn numbers_alone_cannot_fill_memory(found: as_typed.Series) {
+pub proof fn numbers_alone_cannot_fill_memory(found: Series) {
   claim if found.values() returns items { items.value.size <= 1 << 20 }
   claim if found.values() fails _ { found.size() > 1 << 20 }
 }

@@ -19,8 +19,6 @@ pub proof fn ieee_scales(n: Int, power: F64, zeros: Int) {
   unfold follows_ieee()
 }
 
-pub proof fn zero_is_nearest() { claim is_nearest(0.0, 0) }
-
 pub proof fn bits_go_to_nearest(x: F64, value: Int) {
   claim is_nearest(x, value)
     == (goes_to(size_of(value), size_bits(x))
