@@ -50,11 +50,7 @@ pub inline fn round(x: Reading, place: Power, mode: Round) -> Term {
   size = x.digits.abs()
   nearer = size / unit
   count = nearer + Int(goes_away(mode, x.digits < 0, nearer % 2 == 1, size % unit, unit))
-  proof {
-    away_is_rounding(x.digits, nearer, size % unit, unit, mode)
-    rounds_at_place(x, place, with_sign_of(x.digits, count), mode)
-  }
-
+  proof rounds_at_place(x, place, with_sign_of(x.digits, count), mode)
   Term { digits: with_sign_of(x.digits, count), exponent: place }
 }
 

@@ -138,7 +138,6 @@ fn Position.of(seen: Reading, step: Step) -> Position {
   proof {
     counts_ones(whole)
     exact.double_modulus(ones(whole), unit)
-    prove rest == ones(whole) % unit, is_odd == (ones(whole) / unit % 2 == 1)
     quarters_add(rest, unit, size_of(part.value()), ten(0), part_quarters, quarters)
     places_by_rest(ones(whole), size_of(part.value()), unit, quarters)
   }

@@ -263,7 +263,6 @@ fn mantissa_at(size: Integer, place: Power, divisor: Divisor, field: Int) -> Int
   if divisor > 1 { denominator = denominator.mul_int(divisor) }
   if field > 1075 { denominator = denominator.shl(field - 1075) }
   proof meaning.big_powers(-place)
-  proof meaning.big_powers(max(1075 - field, 0))
   prove denominator.value() == pow10(-place) * divisor * pow2(max(field - 1075, 0))
   count = numerator.div_rounded(denominator, :half_even) else never
   proof quotient_rounds(size.value(), place, divisor, field - 1075, count.value())

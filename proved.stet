@@ -141,7 +141,6 @@ pub proof fn a_multiple_of_a_fraction_stays(x: F64, step: Fraction, mode: Round)
   claim identical(remainder_by_fraction(x, step).value, 0.0)
 
   meaning.multiple_on_is_on(typed(x), step.unit(), step.denominator)
-  unfold meaning.rounded_to_fraction(typed(x), step.unit(), step.denominator, mode)
   if round_to_fraction(x, step, mode) returns kept {
     meaning.passes_by_double(kept.value, step.rounded(x, mode), typed(x))
   }
@@ -233,8 +232,6 @@ pub proof fn a_balanced_column_totals_zero(prices: [F64], on_paper: [(Int, Int)]
   prove every i in 0..prices.size { typed(prices[i]) == paper_value(on_paper[i]) } by {
     meaning.nearest_reads_back(prices[i], on_paper[i].0, on_paper[i].1)
   }
-
-  prove typed_sum(prices) == 0
 }
 
 spec fn paper_value(price: (Int, Int)) -> Int { price.0 * ten(price.1) }
@@ -398,7 +395,6 @@ pub proof fn a_series_keeps_its_start(start: F64, end: F64, step: Step) {
   prove meaning.passes_for(ideal.item(0), typed(end)) == (ideal.first == ideal.last)
   a_series_includes_its_end_when_steps_land(start, end, step, 0)
   if found.get(0) is some(first) {
-    prove found.exact_item(0) == ideal.item(0)
     meaning.passes_by_double(first.value, found.exact_item(0), typed(start))
   }
 }

@@ -67,6 +67,8 @@ pub fn Steps.by_fraction(start: Reading, end: Reading, step: fractions.Step) -> 
   stride = Term { digits: step.numerator, exponent: 0 }
   first = fractions.snapped(start, step.denominator)
   last = fractions.snapped(end, step.denominator)
+
+  // The start and the end are each on what they were snapped to.
   proof {
     meaning.snapped_is_on(start.value(), step.denominator)
     meaning.snapped_is_on(end.value(), step.denominator)
@@ -180,11 +182,12 @@ inline fn Steps.first_at(self, end: Reading) -> Int {
   while low < high {
     invariant 0 <= low <= high < @extent.size
 
-    // The item before `low` doesn't read as the end, and the one at `high` does.
+    // The item before `low` doesn't read as the end.
     invariant if follows_ieee() {
       low == 0 or not passes_for(@exact_item(low - 1), end.value())
     }
 
+    // The one at `high` does.
     invariant if follows_ieee() { passes_for(@exact_item(high), end.value()) }
 
     middle = low + (high - low) / 2

@@ -132,6 +132,7 @@ pub proof fn nearest_is_unique(x: F64, value: Int, y: F64, other: Int) {
     reaches_lower_bits(size_of(value), size_bits(x) + 1, size_bits(y))
   }
 
+  // The other order is ruled out in the same way.
   if size_bits(y) < size_bits(x) {
     reaches_lower_bits(size_of(value), size_bits(y) + 1, size_bits(x))
   }

@@ -150,16 +150,6 @@ proof fn left_within_step(x: Reading, step: Reading) {
     == if wraps { x.value() + step.value() } else { x.value() }
 
   meaning.ten_grows(x.exponent, step.exponent)
-  meaning.product_grows(x.digits.abs(), 999_999_999_999_999, ten(x.exponent))
-  if wraps {
-    meaning.left_over_scales(
-      x.value(),
-      step.value(),
-      signed(x.digits, 1),
-      x.value() + step.value(),
-      1,
-    )
-  }
 }
 
 // Past the 323rd place before the point, a reading rounds to zero or to something too large.

@@ -111,9 +111,4 @@ pub proof fn series_has_one_size(ideal: ExactSeries, size: Int, other: Int) {
   require follows_ieee(), ideal.step != 0, ideal.denominator > 0
   require size >= 0, other >= 0, ideal.has_size(size), ideal.has_size(other)
   claim size == other
-
-  shorter = min(size, other)
-  if not ideal.lands() and shorter <= ideal.count() {
-    prove passes_for(ideal.item(shorter), ideal.seen_end)
-  }
 }

@@ -87,7 +87,6 @@ proof fn fills_bits(size: Int, width: Int, moved: Int) {
 
   most = powers.decimal_exponent(126 - width)
   powers.wide_fills_bits(126 - width)
-  powers.wide_is_power(most)
   pow10_grows(moved, most)
   shift_of_sum(width - 1, 126 - width)
   meaning.product_grows(pow10(moved), 1 << (126 - width), size)
@@ -282,9 +281,6 @@ proof fn quotient_rounds(size: Int, place: Int, divisor: Int, twos: Int, count: 
   pow2_of_sum(up, 1200 - up)
   pow2_of_sum(down, 1200 - up)
   pow10_of_sum(-place, place + 323)
-  prove ten(place) == pow2(up) * scale
-  prove two(twos) == pow10(-place) * pow2(down) * scale
   meaning.rounding_scales(size * pow2(up), count, denominator, :half_even, scale)
   meaning.quotient_rounds_alike(size * ten(place), divisor, count, twos)
-  if count > 1 << 55 { meaning.product_grows((1 << 55) + 1, count, two(twos)) }
 }

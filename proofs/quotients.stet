@@ -69,7 +69,6 @@ pub proof fn on_is_within_range(seen: Int, number: Int, denominator: Int) {
   claim size_of(value) <= largest()
 
   passes_by_double(double_of(value), value, seen)
-  nearest_is_finite(double_of(value), value)
 }
 
 // A number is on whatever it's taken as, so that's within the doubles' range.
@@ -157,7 +156,6 @@ pub proof fn multiple_on_is_nearest(seen: Int, unit: Int, denominator: Int, coun
       and is_preferred(found, count * unit, number)
   }
 
-  unfold multiple_on(seen, unit, denominator)
   quotient_compares(number, denominator, seen)
   neighbor = rounded(number, unit, if count * unit <= number { :floor } else { :ceiling })
   quotient_passes_between(count * unit, neighbor, number, denominator, seen)
@@ -167,7 +165,6 @@ pub proof fn fraction_rounds_to_multiple(seen: Int, unit: Int, denominator: Int,
   require unit > 0
   claim left_over(rounded_to_fraction(seen, unit, denominator, mode), unit) == 0
 
-  unfold rounded_to_fraction(seen, unit, denominator, mode)
   multiple_on_is_on(seen, unit, denominator)
 }
 

@@ -23,7 +23,6 @@ proof fn guess_is_near(field: Int, fraction: Int) {
   (twos, guess) = (max(field, 1) - 1075, lowest_exponent(field))
   meaning.two_scales(twos, twos + 52)
   powers.decimal_exponent_is_floor(twos + 52)
-  meaning.product_grows(fraction, 1 << 52, two(twos))
   if field > 0 { meaning.ten_scales(guess, guess + 14) }
 }
 
@@ -68,19 +67,14 @@ spec fn are_neighbors(low: Ratio, high: Ratio) -> Bool {
     and low.bottom + high.bottom >= 1 << 53
 }
 
-proof fn order_is_transitive(a: Ratio, b: Ratio, c: Ratio) {
-  require a.bottom > 0, b.bottom > 0, c.bottom > 0, is_at_most(a, b)
-  claim if is_at_most(b, c) { is_at_most(a, c) }
-  claim if not is_at_most(c, b) { not is_at_most(c, a) }
-}
-
 proof fn nothing_is_between(low: Ratio, middle: Ratio, high: Ratio) {
   require are_neighbors(low, high), middle.bottom < 1 << 53
   claim is_at_most(middle, low) or is_at_most(high, middle)
 
-  // Its denominator is a sum of whole multiples of theirs.
   above = middle.top * low.bottom - low.top * middle.bottom
   below = high.top * middle.bottom - middle.top * high.bottom
+
+  // Its denominator is a sum of whole multiples of theirs.
   prove above * high.bottom + below * low.bottom
     == middle.bottom * (high.top * low.bottom - low.top * high.bottom)
 }
@@ -102,7 +96,6 @@ proof fn same_floor(low: Ratio, exact: Ratio, used: Ratio, high: Ratio, mantissa
 
   if mantissa > 0 and is_floor(count, mantissa * used.top, used.bottom) {
     middle = Ratio { top: count, bottom: mantissa }
-    order_is_transitive(middle, used, high)
 
     // count / mantissa is below `high`, so it's at most `low`, and so at most the exact ratio.
     nothing_is_between(low, middle, high)

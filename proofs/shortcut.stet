@@ -119,7 +119,6 @@ proof fn locates(
   meaning.typed_by_parts(x)
   meaning.typed_is_near(x)
   meaning.product_grows(1 << 15, half, halves)
-  if shift == 63 { prove halves == 0 and past > 2 * same_margin }
   if meaning.size_bits(x) < 1 << 52 {
     prove 4 * two(-1022) < ten(-22)
     meaning.ten_grows(-22, -places)
@@ -131,8 +130,6 @@ proof fn locates(
     is_within_margin(x, places, scaled)
     meaning.product_grows(halves * half, scaled.size - apart_margin, unit)
     meaning.product_grows(scaled.size + apart_margin, (halves + 1) * half, unit)
-    shift_of_sum(shift + 1, scaled.point - shift - 1)
-    meaning.product_grows(2 * half, 1 << scaled.point, seen)
     meaning.size_scales(2 * seen - halves * unit, half)
   }
 }

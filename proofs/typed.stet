@@ -34,7 +34,6 @@ proof fn last_place_ends(size: Int, from: Int) {
   claim ends_at(size, last_place(size, from))
 
   if from < 294 and 2 * size >= (2_000_000_000_000_000 - 1) * ten(from) {
-    ten_steps(from)
     last_place_ends(size, from + 1)
   }
 }
@@ -148,7 +147,6 @@ pub proof fn nearest_reads_back(x: F64, digits: Int, place: Int) {
   claim typed(x) == digits * ten(place)
 
   (size, bits) = (size_of(digits) * ten(place), size_bits(x))
-  bits_go_to_nearest(x, digits * ten(place))
 
   if bits == infinity_bits - 1 and size > size_of_bits(bits) {
     only_largest_is_past_doubles(size_of(digits), place)
@@ -173,11 +171,7 @@ proof fn nearest_is_close(size: Int, bits: Int) {
   spec miss = size_of(size_of_bits(bits) - size)
   claim miss * 2_222_222_222_222_222 <= size or 3 * miss < ten(-323)
 
-  (field, fraction) = (bits / (1 << 52), bits % (1 << 52))
-  if bits > 0 {
-    size_steps_up(bits - 1)
-    two_grows(max((bits - 1) / (1 << 52), 1) - 1075, max(field, 1) - 1075)
-  }
+  if bits > 0 { size_steps_up(bits - 1) }
 }
 
 proof fn only_largest_is_past_doubles(digits: Int, place: Int) {
@@ -249,7 +243,7 @@ proof fn readings_keep_order(x: F64, low: Int, y: F64, high: Int) {
 
   // A reading has its value's sign, so only their sizes have to be compared.
   reading_keeps_sign(x, low)
-  reading_keeps_sign(y, high)
+  reading_keeps_sign(y, high)  // The same goes for the larger value.
   if size_of(low) <= size_of(high) {
     nearest_keeps_order(x, low, y, high)
     typed_keeps_order(x, y)
@@ -286,11 +280,6 @@ proof fn passes_between(low: Int, between: Int, high: Int, seen: Int) {
 
   (x, y, z) = (double_of(low), double_of(between), double_of(high))
   passes_by_double(x, low, seen)
-  passes_by_double(y, between, seen)
-  passes_by_double(z, high, seen)
-  nearest_is_finite(x, low)
-  nearest_is_finite(y, between)
-  nearest_is_finite(z, high)
   if x.is_finite() and z.is_finite() {
     readings_keep_order(x, low, y, between)
     readings_keep_order(y, between, z, high)
