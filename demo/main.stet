@@ -5,7 +5,7 @@ import as_typed { Answer, Fraction }
 
 fn show<T: Shown>(formula: Str, answer: Answer<T>) {
   remark = if answer.binary_disagrees { "  (binary disagrees)" } else { "" }
-  Console.print("{formula.pad_end(24)}{answer.value}{remark}")
+  Console.print("{formula.pad_end(27)}{answer.value}{remark}")
 }
 
 fn main() {
@@ -17,7 +17,9 @@ fn main() {
   show("MOD(19.99, 1)", as_typed.remainder(19.99, 1.0))
   show("MOD(0.3, 0.1) = 0", as_typed.is_multiple(0.3, 0.1))
   show("SUM(0.1, 0.2, -0.3)", as_typed.sum([0.1, 0.2, -0.3]))
-  show("FLOOR.MATH(8:00, 1/24)", as_typed.floor_to_fraction(0.333333333333333, Fraction(1, 24)))
+
+  hour = Fraction(60, 1440)
+  show("FLOOR.MATH(8:00, 60/1440)", as_typed.floor_to_fraction(0.333333333333333, hour))
 
   tenths = as_typed.series(0.0, 0.3, 0.1).value
   for index in 0..tenths.size() {
@@ -25,6 +27,6 @@ fn main() {
   }
 
   _ = as_typed.remainder(1.0, 0.0) catch problem {
-    Console.print("{"MOD(1, 0)".pad_end(24)}fails: {problem}")
+    Console.print("{"MOD(1, 0)".pad_end(27)}fails: {problem}")
   }
 }
