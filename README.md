@@ -1,7 +1,10 @@
 # as_typed
-Spreadsheet rounding, remainders, multiples, totals and series for Stet. Each double is treated as its fifteen-digit decimal, so 1.005 rounds to 1.01 and 0.3 is a multiple of 0.1. Each call works exactly on those decimals, returns the nearest double, and says whether plain binary arithmetic would have disagreed. A step can also be an exact fraction, such as 15/1440 for a quarter of an hour.
+This Stet package rounds, divides and adds up numbers the way a spreadsheet's user expects. They expect 1.005 to round to 1.01, and 0.3 to be a multiple of 0.1, although the stored doubles say otherwise. Use it for prices, timesheets and other numbers that people type.
 
-Add it to a project with `stet add PATH_TO_THIS_FOLDER local/as_typed`.
+It treats each double as the fifteen-digit decimal that a person sees, which is called its *reading*. Each call works exactly on those readings, returns the nearest double, and says whether plain binary arithmetic would have disagreed.
+
+## Getting started
+Add the package to your project with `stet add PATH_TO_THIS_FOLDER local/as_typed`, which takes about a minute the first time. Then put this program in src/main.stet, and run it with `stet run src/main.stet`. The comments show what it prints.
 
 ```stet
 import local/as_typed
@@ -18,10 +21,44 @@ fn main() {
 }
 ```
 
-demo/main.stet is a longer example. Build it with `stet build demo/main.stet -o tmp/demo`.
+demo/main.stet is a longer example, which `stet run demo/main.stet` runs from this folder. When you run `stet prove` in your project, expect [a line that begins with "Assumed"](#proving-your-own-program).
+
+### When a call fails
+A call that has no answer fails with a `Problem`, and never returns an infinity or a NaN. The failure passes up to your caller unless you catch it. You can catch one problem by its name, or catch them all and print their messages.
+
+```stet
+import local/as_typed
+
+// Some spreadsheets give 0 for a step of zero.
+fn floor_or_zero(x: F64, step: F64) -> F64 {
+  floored = as_typed.floor_to_multiple(x, step) catch :zero_step { return 0.0 }
+  floored.value
+}
+
+fn remainder_cell(x: F64, divisor: F64) -> Text {
+  left = as_typed.remainder(x, divisor) catch problem { return "Error: {problem}" }
+  "{left.value}"
+}
+
+fn main() {
+  Console.print("{floor_or_zero(7.5, 0.0)}")  // 0
+  Console.print(remainder_cell(7.5, 2.0))  // 1.5
+  Console.print(remainder_cell(7.5, 0.0))  // Error: the step or divisor is zero
+}
+```
+
+| Problem | When a call fails with it |
+|-|-|
+| `:not_finite` | A number is an infinity or a NaN. For a total, it can be anywhere in the list. |
+| `:invalid_fraction` | A fraction's numerator or denominator has over fifteen digits, or its denominator is below 1. |
+| `:zero_step` | A step or a divisor reads as zero, or is a fraction whose numerator is zero. |
+| `:too_large` | The answer is beyond the range of the doubles. |
+| `:too_many_steps` | A series has more items than an Int can count, or more than `values()` may list. |
+
+If a call has several of these problems, it reports the first in the table.
 
 ## Calls
-Each of these returns an `Answer { value, binary_disagrees }`. The flag is true if the formula in the last column, worked out in doubles, gives another value. That depends on the very doubles that you pass, so two with the same reading get the same value but may get different flags.
+Each of these returns an `Answer { value, binary_disagrees }`. The flag is true if the formula in the last column, worked out in doubles, gives another value.
 
 | Call | In a spreadsheet | Binary formula |
 |-|-|-|
@@ -37,14 +74,8 @@ Each of these returns an `Answer { value, binary_disagrees }`. The flag is true 
 
 - `mode` is any of Stet's seven `Round` modes. `:half_up` takes ties away from zero.
 - Rounding to a multiple ignores the step's sign.
-- A step is read as fifteen digits too, so 1/24 is 0.0416666666666667, and 0.5 isn't a multiple of it. A double is never guessed to be a fraction, so for times of day, use [steps that are fractions](#steps-that-are-fractions).
-- Multiples and remainders aren't cut to fifteen digits, which brings two limits:
-  - A remainder can come back equal to its divisor. That of 0.3 - (0.1 + 0.2) by 1 is 1, and the same can happen with a fraction.
-  - Flooring twice to a double step with many digits can lose a step. With the step `1.0 / 3.0`, 1.5 floors to 1.333333333333332, and that floors to 0.999999999999999. With `Fraction(1, 3)` it stays at 4/3.
-- A series also has `size()` and `includes_end()`. It's empty if the step leads away from the end. A step that misses the end but would read as it is left out, so 0 to 1 by the double `1.0 / 12.0` stops at eleven twelfths.
-- A series stores no items, but `values()` takes eight bytes for each. So it lists at most 1,048,576, which is a spreadsheet's rows, unless you call `values(max_size: n)`.
-- `reading(x)` returns the fifteen `digits` and the `exponent` that x is taken to be. A number below 1e-309 has fewer digits, as NOTES.md explains.
-- A call fails with `:not_finite` for an infinity or a NaN, `:zero_step` for a step or divisor that reads as zero (where some spreadsheet functions give 0), `:too_large` for an answer beyond the doubles, and `:too_many_steps` for a series with more steps than an Int can count, or more items than `values` may list.
+- For times of day, use [steps that are fractions](#times-and-other-fractions), since no double is exactly an hour or a minute.
+- A series also has `size()` and `includes_end()`. It's empty if the step leads away from the end.
 
 ## Totals
 `sum` adds up a list as you see it. To subtract a number, pass it negated.
@@ -59,13 +90,10 @@ fn main() {
 }
 ```
 
-- For a total of times, see [rounding times to the second](#round-times-to-the-second).
-- An empty list totals 0, and an infinity or a NaN anywhere in the list fails with `:not_finite`.
-- Nothing is rounded along the way, so the order never changes the value, and only the whole total can be `:too_large`.
-- A total isn't cut to fifteen digits, but a call that you pass it to reads only fifteen.
+An empty list totals 0. Nothing is rounded along the way, so the order never changes the value. For a total of times, see [rounding times to the second](#round-times-to-the-second).
 
-## Steps that are fractions
-Spreadsheets keep a time as a fraction of a day, so an hour is `Fraction(60, 1440)`. **For a series or a remainder, the denominator is the unit that's kept:** 1440 for minutes, and 86400 for seconds. So don't reduce the fraction. By 1/24, which keeps only whole hours, this series would stop at 9:30.
+## Times and other fractions
+A step can also be an exact fraction. Spreadsheets keep a time as a fraction of a day, so an hour is `Fraction(60, 1440)`, and a quarter of an hour is `Fraction(15, 1440)`. **For a series or a remainder, the denominator is the unit that's kept:** 1440 for minutes, and 86400 for seconds. So don't reduce the fraction. By 1/24, which keeps only whole hours, this series would stop at 9:30.
 
 ```stet
 import local/as_typed { Fraction }
@@ -86,16 +114,7 @@ fn main() {
 | `is_multiple` | `is_multiple_of_fraction(x, step)` |
 | `series` | `series_by_fraction(start, end, step)` |
 
-Each returns what its counterpart does. It has the same binary formula, whose step is the numerator divided by the denominator, in doubles.
-
-- A number is *on* an exact value if that value's nearest double reads as the number does. So 0.333333333333333 is on 8/24.
-- A number that's on a multiple of the fraction is taken as that multiple: every mode returns it, and the remainder is 0. If it's on several, it's the one nearest its reading, and of two equally near, the one further from zero.
-- In rounding, a number that's only on the point halfway between two multiples is a tie. Any other number is taken as its reading.
-- A very large number can read as a halfway point, and is then a tie too. So 10000000000000.1 rounds up by `Fraction(1, 4)`, but down by the double 0.25.
-- Rounding ignores the fraction's sign, and a remainder takes it.
-- A series takes its start and its end each as a multiple of 1/denominator if it's on one, and otherwise as its reading. It includes its end if exact steps from that start land on that end. The fraction isn't reduced, so 50/1440 keeps to whole minutes.
-- In a remainder, a number that's on no multiple of the fraction is taken just as a series takes its start. So 9:30 by 60/1440 leaves exactly 30 minutes.
-- A call fails with `:invalid_fraction` if the numerator or the denominator has over fifteen digits, or the denominator is below 1. Otherwise a zero numerator is a `:zero_step`. `:not_finite` comes before both.
+Each returns what its counterpart does. It has the same binary formula, whose step is the numerator divided by the denominator, in doubles. Rounding ignores the fraction's sign, and a remainder takes it.
 
 ### Round times to the second
 **Round every computed or imported time to the second, including each shift and then their total.** This timesheet pays three shifts by the quarter hour:
@@ -122,8 +141,8 @@ A double is never guessed to be a fraction, so a time that's out in its last dig
 - With only their total rounded, 100,000 of those shifts would pay 849,999.75 hours for 850,000.
 - With only the shifts rounded, three of eight hours total 0.999999999999999, and would pay 23.75.
 
-### Taking the date off a time
-Take its remainder by a day of seconds, `Fraction(86_400, 86_400)`, or of minutes, `Fraction(1440, 1440)`. A divisor of 1 or `Fraction(1, 1)` won't do it exactly: here it leaves a time that floors to the quarter hour as 16:45.
+### Take the date off a time
+To get the time of day, take a dated time's remainder by a day of seconds, `Fraction(86_400, 86_400)`, or of minutes, `Fraction(1440, 1440)`. A divisor of 1 or `Fraction(1, 1)` won't do it exactly: here it leaves a time that floors to the quarter hour as 16:45.
 
 ```stet
 import local/as_typed { Fraction }
@@ -136,25 +155,53 @@ fn main() {
 }
 ```
 
+## Fine points
+Most programs won't meet these limits and rules.
+
+### Readings and flags
+- `reading(x)` returns the fifteen `digits` and the `exponent` that x is taken to be. A number below 1e-309 has fewer digits, as NOTES.md explains.
+- `binary_disagrees` depends on the very doubles that you pass, so two with the same reading get the same value but may get different flags.
+- A step that's a double is read as fifteen digits too, and is never guessed to be a fraction. So `1.0 / 24.0` is 0.0416666666666667, and 0.5 isn't a multiple of it.
+
+### Long and large answers
+- Multiples and remainders aren't cut to fifteen digits, which brings two limits:
+  - A remainder can come back equal to its divisor. That of 0.3 - (0.1 + 0.2) by 1 is 1, and the same can happen with a fraction.
+  - Flooring twice to a double step with many digits can lose a step. With the step `1.0 / 3.0`, 1.5 floors to 1.333333333333332, and that floors to 0.999999999999999. With `Fraction(1, 3)` it stays at 4/3.
+- A total isn't cut to fifteen digits either, but a call that you pass it to reads only fifteen.
+- Only the whole total can be `:too_large`, so 1e308, 1e308 and -1e308 total 1e308.
+
+### A series' end and length
+- A step that misses the end but would read as it is left out, so 0 to 1 by the double `1.0 / 12.0` stops at eleven twelfths. There can be several such steps. From 1e15 to 1e15 + 10 by 3, those at 6 and 9 both go.
+- A series stores no items, but `values()` takes eight bytes for each. So it lists at most 1,048,576, which is a spreadsheet's rows, unless you call `values(max_size: n)`.
+
+### When a number is on a fraction
+A third has no exact decimal, so the calls that take a fraction have to decide which numbers stand for its multiples.
+- A number is *on* an exact value if that value's nearest double reads as the number does. So 0.333333333333333 is on 8/24.
+- A number that's on a multiple of the fraction is taken as that multiple: every mode returns it, and the remainder is 0. If it's on several, it's the one nearest its reading, and of two equally near, the one further from zero.
+- In rounding, a number that's only on the point halfway between two multiples is a tie. Any other number is taken as its reading.
+- A very large number can read as a halfway point, and is then a tie too. So 10000000000000.1 rounds up by `Fraction(1, 4)`, but down by the double 0.25.
+- A series takes its start and its end each as a multiple of 1/denominator if it's on one, and otherwise as its reading. It includes its end if exact steps from that start land on that end. The fraction isn't reduced, so 50/1440 keeps to whole minutes.
+- In a remainder, a number that's on no multiple of the fraction is taken just as a series takes its start. So 9:30 by 60/1440 leaves exactly 30 minutes.
+
 ## Speed
 bench/main.stet times each call. On one core of a server, rounding a price takes about 12 ns, a multiple or a remainder 20 ns, and starting a series 100 ns. A list of 100 million items takes 0.3 s. Numbers of unusual sizes, and steps with many digits, take 30 to 250 ns. A subnormal answer, or a wide one at the very middle of two doubles, takes up to about 1 µs and allocates.
 
-With a fraction, a rounding takes about 200 ns, a remainder 250 ns, starting a series 400 ns, and each item 40 ns. Starting a series allocates. So do numbers of unusual sizes, which can take a few µs.
+With a fraction, a rounding takes about 200 ns, a remainder 250 ns, starting a series 300 ns, and each item 40 ns. Numbers of unusual sizes allocate, and can take a few µs.
 
 A total takes about 20 ns for each number, so 20 ms for a spreadsheet's 1,048,576 rows. If their sizes are more than about 10^18 apart, it allocates, and each can take 0.3 µs.
 
 ## What's proved and what's tested
-The claims are on the functions that you call, in as_typed.stet, and cover the shortcuts as well as the general code. proved.stet has those that compare calls. meaning.stet defines their terms in exact whole numbers, such as what a double reads as and which double is nearest, and calls none of the package's code. Its `rounded_to_fraction`, `dividend` and `taken_as` give the exact answers for a fraction.
+The claims are on the functions that you call, in as_typed.stet, and cover the shortcuts as well as the general code. proved.stet has those that compare calls. meaning.stet defines their terms in exact whole numbers, such as what a double reads as and which double is nearest, and calls none of the package's code. Its `rounded_to_fraction`, `dividend` and `snapped` give the exact answers for a fraction, and its `ExactSeries` gives those for a series.
 
 **Proved, for every input:**
 - A finite double is read as its exact value rounded to fifteen digits, or to the 323rd place if that's coarser. So a number that you type with no more digits than that is read as you typed it.
 - Two doubles have equal `Reading`s exactly when they read as the same decimal.
 - `is_multiple` is true exactly when the number's reading is a whole multiple of the step's.
 - A series' `includes_end()` is true exactly when the exact steps land on the end, and it then has every step up to there. With a fraction, landing depends on the denominator: 8:30 to 10:30 lands by `Fraction(60, 1440)`, but not by `Fraction(1, 24)`.
-- A call fails with `:not_finite`, `:zero_step`, `:invalid_fraction` or `:too_many_steps` exactly when the lists above say.
+- A call fails with `:not_finite`, `:zero_step`, `:invalid_fraction` or `:too_many_steps` exactly when [the table of problems](#when-a-call-fails) says.
 - A rounding, a multiple, a remainder or a total is never an infinity or a NaN.
 - With a fraction, a rounding or a remainder is the double nearest to the exact answer. It's never a negative zero, and never `:too_large`.
-- `is_multiple_of_fraction` is true exactly when the number is [on](#steps-that-are-fractions) a multiple of the fraction. Every mode then returns the nearest multiple that it's on, which reads as the number does, and the remainder is 0.
+- `is_multiple_of_fraction` is true exactly when the number is [on](#when-a-number-is-on-a-fraction) a multiple of the fraction. Every mode then returns the nearest multiple that it's on, which reads as the number does, and the remainder is 0.
 - Whatever you round to a fraction comes back on a multiple of it, so rounding it again keeps its reading. It may not keep the very same double (see NOTES.md).
 - A time that's on a whole minute, divided by a number of minutes over 1440, leaves a time that's on a whole minute. The same goes for any other denominator.
 - A floor to a fraction never reads as more than the number, or a ceiling as less.
@@ -176,11 +223,14 @@ The rules for a series hold for both kinds of step. Its first and last items nee
 The assumption is `follows_ieee` in meaning.stet: multiplying or dividing a whole double of up to 53 bits by a power of ten up to 10^22 gives the nearest double. Stet promises that, but its prover can't show it, so it's tested. The proofs also take the claims of Stet's library and its `big` package as given.
 
 **Only tested:**
-- `binary_disagrees`. Flags and values are compared with a slow model in big integers, on random numbers that favor ties and the ends of the range.
-- The default places and modes, the order of the arguments in `Fraction(numerator, denominator)`, and the problems' messages.
-- That times come out on the right minute if you [round them to the second](#round-times-to-the-second). The tests draw times and timesheets with dates up to the year 9999.
-- That ordinary numbers take the shortcuts.
+- `binary_disagrees` is only tested. Flags and values are compared with a slow model in big integers, on random numbers that favor ties and the ends of the range.
+- Tests cover the default places and modes, the order of the arguments in `Fraction(numerator, denominator)`, and the problems' messages.
+- Tests show that times come out on the right minute if you [round them to the second](#round-times-to-the-second). They draw times and timesheets with dates up to the year 9999.
+- Tests show that ordinary numbers take the shortcuts.
 
 Some overflows and indexes are still checked at run time, although they're proved never to fail.
 
-`stet add` and `stet prove` in your own project prove the claims that rule out a panic again, which takes about a minute the first time. After changing a proof here, run slow/as_a_user.sh to see that it still passes there.
+### Proving your own program
+`stet add` and `stet prove` in your own project prove the claims that rule out a panic again, which takes about a minute the first time.
+
+If your program makes a series, `stet prove` passes, but also prints a line that begins with "Assumed". It can name the package's `Steps.between`, `Steps.by_decimal`, `Steps.by_fraction` and `Steps.size_short_of`. That's expected, and you needn't do anything about it. It doesn't assume that the claims on those functions are true. It assumes only that working them out, along with any code that they call, comes to an end without a panic.
