@@ -1,5 +1,5 @@
 # as_typed
-This Stet package rounds, divides and adds up numbers the way a spreadsheet's user expects. They expect 1.005 to round to 1.01, and 0.3 to be a multiple of 0.1, although the stored doubles say otherwise. Use it for prices, timesheets and other numbers that people type.
+This Stet package works out roundings, multiples, remainders, totals and series as spreadsheet users expect. They expect 1.005 to round to 1.01, and 0.3 to be a multiple of 0.1, although the stored doubles say otherwise. Use it for prices, timesheets and other numbers that people type.
 
 It treats each double as the fifteen-digit decimal that a person sees, which is called its *reading*. Each call works exactly on those readings, returns the nearest double, and says whether plain binary arithmetic would have disagreed.
 
